@@ -1,0 +1,15 @@
+# Notes
+
+## Open questions
+SPEC.md leaves these open. Each was decided as follows, and the owner may want otherwise.
+- **Where does a stream end?** At the last bit that was written, and not at the end of its last byte. A stream spends one extra bit to mark that place.
+- **What happens to a number outside its range?** It's refused. Clamping would change a performance without telling anyone.
+- **Does a take describe itself?** No. The stream holds only the fields that were written, so the program that replays it has to use the same skeleton and precisions.
+
+## Rules that must always hold
+1. Every integer comes back exactly as I wrote it, wherever it falls in the stream, down to the last bit.
+2. A number in its range comes back within the error that its range states.
+3. A rotation comes back within the angle that its precision states, whichever sign its quaternion had.
+4. Reading past the end is an error, even by one bit. No bytes can crash the reader.
+5. A value that can't be stored is refused, and the take that I've recorded so far is unharmed.
+6. Recording and replaying allocate nothing per pose.
