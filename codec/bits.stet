@@ -1,0 +1,80 @@
+// Writes fields of any width from 0 to 64 bits.
+//
+// A stream is its fields, lowest bit first, with nothing between them. After the last comes a 1
+// bit, the end mark, and then zeros up to a whole byte. Without the mark, a reader couldn't tell
+// those zeros from data.
+
+const word_bits = 64
+const word_bytes = 8
+
+// The buffer is lengthened by this many spare bytes, so that few writes have to do it.
+const growth_bytes = 4096
+
+pub type Width = Int where 0 <= it <= word_bits
+
+pub type WriteError = too_wide(Width)
+
+pub WriteError is Shown {
+  fn text(self) -> Text {
+    match self {
+      :too_wide(width) => "the integer doesn't fit in a {width}-bit field"
+    }
+  }
+}
+
+// Bits gather in the accumulator, and move to the buffer when they fill a word. The buffer always
+// has room for the word that's being gathered.
+pub type BitWriter { buffer: List<u8>, accumulator: u64, pub readonly bit_count: Size }
+  where word_offset(bit_count) + word_bytes <= buffer.size
+
+pub fn BitWriter.new() -> BitWriter {
+  BitWriter { buffer: List.filled(word_bytes, u8(0)), accumulator: 0, bit_count: 0 }
+}
+
+// Makes room for this many more bits, so that writing them allocates nothing. Without it, the
+// buffer grows as a List does.
+pub inline fn BitWriter.reserve(edit self, bits: Size) {
+  needed = word_offset(@bit_count + bits) + word_bytes
+  if needed > @buffer.size { @buffer.grow_to(needed + growth_bytes, 0) }
+}
+
+pub inline fn BitWriter.write(edit self, value: u64, width: Width) fails WriteError {
+  if value > low_bits(width) { fail :too_wide(width) }
+  @reserve(width)
+  @put(value, width)
+}
+
+// Returns the stream so far. Writing can go on afterward, so a take can be saved as it's recorded.
+pub fn BitWriter.bytes(edit self) -> edit [u8] {
+  end_mark = u64(1) << (@bit_count % word_bits)
+  @buffer.store_le64(word_offset(@bit_count), @accumulator | end_mark)
+  @buffer[..@bit_count / 8 + 1]
+}
+
+// Starts an empty stream, and keeps the memory for it.
+pub fn BitWriter.clear(edit self) {
+  @accumulator = 0
+  @bit_count = 0
+}
+
+// Writes a field that's known to fit its width, into room that has been reserved.
+internal inline fn BitWriter.put(edit self, value: u64, width: Width) {
+  used = @bit_count % word_bits
+  @accumulator |= value <<% used
+  if used + width >= word_bits {
+    @buffer.store_le64(word_offset(@bit_count), @accumulator)
+
+    // This takes two shifts, since one can't move all 64 bits.
+    @accumulator = (value >> 1) >> (word_bits - 1 - used)
+  }
+
+  @bit_count += width
+}
+
+// Returns the offset in bytes of the word that holds a bit.
+fn word_offset(bit: Int) -> Int { bit / word_bits * word_bytes }
+
+// Returns the largest value of a width.
+fn low_bits(width: Width) -> u64 {
+  if width == word_bits { u64.max_value() } else { (u64(1) << width) - 1 }
+}
