@@ -5,5 +5,7 @@ pub module
 import ./codec/bits
 
 pub type BitWriter = bits.BitWriter
+pub type BitReader = bits.BitReader
 pub type Width = bits.Width
 pub type WriteError = bits.WriteError
+pub type ReadError = bits.ReadError

@@ -1,4 +1,4 @@
-// Writes fields of any width from 0 to 64 bits.
+// Writes and reads fields of any width from 0 to 64 bits.
 //
 // A stream is its fields, lowest bit first, with nothing between them. After the last comes a 1
 // bit, the end mark, and then zeros up to a whole byte. Without the mark, a reader couldn't tell
@@ -69,6 +69,66 @@ internal inline fn BitWriter.put(edit self, value: u64, width: Width) {
   }
 
   @bit_count += width
+}
+
+// past_end has the position of the read that was refused.
+pub type ReadError = no_end_mark | past_end(Size)
+
+pub ReadError is Shown {
+  fn text(self) -> Text {
+    match self {
+      :no_end_mark => "the bytes aren't a bit stream, since they have no end mark"
+      :past_end(position) => "the read at bit {position} goes past the end of the stream"
+    }
+  }
+}
+
+// The accumulator has the bits from the position up to the next multiple of 64. The reader borrows
+// its bytes, so it's cheap to copy one as a bookmark.
+pub type BitReader {
+  bytes: [u8],
+  accumulator: u64,
+  pub readonly position: Size,
+  pub readonly bit_count: Size,
+} where position <= bit_count and bit_count / 8 < bytes.size
+
+// The end mark is the last 1 bit, so zeros after it, as in a file that was padded, do no harm.
+pub fn BitReader.new(bytes: [u8]) -> BitReader fails ReadError {
+  last = bytes.find_last_where(byte => byte != 0) else fail :no_end_mark
+  bit_count = last * 8 + u64(bytes[last]).bit_width() - 1
+  BitReader { bytes, accumulator: 0, position: 0, bit_count }
+}
+
+pub fn BitReader.bits_left(self) -> Size { @bit_count - @position }
+
+pub inline fn BitReader.read(edit self, width: Width) -> u64 fails ReadError {
+  if width > @bits_left() { fail :past_end(@position) }
+  @pull(width)
+}
+
+// Reads a field that's known to be there.
+internal inline fn BitReader.pull(edit self, width: Width) -> u64 {
+  require width <= @bits_left()
+
+  held = -@position & (word_bits - 1)
+  var value = @accumulator
+  if width <= held {
+    @accumulator >>= width
+  } else {
+    word = load_word(@bytes, word_offset(@position + held))
+    value |= word <<% held
+    @accumulator = (word >> 1) >> (width - held - 1)
+  }
+
+  @position += width
+  value & low_bits(width)
+}
+
+// A stream's last word may be short.
+inline fn load_word(bytes: [u8], offset: Size) -> u64 {
+  require offset <= bytes.size
+
+  bytes.le64(offset) else bytes[offset..].load_le64_padded()
 }
 
 // Returns the offset in bytes of the word that holds a bit.

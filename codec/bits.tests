@@ -76,3 +76,69 @@ test "the buffer doesn't grow while reserved room is filled" (before: Width, wor
   _ = writer.bytes()
   expect writer.buffer.size == size
 }
+
+fn expect_round_trip(fields: [Field]) {
+  bytes = written(fields)
+  expect bytes == plainly_written(fields)
+  var reader = BitReader(bytes)
+  for field in fields { expect reader.read(field.width) == field.fitted() }
+  expect reader.bits_left() == 0
+  expect reader.read(1) fails :past_end(_)
+}
+
+test "integers come back exactly" (fields: List<Field>) { expect_round_trip(fields) }
+
+// Generated values lean toward small ones, which would hide a lost high bit.
+test "every width at every place in a word, in the middle of a stream and at its end" {
+  for before in 0..=64 {
+    for width in 0..=64 {
+      for value in [u64(0), u64.max_value(), 0x9e37_79b9_7f4a_7c15] {
+        first = Field { value: ~value, width: before }
+        expect_round_trip([first, Field { value, width }])
+        expect_round_trip([first, Field { value, width }, Field { value: ~value, width: 64 }])
+      }
+    }
+  }
+}
+
+test "a read that's too long is refused, and the bits that are left can still be read" {
+  for left in 0..64 {
+    field = Field { value: 0x9e37_79b9_7f4a_7c15, width: left }
+    bytes = written([Field { value: 0, width: 13 }, field])
+    var reader = BitReader(bytes)
+    _ = reader.read(13)
+    for width in left + 1..=64 { expect reader.read(width) fails :past_end(13) }
+    expect reader.read(left) == field.fitted()
+  }
+}
+
+test "bytes with no end mark are refused" {
+  expect BitReader([]) fails :no_end_mark
+  expect BitReader([0, 0, 0]) fails :no_end_mark
+}
+
+test "zeros after the end mark aren't data" {
+  bytes = [u8(0b1_101), 0, 0]
+  var reader = BitReader(bytes)
+  expect reader.bit_count == 3 and reader.read(3) == 0b101
+}
+
+test "a stream that's cut short gives only bits that were written" {
+  fields = List.filled_by(20, i => Field { value: u64(i + 1) *% 0x9e37_79b9_7f4a_7c15, width: 23 })
+  bytes = written(fields)
+  for size in 1..bytes.size {
+    var reader = BitReader(bytes[..size])
+    whole = reader.bit_count / 23
+    expect whole < fields.size
+    for field in fields[..whole] { expect reader.read(23) == field.fitted() }
+    expect reader.read(23) fails :past_end(_)
+  }
+}
+
+test "writing goes on after the stream so far has been taken" (fields: List<Field>) {
+  var writer = BitWriter()
+  for i, field in fields {
+    expect writer.bytes() == plainly_written(fields[..i])
+    writer.write(field.fitted(), field.width)
+  }
+}
