@@ -44,6 +44,13 @@ pub inline fn BitWriter.write(edit self, value: u64, width: Width) fails WriteEr
   @put(value, width)
 }
 
+// Writes in two's complement, so 8 bits hold -128 to 127.
+pub inline fn BitWriter.write_signed(edit self, value: Int, width: Width) fails WriteError {
+  field = u64.wrap(value) & low_bits(width)
+  if sign_extended(field, width) != value { fail :too_wide(width) }
+  @write(field, width)
+}
+
 // Returns the stream so far. Writing can go on afterward, so a take can be saved as it's recorded.
 pub fn BitWriter.bytes(edit self) -> edit [u8] {
   end_mark = u64(1) << (@bit_count % word_bits)
@@ -106,6 +113,10 @@ pub inline fn BitReader.read(edit self, width: Width) -> u64 fails ReadError {
   @pull(width)
 }
 
+pub inline fn BitReader.read_signed(edit self, width: Width) -> Int fails ReadError {
+  sign_extended(@read(width), width)
+}
+
 // Reads a field that's known to be there.
 internal inline fn BitReader.pull(edit self, width: Width) -> u64 {
   require width <= @bits_left()
@@ -137,4 +148,9 @@ fn word_offset(bit: Int) -> Int { bit / word_bits * word_bytes }
 // Returns the largest value of a width.
 fn low_bits(width: Width) -> u64 {
   if width == word_bits { u64.max_value() } else { (u64(1) << width) - 1 }
+}
+
+fn sign_extended(field: u64, width: Width) -> Int {
+  if width == 0 { return 0 }
+  Int.wrap(field <<% (word_bits - width)) >> (word_bits - width)
 }

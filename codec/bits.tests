@@ -142,3 +142,35 @@ test "writing goes on after the stream so far has been taken" (fields: List<Fiel
     writer.write(field.fitted(), field.width)
   }
 }
+
+test "a signed field is in two's complement" {
+  var writer = BitWriter()
+  writer.write_signed(-3, 4)
+  expect writer.bytes() == [0b1_1101]
+}
+
+test "a signed field holds exactly the integers of its width" {
+  for width in 1..=64 {
+    highest = Int.max_value() >> (64 - width)
+    lowest = -highest - 1
+    values = [lowest, highest, -1, 0, lowest / 3, highest / 3]
+    var writer = BitWriter()
+    for value in values { writer.write_signed(value, width) }
+    if width < 64 {
+      expect writer.write_signed(highest + 1, width) fails :too_wide(width)
+      expect writer.write_signed(lowest - 1, width) fails :too_wide(width)
+    }
+
+    var reader = BitReader(writer.bytes())
+    for value in values { expect reader.read_signed(width) == value }
+    expect reader.read_signed(1) fails :past_end(_)
+  }
+}
+
+test "a signed field of no bits holds only 0" {
+  var writer = BitWriter()
+  writer.write_signed(0, 0)
+  expect writer.write_signed(-1, 0) fails :too_wide(0)
+  var reader = BitReader(writer.bytes())
+  expect reader.read_signed(0) == 0
+}
