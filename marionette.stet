@@ -3,9 +3,12 @@
 pub module
 
 import ./codec/bits
+import ./codec/int_range
 
 pub type BitWriter = bits.BitWriter
 pub type BitReader = bits.BitReader
 pub type Width = bits.Width
 pub type WriteError = bits.WriteError
 pub type ReadError = bits.ReadError
+
+pub type IntRange = int_range.IntRange

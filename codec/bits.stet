@@ -12,12 +12,13 @@ const growth_bytes = 4096
 
 pub type Width = Int where 0 <= it <= word_bits
 
-pub type WriteError = too_wide(Width)
+pub type WriteError = too_wide(Width) | out_of_range
 
 pub WriteError is Shown {
   fn text(self) -> Text {
     match self {
       :too_wide(width) => "the integer doesn't fit in a {width}-bit field"
+      :out_of_range => "the number is outside its range"
     }
   }
 }
@@ -78,14 +79,15 @@ internal inline fn BitWriter.put(edit self, value: u64, width: Width) {
   @bit_count += width
 }
 
-// past_end has the position of the read that was refused.
-pub type ReadError = no_end_mark | past_end(Size)
+// A case's number is the position of the read that was refused.
+pub type ReadError = no_end_mark | past_end(Size) | impossible_value(Size)
 
 pub ReadError is Shown {
   fn text(self) -> Text {
     match self {
       :no_end_mark => "the bytes aren't a bit stream, since they have no end mark"
       :past_end(position) => "the read at bit {position} goes past the end of the stream"
+      :impossible_value(position) => "no writer could have made the value at bit {position}"
     }
   }
 }

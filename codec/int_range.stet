@@ -1,0 +1,33 @@
+// Stores an integer with known limits exactly, as its distance from the lower one.
+
+import ./bits { BitReader, BitWriter, ReadError, Width, WriteError }
+
+pub type IntRange { pub readonly low: Int, pub readonly high: Int, pub readonly bits: Width }
+  where low <= high
+
+// Both limits are included. The range takes the fewest bits that can tell its integers apart.
+pub fn IntRange.new(low: Int, high: Int) -> IntRange {
+  require low <= high
+
+  IntRange { low, high, bits: distance(low, high).bit_width() }
+}
+
+pub fn IntRange.write(self, edit writer: BitWriter, value: Int) fails WriteError {
+  if not (@low <= value <= @high) { fail :out_of_range }
+  writer.write(distance(@low, value), @bits)
+}
+
+pub fn IntRange.read(self, edit reader: BitReader) -> Int fails ReadError {
+  var ahead = copy reader
+  code = ahead.read(@bits)
+  if code > distance(@low, @high) { fail :impossible_value(reader.position) }
+  reader = ahead
+  Int(i128(@low) + i128(code))
+}
+
+// The distance between two Ints may be too large for an Int.
+fn distance(low: Int, high: Int) -> u64 {
+  require low <= high
+
+  u64(i128(high) - i128(low))
+}
