@@ -4,6 +4,7 @@ pub module
 
 import ./codec/bits
 import ./codec/int_range
+import ./codec/range
 
 pub type BitWriter = bits.BitWriter
 pub type BitReader = bits.BitReader
@@ -12,3 +13,6 @@ pub type WriteError = bits.WriteError
 pub type ReadError = bits.ReadError
 
 pub type IntRange = int_range.IntRange
+pub type Range = range.Range
+pub type RangeBits = range.RangeBits
+pub type RangeError = range.RangeError

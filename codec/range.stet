@@ -1,0 +1,77 @@
+// Quantises a number with known limits. Evenly spaced values, from the lower limit to the upper,
+// are numbered from 0, and the code for a number is that of the nearest one.
+
+import ./bits { BitReader, BitWriter, ReadError, WriteError }
+
+// An F64 has 53 bits, and the other five keep its rounding well under half a step.
+const max_bits = 48
+
+pub type RangeBits = Int where 1 <= it <= max_bits
+
+pub type RangeError = bad_limits | too_precise
+
+pub RangeError is Shown {
+  fn text(self) -> Text {
+    match self {
+      :bad_limits => "a range's high limit has to be above its low one, by a finite amount"
+      :too_precise => "the range can't be stored that precisely"
+    }
+  }
+}
+
+pub type Range {
+  pub readonly low: F64,
+  pub readonly high: F64,
+  pub readonly bits: RangeBits,
+  step: F64,
+}
+
+// Returns the range with the fewest bits that keeps numbers within max_error. Both limits are
+// included.
+pub fn Range.new(low: F64, high: F64, max_error: F64) -> Range fails RangeError {
+  for bits in 1..=max_bits {
+    range = Range.with_bits(low, high, bits)
+    if range.max_error() <= max_error { return range }
+  }
+
+  fail :too_precise
+}
+
+pub fn Range.with_bits(low: F64, high: F64, bits: RangeBits) -> Range fails RangeError {
+  if not (low < high and (high - low).is_finite()) { fail :bad_limits }
+  step = (high - low) / F64(last_code(bits))
+
+  // A smaller step would itself be rounded by more than max_error allows for.
+  if step < F64.smallest_normal() { fail :too_precise }
+  Range { low, high, bits, step }
+}
+
+// The most by which a number can differ from what's read back. That's half a step, and a little
+// for the rounding of the arithmetic.
+pub fn Range.max_error(self) -> F64 {
+  @step / 2.0 + 8.0 * F64.epsilon() * max(@low.abs(), @high.abs())
+}
+
+pub fn Range.has(self, value: F64) -> Bool { @low <= value <= @high }
+
+pub fn Range.write(self, edit writer: BitWriter, value: F64) fails WriteError {
+  if not @has(value) { fail :out_of_range }
+  writer.write(@encode(value), @bits)
+}
+
+pub fn Range.read(self, edit reader: BitReader) -> F64 fails ReadError {
+  @decode(reader.read(@bits))
+}
+
+// The value has to be in the range.
+internal inline fn Range.encode(self, value: F64) -> u64 {
+  nearest = ((value - @low) / @step + 0.5).to_int(0, last_code(@bits))
+  u64(nearest else panic("a number in the range has a code"))
+}
+
+// The last code is a case of its own, since rounding could otherwise carry it past the limit.
+internal inline fn Range.decode(self, code: u64) -> F64 {
+  if code == last_code(@bits) { @high } else { @low + F64(code) * @step }
+}
+
+fn last_code(bits: RangeBits) -> Int { (1 << bits) - 1 }
