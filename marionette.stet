@@ -4,7 +4,9 @@ pub module
 
 import ./codec/bits
 import ./codec/int_range
+import ./codec/quaternion
 import ./codec/range
+import ./codec/rotation
 
 pub type BitWriter = bits.BitWriter
 pub type BitReader = bits.BitReader
@@ -16,3 +18,8 @@ pub type IntRange = int_range.IntRange
 pub type Range = range.Range
 pub type RangeBits = range.RangeBits
 pub type RangeError = range.RangeError
+
+pub type Quaternion = quaternion.Quaternion
+pub type RotationFormat = rotation.RotationFormat
+pub type ComponentBits = rotation.ComponentBits
+pub type AngleTooSmall = rotation.AngleTooSmall

@@ -12,13 +12,14 @@ const growth_bytes = 4096
 
 pub type Width = Int where 0 <= it <= word_bits
 
-pub type WriteError = too_wide(Width) | out_of_range
+pub type WriteError = too_wide(Width) | out_of_range | not_a_rotation
 
 pub WriteError is Shown {
   fn text(self) -> Text {
     match self {
       :too_wide(width) => "the integer doesn't fit in a {width}-bit field"
       :out_of_range => "the number is outside its range"
+      :not_a_rotation => "the quaternion isn't a rotation, since its length is 0 or isn't finite"
     }
   }
 }
