@@ -7,6 +7,7 @@ import ./codec/int_range
 import ./codec/quaternion
 import ./codec/range
 import ./codec/rotation
+import ./codec/skeleton
 
 pub type BitWriter = bits.BitWriter
 pub type BitReader = bits.BitReader
@@ -23,3 +24,6 @@ pub type Quaternion = quaternion.Quaternion
 pub type RotationFormat = rotation.RotationFormat
 pub type ComponentBits = rotation.ComponentBits
 pub type AngleTooSmall = rotation.AngleTooSmall
+
+pub type Pose = skeleton.Pose
+pub type Skeleton = skeleton.Skeleton
