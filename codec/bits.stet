@@ -36,11 +36,17 @@ pub fn BitWriter.new() -> BitWriter {
 // Makes room for this many more bits, so that writing them allocates nothing. Without it, the
 // buffer grows as a List does.
 pub inline fn BitWriter.reserve(edit self, bits: Size) {
+  claim @has_room(bits) and @bit_count == old @bit_count
+  claim if (old self).has_room(bits) { identical(self, old self) }
+
   needed = word_offset(@bit_count + bits) + word_bytes
   if needed > @buffer.size { @buffer.grow_to(needed + growth_bytes, 0) }
 }
 
 pub inline fn BitWriter.write(edit self, value: u64, width: Width) fails WriteError {
+  claim fails == (value >= 1 << width)
+  claim if fails { identical(self, old self) } else { @bit_count == old @bit_count + width }
+
   if value > low_bits(width) { fail :too_wide(width) }
   @reserve(width)
   @put(value, width)
@@ -48,6 +54,8 @@ pub inline fn BitWriter.write(edit self, value: u64, width: Width) fails WriteEr
 
 // Writes in two's complement, so 8 bits hold -128 to 127.
 pub inline fn BitWriter.write_signed(edit self, value: Int, width: Width) fails WriteError {
+  claim if fails { identical(self, old self) } else { @bit_count == old @bit_count + width }
+
   field = u64.wrap(value) & low_bits(width)
   if sign_extended(field, width) != value { fail :too_wide(width) }
   @write(field, width)
@@ -64,6 +72,10 @@ pub fn BitWriter.bytes(edit self) -> edit [u8] {
 pub fn BitWriter.clear(edit self) {
   @accumulator = 0
   @bit_count = 0
+}
+
+internal spec fn BitWriter.has_room(self, bits: Int) -> Bool {
+  (@bit_count + bits) / word_bits * word_bytes + word_bytes <= @buffer.size
 }
 
 // Writes a field that's known to fit its width, into room that has been reserved.
@@ -104,6 +116,8 @@ pub type BitReader {
 
 // The end mark is the last 1 bit, so zeros after it, as in a file that was padded, do no harm.
 pub fn BitReader.new(bytes: [u8]) -> BitReader fails ReadError {
+  claim never panics
+
   last = bytes.find_last_where(byte => byte != 0) else fail :no_end_mark
   bit_count = last * 8 + u64(bytes[last]).bit_width() - 1
   BitReader { bytes, accumulator: 0, position: 0, bit_count }
@@ -112,11 +126,22 @@ pub fn BitReader.new(bytes: [u8]) -> BitReader fails ReadError {
 pub fn BitReader.bits_left(self) -> Size { @bit_count - @position }
 
 pub inline fn BitReader.read(edit self, width: Width) -> u64 fails ReadError {
+  claim never panics
+  claim never allocates
+  claim fails == (old @position + width > @bit_count)
+  claim if fails { identical(self, old self) } else { @position == old @position + width }
+  claim @bit_count == old @bit_count
+
   if width > @bits_left() { fail :past_end(@position) }
   @pull(width)
 }
 
 pub inline fn BitReader.read_signed(edit self, width: Width) -> Int fails ReadError {
+  claim never panics
+  claim never allocates
+  claim fails == (old @position + width > @bit_count)
+  claim if fails { identical(self, old self) } else { @position == old @position + width }
+
   sign_extended(@read(width), width)
 }
 

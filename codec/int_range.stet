@@ -4,6 +4,7 @@ import ./bits { BitReader, BitWriter, ReadError, Width, WriteError }
 
 pub type IntRange { pub readonly low: Int, pub readonly high: Int, pub readonly bits: Width }
   where low <= high
+  claim @high - @low < 1 << @bits
 
 // Both limits are included. The range takes the fewest bits that can tell its integers apart.
 pub fn IntRange.new(low: Int, high: Int) -> IntRange {
@@ -13,11 +14,19 @@ pub fn IntRange.new(low: Int, high: Int) -> IntRange {
 }
 
 pub fn IntRange.write(self, edit writer: BitWriter, value: Int) fails WriteError {
+  claim fails == not (@low <= value <= @high)
+  claim if fails { identical(writer, old writer) }
+
   if not (@low <= value <= @high) { fail :out_of_range }
   writer.write(distance(@low, value), @bits)
 }
 
 pub fn IntRange.read(self, edit reader: BitReader) -> Int fails ReadError {
+  claim never panics
+  claim never allocates
+  claim if @bits > (old reader).bits_left() { fails }
+  claim if fails { identical(reader, old reader) } else { @low <= result <= @high }
+
   var ahead = copy reader
   code = ahead.read(@bits)
   if code > distance(@low, @high) { fail :impossible_value(reader.position) }

@@ -55,11 +55,19 @@ pub fn Range.max_error(self) -> F64 {
 pub fn Range.has(self, value: F64) -> Bool { @low <= value <= @high }
 
 pub fn Range.write(self, edit writer: BitWriter, value: F64) fails WriteError {
+  claim fails == not (@low <= value <= @high)
+  claim if fails { identical(writer, old writer) }
+
   if not @has(value) { fail :out_of_range }
   writer.write(@encode(value), @bits)
 }
 
 pub fn Range.read(self, edit reader: BitReader) -> F64 fails ReadError {
+  claim never panics
+  claim never allocates
+  claim fails == (@bits > (old reader).bits_left())
+  claim if fails { identical(reader, old reader) }
+
   @decode(reader.read(@bits))
 }
 

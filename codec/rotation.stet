@@ -61,12 +61,20 @@ pub fn RotationFormat.max_error(self) -> F64 {
 
 // The quaternion needn't have a length of 1.
 pub fn RotationFormat.write(self, edit writer: BitWriter, rotation: Quaternion) fails WriteError {
+  claim fails == not rotation.is_rotation()
+  claim if fails { identical(writer, old writer) }
+
   if not rotation.is_rotation() { fail :not_a_rotation }
   writer.write(@encode(rotation), @bits())
 }
 
 // The result has a length of 1, and may have the opposite sign to the quaternion that was written.
 pub fn RotationFormat.read(self, edit reader: BitReader) -> Quaternion fails ReadError {
+  claim never panics
+  claim never allocates
+  claim if @bits() > (old reader).bits_left() { fails }
+  claim if fails { identical(reader, old reader) }
+
   var ahead = copy reader
   rotation = @decode(ahead.read(@bits())) else fail :impossible_value(reader.position)
   reader = ahead

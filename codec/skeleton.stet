@@ -13,6 +13,7 @@ pub type Skeleton {
   pub readonly joints: List<RotationFormat>,
   pub readonly pose_bits: Size,
 }
+  claim @pose_bits == @stage.sum(range => range.bits) + bits_of(@joints)
 
 // The stage has the ranges of the root's x, y and z. Each joint has a precision of its own.
 pub fn Skeleton.new(stage: [Range; 3], joints: [RotationFormat]) -> Skeleton {
@@ -32,22 +33,41 @@ pub fn Skeleton.rest_pose(self) -> Pose {
 pub fn Skeleton.write(self, edit writer: BitWriter, pose: Pose) fails WriteError {
   require pose.joints.size == @joints.size
 
+  claim fails == not (@is_on_stage(pose) and pose.joints.all(joint => joint.is_rotation()))
+  claim if fails { identical(writer, old writer) }
+  claim if succeeds { writer.bit_count == old writer.bit_count + @pose_bits }
+
+  if not @is_on_stage(pose) { fail :out_of_range }
+  if not pose.joints.all(joint => joint.is_rotation()) { fail :not_a_rotation }
   writer.reserve(@pose_bits)
-  @write_reserved(edit writer, pose)
+  @put(edit writer, pose)
 }
 
-fn Skeleton.write_reserved(self, edit writer: BitWriter, pose: Pose) fails WriteError {
+fn Skeleton.is_on_stage(self, pose: Pose) -> Bool {
+  claim result == every axis, range in @stage { range.low <= pose.position[axis] <= range.high }
+
+  [x, y, z] = pose.position
+  @stage[0].has(x) and @stage[1].has(y) and @stage[2].has(z)
+}
+
+// Writes a pose that has been checked, into room that has been reserved.
+fn Skeleton.put(self, edit writer: BitWriter, pose: Pose) {
   require pose.joints.size == @joints.size
 
   claim never allocates
+  claim writer.bit_count == old writer.bit_count + @pose_bits
 
   for axis, range in @stage {
-    if not range.has(pose.position[axis]) { fail :out_of_range }
+    invariant writer.bit_count == old writer.bit_count + @stage[..axis].sum(each => each.bits)
+
+    writer.put(range.encode(pose.position[axis]), range.bits)
   }
 
-  if not pose.joints.all(joint => joint.is_rotation()) { fail :not_a_rotation }
-  for axis, range in @stage { writer.put(range.encode(pose.position[axis]), range.bits) }
-  for i, format in @joints { writer.put(format.encode(pose.joints[i]), format.bits()) }
+  for i, format in @joints {
+    invariant writer.bit_count + bits_of(@joints[i..]) == old writer.bit_count + @pose_bits
+
+    writer.put(format.encode(pose.joints[i]), format.bits())
+  }
 }
 
 // Overwrites the pose with the next one. A failure leaves the reader where it was. It leaves the
@@ -55,15 +75,28 @@ fn Skeleton.write_reserved(self, edit writer: BitWriter, pose: Pose) fails Write
 pub fn Skeleton.read(self, edit reader: BitReader, edit pose: Pose) fails ReadError {
   require pose.joints.size == @joints.size
 
+  claim never panics
   claim never allocates
+  claim if @pose_bits > (old reader).bits_left() { fails }
+  claim if fails { identical(reader, old reader) }
+  claim if succeeds { reader.position == old reader.position + @pose_bits }
 
   if @pose_bits > reader.bits_left() { fail :past_end(reader.position) }
   var ahead = copy reader
-  for axis, range in @stage { pose.position[axis] = range.decode(ahead.pull(range.bits)) }
+  for axis, range in @stage {
+    invariant ahead.position == reader.position + @stage[..axis].sum(each => each.bits)
+
+    pose.position[axis] = range.decode(ahead.pull(range.bits))
+  }
+
   for i, format in @joints {
+    invariant ahead.position + bits_of(@joints[i..]) == reader.position + @pose_bits
+
     pose.joints[i] = format.decode(ahead.pull(format.bits()))
       else fail :impossible_value(ahead.position - format.bits())
   }
 
   reader = ahead
 }
+
+spec fn bits_of(joints: [RotationFormat]) -> Int { joints.sum(format => format.bits()) }
