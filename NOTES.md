@@ -13,3 +13,10 @@ SPEC.md leaves these open. Each was decided as follows, and the owner may want o
 4. Reading past the end is an error, even by one bit. No bytes can crash the reader.
 5. A value that can't be stored is refused, and the take that I've recorded so far is unharmed.
 6. Recording and replaying allocate nothing per pose.
+
+## Other rules
+- A stream ends at the last 1 bit in its bytes, so zero bytes after it are ignored. One that's cut short reads as a shorter stream, and gives only bits that were written.
+- A quaternion is scaled to a length of 1 as it's written. It's refused if its length is outside about 1e-154 to 1e154, or isn't a number.
+- A `Range` is refused unless its high limit is above its low one by a finite amount. A `Range` or a `RotationFormat` is refused if no number of bits gives the precision that was asked for.
+- The middle of a `Range` falls between two steps, so 0 in a range from -1 to 1 comes back close, but not as 0.
+- A pose that's cut short leaves the caller's `Pose` alone. One with an impossible rotation may have overwritten part of it.
