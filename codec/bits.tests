@@ -67,10 +67,13 @@ test "a stream outgrows its buffer several times" {
   expect written(fields) == plainly_written(fields)
 }
 
-test "the buffer doesn't grow while reserved room is filled" (before: Width, words: u16) {
+// The most is four times what the buffer grows by.
+type WordCount = Int where 0 <= it <= 2048
+
+test "the buffer doesn't grow while reserved room is filled" (before: Width, words: WordCount) {
   var writer = BitWriter()
   writer.write(0, before)
-  writer.reserve(64 * Int(words))
+  writer.reserve(64 * words)
   size = writer.buffer.size
   for _ in 0..words { writer.write(1, 64) }
   _ = writer.bytes()
