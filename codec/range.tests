@@ -1,4 +1,6 @@
 import random
+import ./plain
+import ./samples
 
 fn round_trip(range: Range, value: F64) -> F64 {
   var writer = BitWriter()
@@ -96,4 +98,20 @@ test "a number that's cut short is refused" {
   bytes = [u8(0b1_0000000)]
   var reader = BitReader(bytes)
   expect Range.with_bits(0.0, 1.0, 8).read(edit reader) fails :past_end(0)
+}
+
+test "numbers are written and read exactly as they first were" (seed: u32) {
+  var rng = random.new(seed), writer = BitWriter()
+  for (low, high) in awkward_limits {
+    for bits in 1..=max_bits {
+      range = Range.with_bits(low, high, bits)
+      value = samples.number(low, high, bits, edit rng)
+      code = plain.number_code(low, high, bits, value)
+      writer.clear()
+      range.write(edit writer, value)
+      var reader = BitReader(writer.bytes()), codes = copy reader
+      expect codes.read(bits) == code
+      expect range.read(edit reader).bits() == plain.number(low, high, bits, code).bits()
+    }
+  }
 }

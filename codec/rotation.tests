@@ -1,4 +1,6 @@
 import random
+import ./plain
+import ./samples
 
 fn quaternion(c: [F64]) -> Quaternion { Quaternion { x: c[0], y: c[1], z: c[2], w: c[3] } }
 
@@ -147,5 +149,37 @@ test bits_for {
 test "a precision that's out of reach is refused" {
   for max_error in [1e-6, 0.0, -1.0, F64.nan()] {
     expect RotationFormat(max_error) fails AngleTooSmall {}
+  }
+}
+
+test "rotations are written exactly as they first were" (seed: u32) {
+  var rng = random.new(seed), writer = BitWriter()
+  for bits in min_bits..=max_bits {
+    format = RotationFormat.with_bits(bits)
+    for _ in 0..20 {
+      rotation = samples.rotation(bits, edit rng)
+      writer.clear()
+      format.write(edit writer, rotation)
+      var reader = BitReader(writer.bytes())
+      expect reader.read(format.bits()) == plain.rotation_field(bits, rotation)
+    }
+  }
+}
+
+test "fields are read exactly as they first were" (seed: u32) {
+  var rng = random.new(seed), writer = BitWriter()
+  for bits in min_bits..=max_bits {
+    format = RotationFormat.with_bits(bits)
+    for _ in 0..20 {
+      field = samples.rotation_field(bits, edit rng)
+      writer.clear()
+      writer.write(field, format.bits())
+      var reader = BitReader(writer.bytes())
+      if plain.rotation(bits, field) is some(expected) {
+        expect plain.is_same(format.read(edit reader), expected)
+      } else {
+        expect format.read(edit reader) fails :impossible_value(0)
+      }
+    }
   }
 }

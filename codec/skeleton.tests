@@ -1,4 +1,6 @@
 import random
+import ./plain
+import ./samples
 
 fn skeleton_with(joints: [RotationFormat]) -> Skeleton {
   Skeleton([Range(-2.0, 2.0, 0.001), Range(0.0, 3.0, 0.01), Range(-1.0, 1.0, 0.1)], joints)
@@ -107,5 +109,150 @@ test "whatever the bytes, a pose that's read is on the stage and has true rotati
     skeleton.read(edit reader, edit pose) catch _ { return }
     for axis, range in skeleton.stage { expect range.low <= pose.position[axis] <= range.high }
     for joint in pose.joints { expect joint.length().is_near(1.0, 1e-14) }
+  }
+}
+
+// Enough for several rows of joints, with every number left over.
+const max_joints = 36
+
+// Its joints are all of the least precision, all of the most, or mixed. So are its axes.
+fn any_skeleton(joint_count: Int, edit rng: random.Rng) -> Skeleton {
+  (least, most) = [(4, 4), (20, 20), (8, 11), (4, 20), (4, 20)][rng.below(5)]
+  joints = List.filled_by(joint_count, _ => {
+    RotationFormat.with_bits(least + rng.below(most - least + 1))
+  })
+
+  (fewest_bits, most_bits) = [(1, 1), (48, 48), (20, 23), (1, 48)][rng.below(4)]
+  axes = [(-2.0, 2.0), (0.1, 0.3), (-8e307, 8e307)].map(((low, high)) => {
+    Range.with_bits(low, high, fewest_bits + rng.below(most_bits - fewest_bits + 1))
+  })
+
+  Skeleton([axes[0], axes[1], axes[2]], joints)
+}
+
+fn awkward_pose(skeleton: Skeleton, edit rng: random.Rng) -> Pose {
+  var pose = skeleton.rest_pose()
+  for axis, range in skeleton.stage {
+    pose.position[axis] = samples.number(range.low, range.high, range.bits, edit rng)
+  }
+
+  for i, format in skeleton.joints {
+    pose.joints[i] = samples.rotation(format.component_bits, edit rng)
+  }
+
+  pose
+}
+
+// Returns the pose that should be read back.
+fn write_plainly(skeleton: Skeleton, edit writer: BitWriter, pose: Pose) -> Pose {
+  var back = skeleton.rest_pose()
+  for axis, range in skeleton.stage {
+    code = plain.number_code(range.low, range.high, range.bits, pose.position[axis])
+    writer.write(code, range.bits)
+    back.position[axis] = plain.number(range.low, range.high, range.bits, code)
+  }
+
+  for i, format in skeleton.joints {
+    field =
+      plain.rotation_field(format.component_bits, pose.joints[i]) else panic("it's a rotation")
+    writer.write(field, format.bits())
+    back.joints[i] = plain.rotation(format.component_bits, field) else panic("it was just written")
+  }
+
+  back
+}
+
+fn expect_same(a: Pose, b: Pose) {
+  expect a.position.map(x => x.bits()) == b.position.map(x => x.bits())
+  for i, joint in a.joints { expect plain.is_same(joint, b.joints[i]) }
+}
+
+// Each pose follows a field of ones, which moves it about in a word. The last ends the stream.
+test "poses of any size are written and read exactly as they first were" (seed: u32) {
+  var rng = random.new(seed)
+  for joint_count in 0..=max_joints {
+    skeleton = any_skeleton(joint_count, edit rng)
+    gaps = List.filled_by(3, _ => rng.below(65))
+    var writer = BitWriter(), plainly = BitWriter(), expected = List<Pose>()
+    for gap in gaps {
+      pose = awkward_pose(skeleton, edit rng)
+      writer.write_signed(-gap.sign(), gap)
+      plainly.write_signed(-gap.sign(), gap)
+      skeleton.write(edit writer, pose)
+      expected.push(write_plainly(skeleton, edit plainly, pose))
+    }
+
+    bytes = copy plainly.bytes()
+    expect writer.bytes() == bytes
+    var reader = BitReader(bytes), back = skeleton.rest_pose()
+    for i, gap in gaps {
+      expect reader.read_signed(gap) == -gap.sign()
+      skeleton.read(edit reader, edit back)
+      expect_same(back, expected[i])
+    }
+
+    expect reader.bits_left() == 0
+  }
+}
+
+test "any joint that isn't a rotation is refused, and the take goes on unharmed" (seed: u32) {
+  var rng = random.new(seed)
+  skeleton = any_skeleton(1 + rng.below(max_joints), edit rng)
+  pose = awkward_pose(skeleton, edit rng)
+  var writer = BitWriter(), plainly = BitWriter()
+  for i in 0..skeleton.joints.size {
+    var bad = copy pose
+    length = [0.0, 1e-155, 1.4e154, F64.infinity(), F64.nan()][rng.below(5)]
+    bad.joints[i] = Quaternion { x: 0.0, y: length, z: 0.0, w: 0.0 }
+    expect skeleton.write(edit writer, bad) fails :not_a_rotation
+    bad.position[i % 3] = F64.infinity()
+    expect skeleton.write(edit writer, bad) fails :out_of_range
+    writer.write(0, 29)
+    plainly.write(0, 29)
+  }
+
+  skeleton.write(edit writer, pose)
+  _ = write_plainly(skeleton, edit plainly, pose)
+  expect writer.bytes() == plainly.bytes()
+}
+
+test "the first joint that no writer could have made is the one that's reported" (seed: u32) {
+  var rng = random.new(seed)
+  for joint_count in 1..=max_joints {
+    skeleton = any_skeleton(joint_count, edit rng)
+    start = rng.below(65)
+    var writer = BitWriter(), first_bad: Size? = none, back = skeleton.rest_pose()
+    var expected = skeleton.rest_pose()
+    writer.write(0, start)
+    for axis, range in skeleton.stage {
+      range.write(edit writer, range.low)
+      expected.position[axis] = range.low
+    }
+
+    for i, format in skeleton.joints {
+      bits = format.component_bits
+      field = if rng.below(joint_count) < 5 {
+        samples.rotation_field(bits, edit rng)
+      } else {
+        plain.rotation_field(bits, samples.rotation(bits, edit rng)) else panic("it's a rotation")
+      }
+
+      match plain.rotation(bits, field) {
+        some(joint) => expected.joints[i] = joint
+        none => first_bad = first_bad else writer.bit_count
+      }
+
+      writer.write(field, format.bits())
+    }
+
+    var reader = BitReader(writer.bytes())
+    _ = reader.read(start)
+    if first_bad is some(position) {
+      expect skeleton.read(edit reader, edit back) fails :impossible_value(position)
+      expect reader.position == start
+    } else {
+      skeleton.read(edit reader, edit back)
+      expect_same(back, expected)
+    }
   }
 }
