@@ -4,11 +4,20 @@
 // bit, the end mark, and then zeros up to a whole byte. Without the mark, a reader couldn't tell
 // those zeros from data.
 
-const word_bits = 64
+internal const word_bits = 64
 const word_bytes = 8
 
 // The buffer is lengthened by this many spare bytes, so that few writes have to do it.
 const growth_bytes = 4096
+
+// A row is the words that fill the widest vector. Its last is kept empty, so that its bits still
+// fit when they're moved to follow those in the accumulator.
+internal const row_words = 8
+internal const max_row_bits = (row_words - 1) * word_bits
+const row_bytes = row_words * word_bytes
+
+internal type Row = [u64; row_words]
+internal type RowBits = Int where 0 <= it <= max_row_bits
 
 pub type Width = Int where 0 <= it <= word_bits
 
@@ -25,12 +34,12 @@ pub WriteError is Shown {
 }
 
 // Bits gather in the accumulator, and move to the buffer when they fill a word. The buffer always
-// has room for the word that's being gathered.
+// has room for a row, starting with the word that's being gathered.
 pub type BitWriter { buffer: List<u8>, accumulator: u64, pub readonly bit_count: Size }
-  where word_offset(bit_count) + word_bytes <= buffer.size
+  where word_offset(bit_count) + row_bytes <= buffer.size
 
 pub fn BitWriter.new() -> BitWriter {
-  BitWriter { buffer: List.filled(word_bytes, u8(0)), accumulator: 0, bit_count: 0 }
+  BitWriter { buffer: List.filled(row_bytes, u8(0)), accumulator: 0, bit_count: 0 }
 }
 
 // Makes room for this many more bits, so that writing them allocates nothing. Without it, the
@@ -39,7 +48,7 @@ pub inline fn BitWriter.reserve(edit self, bits: Size) {
   claim @has_room(bits) and @bit_count == old @bit_count
   claim if (old self).has_room(bits) { identical(self, old self) }
 
-  needed = word_offset(@bit_count + bits) + word_bytes
+  needed = word_offset(@bit_count + bits) + row_bytes
   if needed > @buffer.size { @buffer.grow_to(needed + growth_bytes, 0) }
 }
 
@@ -75,7 +84,7 @@ pub fn BitWriter.clear(edit self) {
 }
 
 internal spec fn BitWriter.has_room(self, bits: Int) -> Bool {
-  (@bit_count + bits) / word_bits * word_bytes + word_bytes <= @buffer.size
+  (@bit_count + bits) / word_bits * word_bytes + row_bytes <= @buffer.size
 }
 
 // Writes a field that's known to fit its width, into room that has been reserved.
@@ -90,6 +99,27 @@ internal inline fn BitWriter.put(edit self, value: u64, width: Width) {
   }
 
   @bit_count += width
+}
+
+// Does what `put` would with each word in turn. The row has only zeros after its bits.
+internal inline fn BitWriter.put_row(edit self, words: Row, bits: RowBits) {
+  used = @bit_count % word_bits
+  var carried = [u64(0); row_words], gathered = [u64(0); row_words], full = [u64(0); row_words]
+  for k in 0..row_words { carried[k] = (words[k] >> 1) >> (word_bits - 1 - used) }
+  for k in 0..row_words {
+    gathered[k] = if k == 0 { @accumulator } else { carried[(k + row_words - 1) % row_words] }
+  }
+
+  for k in 0..row_words { full[k] = gathered[k] | (words[k] <<% used) }
+  edit room = @buffer[word_offset(@bit_count)..][..row_bytes]
+  for k in 0..row_words { room.store_le64(k * word_bytes, full[k]) }
+
+  // Turning the row keeps it in its register. Reading full[last] would wait for memory.
+  last = (used + bits) >> 6
+  var turned = [u64(0); row_words]
+  for k in 0..row_words { turned[k] = full[(last + k) & (row_words - 1)] }
+  @accumulator = turned[0]
+  @bit_count += bits
 }
 
 // A case's number is the position of the read that was refused.
@@ -171,7 +201,7 @@ inline fn load_word(bytes: [u8], offset: Size) -> u64 {
 }
 
 // Returns the offset in bytes of the word that holds a bit.
-fn word_offset(bit: Int) -> Int { bit / word_bits * word_bytes }
+fn word_offset(bit: Int) -> Int { (bit >> 6) * word_bytes }
 
 // Returns the largest value of a width.
 fn low_bits(width: Width) -> u64 {

@@ -13,7 +13,7 @@
 import ./bits { BitReader, BitWriter, ReadError, Width, WriteError }
 import ./quaternion { Quaternion }
 
-const index_bits = 2
+internal const index_bits = 2
 const root_two = 2.0.sqrt()
 
 // With fewer bits, three rounded components could leave nothing for the fourth. With more, a
@@ -85,7 +85,7 @@ pub fn RotationFormat.read(self, edit reader: BitReader) -> Quaternion fails Rea
 internal inline fn RotationFormat.encode(self, rotation: Quaternion) -> u64 {
   components = [rotation.x, rotation.y, rotation.z, rotation.w]
   largest = find_largest(components)
-  scale = (F64(@zero_code()) * root_two / rotation.length()).copysign(components[largest])
+  scale = (@steps_in_one() / rotation.length()).copysign(components[largest])
   var field = u64(largest)
   for i in 0..3 {
     steps = components[(largest + 1 + i) % 4] * scale
@@ -120,9 +120,11 @@ internal inline fn RotationFormat.decode(self, field: u64) -> Quaternion? {
 }
 
 // The code for 0, which is also the number of steps from there to either limit.
-fn RotationFormat.zero_code(self) -> Int { (1 << (@component_bits - 1)) - 1 }
+internal fn RotationFormat.zero_code(self) -> Int { (1 << (@component_bits - 1)) - 1 }
 
-fn RotationFormat.step(self) -> F64 { 1.0 / (F64(@zero_code()) * root_two) }
+internal fn RotationFormat.steps_in_one(self) -> F64 { F64(@zero_code()) * root_two }
+
+fn RotationFormat.step(self) -> F64 { 1.0 / @steps_in_one() }
 
 // This has no branches, since a tumbling joint would make them hard to predict.
 inline fn find_largest(components: [F64; 4]) -> Int {

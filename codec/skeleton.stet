@@ -1,10 +1,12 @@
 // Stores a puppet's pose as the x, y and z of its root, and then each joint's rotation. Every pose
 // of a skeleton takes the same number of bits.
 
-import ./bits { BitReader, BitWriter, ReadError, WriteError }
+import hint
+import ./bits { BitReader, BitWriter, ReadError, RowBits, WriteError, row_words }
 import ./quaternion { Quaternion }
 import ./range { Range }
 import ./rotation { RotationFormat }
+import ./row_encoder { RowEncoder, encoders_for }
 
 pub data Pose { position: [F64; 3], joints: List<Quaternion> }
 
@@ -12,13 +14,14 @@ pub type Skeleton {
   pub readonly stage: [Range; 3],
   pub readonly joints: List<RotationFormat>,
   pub readonly pose_bits: Size,
+  encoders: List<RowEncoder>,
 }
   claim @pose_bits == @stage.sum(range => range.bits) + bits_of(@joints)
 
 // The stage has the ranges of the root's x, y and z. Each joint has a precision of its own.
 pub fn Skeleton.new(stage: [Range; 3], joints: [RotationFormat]) -> Skeleton {
   pose_bits = stage.sum(range => range.bits) + joints.sum(format => format.bits())
-  Skeleton { stage, joints, pose_bits }
+  Skeleton { stage, joints, pose_bits, encoders: encoders_for(joints) }
 }
 
 // Returns a pose with no joint turned, and the root in the middle of the stage. Make one, and reuse
@@ -30,17 +33,33 @@ pub fn Skeleton.rest_pose(self) -> Pose {
 }
 
 // Writes the whole pose or none of it, since part of one would put every later pose out of step.
-pub fn Skeleton.write(self, edit writer: BitWriter, pose: Pose) fails WriteError {
+pub simd fn Skeleton.write(self, edit writer: BitWriter, pose: Pose) fails WriteError {
   require pose.joints.size == @joints.size
 
-  claim fails == not (@is_on_stage(pose) and pose.joints.all(joint => joint.is_rotation()))
-  claim if fails { identical(writer, old writer) }
-  claim if succeeds { writer.bit_count == old writer.bit_count + @pose_bits }
+  tested claim fails == not (@is_on_stage(pose) and pose.joints.all(joint => joint.is_rotation()))
+  tested claim if fails { identical(writer, old writer) }
+  tested claim if succeeds { writer.bit_count == old writer.bit_count + @pose_bits }
 
   if not @is_on_stage(pose) { fail :out_of_range }
-  if not pose.joints.all(joint => joint.is_rotation()) { fail :not_a_rotation }
+
+  // Encoding the first row checks its joints, and most puppets have no others.
+  var first_row = [u64(0); row_words], first_bits: RowBits = 0, checked: Size = 0
+  if @encoders.first() is some(encoder) {
+    first_row = encoder.encode(@joints, pose.joints) else fail :not_a_rotation
+    (first_bits, checked) = (encoder.bits(), encoder.end)
+  }
+
+  has_more = checked < @joints.size
+  if has_more and not are_rotations(pose.joints[checked..]) { fail :not_a_rotation }
   writer.reserve(@pose_bits)
-  @put(edit writer, pose)
+  for axis, range in @stage { writer.put(range.encode(pose.position[axis]), range.bits) }
+  writer.put_row(first_row, first_bits)
+  if has_more { @put_other_joints(edit writer, pose.joints) }
+}
+
+simd fn are_rotations(joints: [Quaternion]) -> Bool {
+  hint.no_inline()
+  joints.all(joint => joint.is_rotation())
 }
 
 fn Skeleton.is_on_stage(self, pose: Pose) -> Bool {
@@ -50,23 +69,21 @@ fn Skeleton.is_on_stage(self, pose: Pose) -> Bool {
   @stage[0].has(x) and @stage[1].has(y) and @stage[2].has(z)
 }
 
-// Writes a pose that has been checked, into room that has been reserved.
-fn Skeleton.put(self, edit writer: BitWriter, pose: Pose) {
-  require pose.joints.size == @joints.size
+// Writes the joints after the first row, which have been checked, into room that has been reserved.
+simd fn Skeleton.put_other_joints(self, edit writer: BitWriter, joints: [Quaternion]) {
+  require joints.size == @joints.size
 
   claim never allocates
-  claim writer.bit_count == old writer.bit_count + @pose_bits
 
-  for axis, range in @stage {
-    invariant writer.bit_count == old writer.bit_count + @stage[..axis].sum(each => each.bits)
-
-    writer.put(range.encode(pose.position[axis]), range.bits)
+  hint.no_inline()
+  if @encoders.is_empty() {
+    for i, format in @joints { writer.put(format.encode(joints[i]), format.bits()) }
+    return
   }
 
-  for i, format in @joints {
-    invariant writer.bit_count + bits_of(@joints[i..]) == old writer.bit_count + @pose_bits
-
-    writer.put(format.encode(pose.joints[i]), format.bits())
+  for encoder in @encoders[1..] {
+    row = encoder.encode(@joints, joints) else panic("the joints have been checked")
+    writer.put_row(row, encoder.bits())
   }
 }
 
