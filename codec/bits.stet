@@ -193,6 +193,29 @@ internal inline fn BitReader.pull(edit self, width: Width) -> u64 {
   value & low_bits(width)
 }
 
+// Returns the row that starts this many bits ahead, or none if the bytes end first. It may go on
+// past the end mark.
+internal inline fn BitReader.peek_row(self, ahead: Size) -> Row? {
+  start = @position + ahead
+  (first_byte, shift) = (start >> 3, start & 7)
+  if first_byte >= @bytes.size - row_bytes { return none }
+  window = @bytes[first_byte..][..row_bytes + 1]
+  var low = [u64(0); row_words], high = [u64(0); row_words], words = [u64(0); row_words]
+  for k in 0..row_words { low[k] = window.load_le64(k * word_bytes) }
+  for k in 0..row_words { high[k] = window.load_le64(k * word_bytes + 1) }
+  for k in 0..row_words { words[k] = (low[k] >> shift) | (high[k] <<% (8 - shift)) }
+  words
+}
+
+// Passes over bits that are known to be there.
+internal inline fn BitReader.skip(edit self, bits: Size) {
+  require bits <= @bits_left()
+
+  @position += bits
+  used = @position % word_bits
+  @accumulator = if used == 0 { 0 } else { load_word(@bytes, word_offset(@position)) >> used }
+}
+
 // A stream's last word may be short.
 inline fn load_word(bytes: [u8], offset: Size) -> u64 {
   require offset <= bytes.size

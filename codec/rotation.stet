@@ -104,7 +104,7 @@ internal inline fn RotationFormat.decode(self, field: u64) -> Quaternion? {
   mask = (u64(1) << @component_bits) - 1
 
   // Squares are counted in steps, where they're exact.
-  whole = 2 * @zero_code() * @zero_code()
+  whole = @whole()
   var missing = whole, components = [0.0; 4]
   for i in 0..3 {
     code = (field >> (index_bits + i * @component_bits)) & mask
@@ -122,9 +122,12 @@ internal inline fn RotationFormat.decode(self, field: u64) -> Quaternion? {
 // The code for 0, which is also the number of steps from there to either limit.
 internal fn RotationFormat.zero_code(self) -> Int { (1 << (@component_bits - 1)) - 1 }
 
+// The square of a length of 1, counted in steps.
+internal fn RotationFormat.whole(self) -> Int { 2 * @zero_code() * @zero_code() }
+
 internal fn RotationFormat.steps_in_one(self) -> F64 { F64(@zero_code()) * root_two }
 
-fn RotationFormat.step(self) -> F64 { 1.0 / @steps_in_one() }
+internal fn RotationFormat.step(self) -> F64 { 1.0 / @steps_in_one() }
 
 // This has no branches, since a tumbling joint would make them hard to predict.
 inline fn find_largest(components: [F64; 4]) -> Int {

@@ -5,12 +5,10 @@
 
 import hint
 import ./bits { Row, RowBits }
-import ./packing { Lane, Packing, lanes }
+import ./groups { group_size, group_start, joint_in }
+import ./packing { Packing, lanes }
 import ./quaternion { Quaternion }
 import ./rotation { RotationFormat, index_bits }
-
-// Joints are loaded four at a time, so a skeleton with fewer has no rows.
-const group_size = 4
 
 // An estimate is a code in fixed point, held in the low bits of an F32 between 2^23 and 2^24.
 const estimate_bits = 23
@@ -199,13 +197,4 @@ inline fn fixed_point(estimate: F32) -> u32 { greater(1.0, estimate).bits() & es
 // This is one instruction, unlike `max`, since it gives a if either is NaN.
 inline fn greater(a: F32, b: F32) -> F32 {
   if b > a { b } else { a }
-}
-
-// A group that would run past the last joint ends there instead.
-inline fn group_start(group: Int, first: Size, joint_count: Size) -> Int {
-  min(first + group * group_size, joint_count - group_size)
-}
-
-inline fn joint_in(lane: Lane, first: Size, joint_count: Size) -> Int {
-  group_start(lane / group_size, first, joint_count) + lane % group_size
 }

@@ -6,6 +6,7 @@ import ./bits { BitReader, BitWriter, ReadError, RowBits, WriteError, row_words 
 import ./quaternion { Quaternion }
 import ./range { Range }
 import ./rotation { RotationFormat }
+import ./row_decoder { RowDecoder, decoders_for }
 import ./row_encoder { RowEncoder, encoders_for }
 
 pub data Pose { position: [F64; 3], joints: List<Quaternion> }
@@ -15,13 +16,16 @@ pub type Skeleton {
   pub readonly joints: List<RotationFormat>,
   pub readonly pose_bits: Size,
   encoders: List<RowEncoder>,
+  decoders: List<RowDecoder>,
 }
   claim @pose_bits == @stage.sum(range => range.bits) + bits_of(@joints)
 
 // The stage has the ranges of the root's x, y and z. Each joint has a precision of its own.
 pub fn Skeleton.new(stage: [Range; 3], joints: [RotationFormat]) -> Skeleton {
-  pose_bits = stage.sum(range => range.bits) + joints.sum(format => format.bits())
-  Skeleton { stage, joints, pose_bits, encoders: encoders_for(joints) }
+  root_bits = stage.sum(range => range.bits)
+  pose_bits = root_bits + joints.sum(format => format.bits())
+  (encoders, decoders) = (encoders_for(joints), decoders_for(joints, root_bits))
+  Skeleton { stage, joints, pose_bits, encoders, decoders }
 }
 
 // Returns a pose with no joint turned, and the root in the middle of the stage. Make one, and reuse
@@ -89,16 +93,36 @@ simd fn Skeleton.put_other_joints(self, edit writer: BitWriter, joints: [Quatern
 
 // Overwrites the pose with the next one. A failure leaves the reader where it was. It leaves the
 // pose alone too, unless it's impossible_value, which can come when part of the pose has been read.
-pub fn Skeleton.read(self, edit reader: BitReader, edit pose: Pose) fails ReadError {
+pub simd fn Skeleton.read(self, edit reader: BitReader, edit pose: Pose) fails ReadError {
   require pose.joints.size == @joints.size
 
   claim never panics
   claim never allocates
-  claim if @pose_bits > (old reader).bits_left() { fails }
-  claim if fails { identical(reader, old reader) }
-  claim if succeeds { reader.position == old reader.position + @pose_bits }
+  tested claim if @pose_bits > (old reader).bits_left() { fails }
+  tested claim if fails { identical(reader, old reader) }
+  tested claim if succeeds { reader.position == old reader.position + @pose_bits }
 
   if @pose_bits > reader.bits_left() { fail :past_end(reader.position) }
+  if not @read_rows(reader, edit pose.joints) { return @read_singly(edit reader, edit pose) }
+  var ahead = copy reader
+  for axis, range in @stage { pose.position[axis] = range.decode(ahead.pull(range.bits)) }
+  reader.skip(@pose_bits)
+}
+
+inline fn Skeleton.read_rows(self, reader: BitReader, edit joints: [Quaternion]) -> Bool {
+  for decoder in @decoders {
+    if not decoder.decode(reader, edit joints) { return false }
+  }
+
+  not @decoders.is_empty()
+}
+
+// Reads what the rows can't: a pose with few joints, at the end of the bytes, or with an impossible
+// rotation.
+fn Skeleton.read_singly(self, edit reader: BitReader, edit pose: Pose) fails ReadError {
+  require pose.joints.size == @joints.size, @pose_bits <= reader.bits_left()
+
+  hint.no_inline()
   var ahead = copy reader
   for axis, range in @stage {
     invariant ahead.position == reader.position + @stage[..axis].sum(each => each.bits)

@@ -1,0 +1,28 @@
+import random
+import ./bits { BitWriter }
+import ./plain
+import ./samples
+
+// Refusing every row would give the right poses too, but slowly.
+test "a row is decoded exactly, unless a field in it is impossible" (seed: u32) {
+  var rng = random.new(seed)
+  for offset in 0..16 {
+    (least, most) = [(4, 4), (20, 20), (4, 20)][rng.below(3)]
+    bits = List.filled_by(group_size + rng.below(5), _ => least + rng.below(most - least + 1))
+    formats = bits.map(each_bits => RotationFormat.with_bits(each_bits))
+    fields = bits.map(each_bits => samples.rotation_field(each_bits, edit rng))
+    var writer = BitWriter()
+    writer.write(0, offset)
+    for i, format in formats { writer.write(fields[i], format.bits()) }
+    for _ in 0..row_words { writer.write(u64.max_value(), 64) }
+
+    expected = List.filled_by(bits.size, i => plain.rotation(bits[i], fields[i]))
+    var joints = List.filled(bits.size, Quaternion.identity())
+    is_decoded = decoders_for(formats, offset)[0].decode(BitReader(writer.bytes()), edit joints)
+    expect is_decoded == expected.all(rotation => rotation is not none)
+    for i, joint in joints {
+      kept = if is_decoded { expected[i] } else { none }
+      expect plain.is_same(joint, kept else Quaternion.identity())
+    }
+  }
+}
