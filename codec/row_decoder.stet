@@ -31,6 +31,8 @@ pub type RowDecoder {
   max_steps: Floats = [0.0; lanes],
   step: Floats = [0.0; lanes],
   whole: Floats = [0.0; lanes],
+  inverse_high: Floats = [0.0; lanes],
+  inverse_low: Floats = [0.0; lanes],
 
   // The row's first joint, and how many bits into a pose its first lane's field is.
   first: Size,
@@ -65,6 +67,7 @@ fn RowDecoder.new(formats: [RotationFormat], offsets: [Size], first: Size) -> Ro
     row.max_steps[lane] = F64(format.zero_code())
     row.step[lane] = format.step()
     row.whole[lane] = F64(format.whole())
+    (row.inverse_high[lane], row.inverse_low[lane]) = inverse_of(row.whole[lane])
   }
 
   row
@@ -101,7 +104,7 @@ inline fn RowDecoder.rebuild(self, fields: [u64; lanes]) -> Components? {
     missing = (@whole[k] - a * a) - (b * b + c * c)
     is_impossible = is_impossible | (missing < 0.0) | (greater(greater(a, b), c) > @max_steps[k])
 
-    largest = (missing / @whole[k]).sqrt()
+    largest = quotient(missing, @inverse_high[k], @inverse_low[k]).sqrt()
     (first, second, third) = (a * @step[k], b * @step[k], c * @step[k])
 
     // Turn the four round by one place and then by two, to put the largest at its index.
@@ -129,6 +132,19 @@ inline fn RowDecoder.store(self, components: Components, edit joints: [Quaternio
       four[k] = Quaternion { x: flat[at], y: flat[at + 1], z: flat[at + 2], w: flat[at + 3] }
     }
   }
+}
+
+// Returns two numbers that add up to 1 / divisor, to about 106 bits.
+fn inverse_of(divisor: F64) -> (F64, F64) {
+  high = 1.0 / divisor
+  (high, (-divisor).mul_add(high, 1.0) / divisor)
+}
+
+// Gives just what dividing would, for integers under 2^40, and leaves the processor's one divider
+// to the square root. The sum is within 2^-103 of the true quotient, relative to its size, and a
+// quotient of such integers is never within 2^-94 of halfway between two F64s.
+inline fn quotient(dividend: F64, inverse_high: F64, inverse_low: F64) -> F64 {
+  dividend.mul_add(inverse_high, dividend * inverse_low)
 }
 
 inline fn biased(code: u64) -> F64 { F64.from_bits(two_to_52.bits() | code) }

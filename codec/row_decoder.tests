@@ -26,3 +26,14 @@ test "a row is decoded exactly, unless a field in it is impossible" (seed: u32) 
     }
   }
 }
+
+test "multiplying by the inverse gives just what dividing would" (seed: u32) {
+  var rng = random.new(seed)
+  for bits in 4..=20 {
+    whole = RotationFormat.with_bits(bits).whole()
+    (high, low) = inverse_of(F64(whole))
+    for missing in [0, 1, whole / 2, whole] + List.filled_by(200, _ => rng.below(whole)) {
+      expect quotient(F64(missing), high, low).bits() == (F64(missing) / F64(whole)).bits()
+    }
+  }
+}
