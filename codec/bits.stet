@@ -4,6 +4,9 @@
 // bit, the end mark, and then zeros up to a whole byte. Without the mark, a reader couldn't tell
 // those zeros from data.
 
+import arrays
+import hint
+
 internal const word_bits = 64
 const word_bytes = 8
 
@@ -49,7 +52,17 @@ pub inline fn BitWriter.reserve(edit self, bits: Size) {
   claim if (old self).has_room(bits) { identical(self, old self) }
 
   needed = word_offset(@bit_count + bits) + row_bytes
-  if needed > @buffer.size { @buffer.grow_to(needed + growth_bytes, 0) }
+  if needed > @buffer.size {
+    hint.cold_path()
+    grow(edit @buffer, needed)
+  }
+}
+
+fn grow(edit buffer: List<u8>, needed: Int) {
+  claim buffer.size >= needed and buffer.size >= old buffer.size
+
+  hint.no_inline()
+  buffer.grow_to(needed + growth_bytes, 0)
 }
 
 pub inline fn BitWriter.write(edit self, value: u64, width: Width) fails WriteError {
@@ -57,8 +70,7 @@ pub inline fn BitWriter.write(edit self, value: u64, width: Width) fails WriteEr
   claim if fails { identical(self, old self) } else { @bit_count == old @bit_count + width }
 
   if value > low_bits(width) { fail :too_wide(width) }
-  @reserve(width)
-  @put(value, width)
+  @append(value, width)
 }
 
 // Writes in two's complement, so 8 bits hold -128 to 127.
@@ -67,7 +79,7 @@ pub inline fn BitWriter.write_signed(edit self, value: Int, width: Width) fails 
 
   field = u64.wrap(value) & low_bits(width)
   if sign_extended(field, width) != value { fail :too_wide(width) }
-  @write(field, width)
+  @append(field, width)
 }
 
 // Returns the stream so far. Writing can go on afterward, so a take can be saved as it's recorded.
@@ -87,21 +99,24 @@ internal spec fn BitWriter.has_room(self, bits: Int) -> Bool {
   (@bit_count + bits) / word_bits * word_bytes + row_bytes <= @buffer.size
 }
 
-// Writes a field that's known to fit its width, into room that has been reserved.
-internal inline fn BitWriter.put(edit self, value: u64, width: Width) {
-  used = @bit_count % word_bits
-  @accumulator |= value <<% used
+// Writes a field that's known to fit its width. Only one that fills a word can need more room.
+internal inline fn BitWriter.append(edit self, value: u64, width: Width) {
+  used = @bit_count & (word_bits - 1)
+  var gathered = @accumulator | (value <<% used)
   if used + width >= word_bits {
-    @buffer.store_le64(word_offset(@bit_count), @accumulator)
+    @reserve(width)
+    @buffer.store_le64(word_offset(@bit_count), gathered)
 
     // This takes two shifts, since one can't move all 64 bits.
-    @accumulator = (value >> 1) >> (word_bits - 1 - used)
+    gathered = (value >> 1) >> (word_bits - 1 - used)
   }
 
+  @accumulator = gathered
   @bit_count += width
 }
 
-// Does what `put` would with each word in turn. The row has only zeros after its bits.
+// Does what `append` would with each word in turn, into room that has been reserved. The row has
+// only zeros after its bits.
 internal inline fn BitWriter.put_row(edit self, words: Row, bits: RowBits) {
   used = @bit_count % word_bits
   var carried = [u64(0); row_words], gathered = [u64(0); row_words], full = [u64(0); row_words]
@@ -135,14 +150,22 @@ pub ReadError is Shown {
   }
 }
 
-// The accumulator has the bits from the position up to the next multiple of 64. The reader borrows
-// its bytes, so it's cheap to copy one as a bookmark.
+// A word that's loaded from any byte has at least this many bits after any bit of that byte.
+const max_held = word_bits - 7
+
+// The accumulator has the bits from the position up to held_end, which is never past the stream's
+// end, so one test tells that a field is both there and loaded. The reader borrows its bytes, so
+// it's cheap to copy one as a bookmark.
 pub type BitReader {
   bytes: [u8],
   accumulator: u64,
+  held_end: Size,
   pub readonly position: Size,
   pub readonly bit_count: Size,
-} where position <= bit_count and bit_count / 8 < bytes.size
+}
+  where position <= held_end <= bit_count
+    and held_end - position <= max_held
+    and bit_count / 8 < bytes.size
 
 // The end mark is the last 1 bit, so zeros after it, as in a file that was padded, do no harm.
 pub fn BitReader.new(bytes: [u8]) -> BitReader fails ReadError {
@@ -150,7 +173,7 @@ pub fn BitReader.new(bytes: [u8]) -> BitReader fails ReadError {
 
   last = bytes.find_last_where(byte => byte != 0) else fail :no_end_mark
   bit_count = last * 8 + u64(bytes[last]).bit_width() - 1
-  BitReader { bytes, accumulator: 0, position: 0, bit_count }
+  BitReader { bytes, accumulator: 0, held_end: 0, position: 0, bit_count }
 }
 
 pub fn BitReader.bits_left(self) -> Size { @bit_count - @position }
@@ -162,8 +185,25 @@ pub inline fn BitReader.read(edit self, width: Width) -> u64 fails ReadError {
   claim if fails { identical(self, old self) } else { @position == old @position + width }
   claim @bit_count == old @bit_count
 
-  if width > @bits_left() { fail :past_end(@position) }
-  @pull(width)
+  end = @position + width
+  var value = @accumulator
+  if end <= @held_end {
+    @accumulator >>= width
+  } else {
+    if end > @bit_count { fail :past_end(@position) }
+    (first_byte, shift) = (@position >> 3, @position & 7)
+    value = load_word(@bytes, first_byte) >> shift
+    if width <= max_held {
+      @accumulator = value >> width
+      @held_end = min(@position + max_held, @bit_count)
+    } else {
+      value |= load_word(@bytes, first_byte + 1) <<% (8 - shift)
+      @held_end = end
+    }
+  }
+
+  @position = end
+  value & low_bits(width)
 }
 
 pub inline fn BitReader.read_signed(edit self, width: Width) -> Int fails ReadError {
@@ -173,24 +213,6 @@ pub inline fn BitReader.read_signed(edit self, width: Width) -> Int fails ReadEr
   claim if fails { identical(self, old self) } else { @position == old @position + width }
 
   sign_extended(@read(width), width)
-}
-
-// Reads a field that's known to be there.
-internal inline fn BitReader.pull(edit self, width: Width) -> u64 {
-  require width <= @bits_left()
-
-  held = -@position & (word_bits - 1)
-  var value = @accumulator
-  if width <= held {
-    @accumulator >>= width
-  } else {
-    word = load_word(@bytes, word_offset(@position + held))
-    value |= word <<% held
-    @accumulator = (word >> 1) >> (width - held - 1)
-  }
-
-  @position += width
-  value & low_bits(width)
 }
 
 // Returns the row that starts this many bits ahead, or none if the bytes end first. It may go on
@@ -212,24 +234,29 @@ internal inline fn BitReader.skip(edit self, bits: Size) {
   require bits <= @bits_left()
 
   @position += bits
-  used = @position % word_bits
-  @accumulator = if used == 0 { 0 } else { load_word(@bytes, word_offset(@position)) >> used }
+  @held_end = @position
 }
 
 // A stream's last word may be short.
 inline fn load_word(bytes: [u8], offset: Size) -> u64 {
   require offset <= bytes.size
 
-  bytes.le64(offset) else bytes[offset..].load_le64_padded()
+  if offset <= bytes.size - word_bytes { return bytes.load_le64(offset) }
+  hint.cold_path()
+  bytes[offset..].load_le64_padded()
 }
 
 // Returns the offset in bytes of the word that holds a bit.
 fn word_offset(bit: Int) -> Int { (bit >> 6) * word_bytes }
 
 // Returns the largest value of a width.
-fn low_bits(width: Width) -> u64 {
-  if width == word_bits { u64.max_value() } else { (u64(1) << width) - 1 }
-}
+inline fn low_bits(width: Width) -> u64 { masks[width] }
+
+const masks: [u64; word_bits + 1] = arrays.filled_by(width => if width == word_bits {
+  u64.max_value()
+} else {
+  (u64(1) << width) - 1
+})
 
 fn sign_extended(field: u64, width: Width) -> Int {
   if width == 0 { return 0 }

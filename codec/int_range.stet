@@ -18,7 +18,7 @@ pub fn IntRange.write(self, edit writer: BitWriter, value: Int) fails WriteError
   claim if fails { identical(writer, old writer) }
 
   if not (@low <= value <= @high) { fail :out_of_range }
-  writer.write(distance(@low, value), @bits)
+  writer.append(distance(@low, value), @bits)
 }
 
 pub fn IntRange.read(self, edit reader: BitReader) -> Int fails ReadError {

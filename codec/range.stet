@@ -8,6 +8,8 @@ const max_bits = 48
 
 pub type RangeBits = Int where 1 <= it <= max_bits
 
+type Code = Int where 0 <= it < 1 << max_bits
+
 pub type RangeError = bad_limits | too_precise
 
 pub RangeError is Shown {
@@ -24,6 +26,7 @@ pub type Range {
   pub readonly high: F64,
   pub readonly bits: RangeBits,
   step: F64,
+  last_code: Code,
 }
 
 // Returns the range with the fewest bits that keeps numbers within max_error. Both limits are
@@ -39,11 +42,12 @@ pub fn Range.new(low: F64, high: F64, max_error: F64) -> Range fails RangeError 
 
 pub fn Range.with_bits(low: F64, high: F64, bits: RangeBits) -> Range fails RangeError {
   if not (low < high and (high - low).is_finite()) { fail :bad_limits }
-  step = (high - low) / F64(last_code(bits))
+  last_code = (1 << bits) - 1
+  step = (high - low) / F64(last_code)
 
   // A smaller step would itself be rounded by more than max_error allows for.
   if step < F64.smallest_normal() { fail :too_precise }
-  Range { low, high, bits, step }
+  Range { low, high, bits, step, last_code }
 }
 
 // The most by which a number can differ from what's read back. That's half a step, and a little
@@ -59,7 +63,7 @@ pub fn Range.write(self, edit writer: BitWriter, value: F64) fails WriteError {
   claim if fails { identical(writer, old writer) }
 
   if not @has(value) { fail :out_of_range }
-  writer.write(@encode(value), @bits)
+  writer.append(@encode(value), @bits)
 }
 
 pub fn Range.read(self, edit reader: BitReader) -> F64 fails ReadError {
@@ -73,13 +77,13 @@ pub fn Range.read(self, edit reader: BitReader) -> F64 fails ReadError {
 
 // The value has to be in the range.
 internal inline fn Range.encode(self, value: F64) -> u64 {
-  nearest = ((value - @low) / @step + 0.5).to_int(0, last_code(@bits))
-  u64(nearest else panic("a number in the range has a code"))
+  nearest = ((value - @low) / @step + 0.5).to_int() else panic("a number in the range is finite")
+  if not (0 <= nearest <= @last_code) { panic("a number in the range has a code") }
+  u64(nearest)
 }
 
 // The last code is a case of its own, since rounding could otherwise carry it past the limit.
 internal inline fn Range.decode(self, code: u64) -> F64 {
-  if code == last_code(@bits) { @high } else { @low + F64(code) * @step }
+  steps = Int(code)
+  if steps == @last_code { @high } else { @low + F64(steps) * @step }
 }
-
-fn last_code(bits: RangeBits) -> Int { (1 << bits) - 1 }

@@ -65,7 +65,7 @@ pub fn RotationFormat.write(self, edit writer: BitWriter, rotation: Quaternion) 
   claim if fails { identical(writer, old writer) }
 
   if not rotation.is_rotation() { fail :not_a_rotation }
-  writer.write(@encode(rotation), @bits())
+  writer.append(@encode(rotation), @bits())
 }
 
 // The result has a length of 1, and may have the opposite sign to the quaternion that was written.

@@ -56,7 +56,7 @@ pub simd fn Skeleton.write(self, edit writer: BitWriter, pose: Pose) fails Write
   has_more = checked < @joints.size
   if has_more and not are_rotations(pose.joints[checked..]) { fail :not_a_rotation }
   writer.reserve(@pose_bits)
-  for axis, range in @stage { writer.put(range.encode(pose.position[axis]), range.bits) }
+  for axis, range in @stage { writer.append(range.encode(pose.position[axis]), range.bits) }
   writer.put_row(first_row, first_bits)
   if has_more { @put_other_joints(edit writer, pose.joints) }
 }
@@ -81,7 +81,7 @@ simd fn Skeleton.put_other_joints(self, edit writer: BitWriter, joints: [Quatern
 
   hint.no_inline()
   if @encoders.is_empty() {
-    for i, format in @joints { writer.put(format.encode(joints[i]), format.bits()) }
+    for i, format in @joints { writer.append(format.encode(joints[i]), format.bits()) }
     return
   }
 
@@ -105,7 +105,7 @@ pub simd fn Skeleton.read(self, edit reader: BitReader, edit pose: Pose) fails R
   if @pose_bits > reader.bits_left() { fail :past_end(reader.position) }
   if not @read_rows(reader, edit pose.joints) { return @read_singly(edit reader, edit pose) }
   var ahead = copy reader
-  for axis, range in @stage { pose.position[axis] = range.decode(ahead.pull(range.bits)) }
+  for axis, range in @stage { pose.position[axis] = range.decode(ahead.read(range.bits)) }
   reader.skip(@pose_bits)
 }
 
@@ -127,13 +127,13 @@ fn Skeleton.read_singly(self, edit reader: BitReader, edit pose: Pose) fails Rea
   for axis, range in @stage {
     invariant ahead.position == reader.position + @stage[..axis].sum(each => each.bits)
 
-    pose.position[axis] = range.decode(ahead.pull(range.bits))
+    pose.position[axis] = range.decode(ahead.read(range.bits))
   }
 
   for i, format in @joints {
     invariant ahead.position + bits_of(@joints[i..]) == reader.position + @pose_bits
 
-    pose.joints[i] = format.decode(ahead.pull(format.bits()))
+    pose.joints[i] = format.decode(ahead.read(format.bits()))
       else fail :impossible_value(ahead.position - format.bits())
   }
 
