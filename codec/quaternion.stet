@@ -23,7 +23,7 @@ pub fn Quaternion.angle_to(self, other: Quaternion) -> F64 {
 
 internal fn Quaternion.length(self) -> F64 { @length_squared().sqrt() }
 
-fn Quaternion.length_squared(self) -> F64 { (@x * @x + @y * @y) + (@z * @z + @w * @w) }
+internal fn Quaternion.length_squared(self) -> F64 { (@x * @x + @y * @y) + (@z * @z + @w * @w) }
 
 fn Quaternion.unit(self) -> Quaternion {
   length = @length()

@@ -10,6 +10,8 @@
 // None of the three can be beyond ±1/√2, so the codes are spread over just that range. The code of
 // all ones isn't used, which leaves one in the middle for 0, so a joint at rest comes back exactly.
 
+import arrays
+import hint
 import ./bits { BitReader, BitWriter, ReadError, Width, WriteError }
 import ./quaternion { Quaternion }
 
@@ -20,6 +22,14 @@ const root_two = 2.0.sqrt()
 // rotation wouldn't fit in a word.
 const min_bits = 4
 const max_bits = 20
+
+// An estimate is a code in fixed point, held in the low bits of an F64 between 2^22 and 2^23.
+const fraction_bits = 30
+const estimate_base = F64(1 << (52 - fraction_bits))
+
+// An estimate is trusted only if it's 2^-11 of a step from any other code.
+const margin = 1 << (fraction_bits - 11)
+const sure_mask: u64 = (1 << fraction_bits) - 2 * margin
 
 pub type ComponentBits = Int where min_bits <= it <= max_bits
 
@@ -64,8 +74,8 @@ pub fn RotationFormat.write(self, edit writer: BitWriter, rotation: Quaternion) 
   claim fails == not rotation.is_rotation()
   claim if fails { identical(writer, old writer) }
 
-  if not rotation.is_rotation() { fail :not_a_rotation }
-  writer.append(@encode(rotation), @bits())
+  field = @estimate(rotation) else @checked_encode(rotation) else fail :not_a_rotation
+  writer.append(field, @bits())
 }
 
 // The result has a length of 1, and may have the opposite sign to the quaternion that was written.
@@ -79,6 +89,44 @@ pub fn RotationFormat.read(self, edit reader: BitReader) -> Quaternion fails Rea
   rotation = @decode(ahead.read(@bits())) else fail :impossible_value(reader.position)
   reader = ahead
   rotation
+}
+
+// Gives what `encode` would, with no square root or division, or none if it can't be sure to.
+// That's when the length isn't 1, or a component is almost halfway between two steps.
+inline fn RotationFormat.estimate(self, rotation: Quaternion) -> u64? {
+  grid = grids[@component_bits]
+  if not ((rotation.length_squared() - 1.0).abs() <= grid.unit_tolerance) { return none }
+  (index, largest, first, second, third) = largest_first(rotation)
+  scale = if largest < 0.0 { -grid.steps_in_one } else { grid.steps_in_one }
+  a = try sure_code(first * scale + grid.bias)
+  b = try sure_code(second * scale + grid.bias)
+  c = try sure_code(third * scale + grid.bias)
+  codes = (((c << @component_bits) | b) << @component_bits) | a
+  (codes << index_bits) | index
+}
+
+// A joint keeps its largest component for many frames, so branches are quicker here than indexes.
+inline fn largest_first(rotation: Quaternion) -> (u64, F64, F64, F64, F64) {
+  Quaternion { x, y, z, w } = rotation
+  (is_y, is_w) = (y.abs() > x.abs(), w.abs() > z.abs())
+  if (if is_w { w.abs() } else { z.abs() }) > (if is_y { y.abs() } else { x.abs() }) {
+    if is_w { (3, w, x, y, z) } else { (2, z, w, x, y) }
+  } else {
+    if is_y { (1, y, z, w, x) } else { (0, x, y, z, w) }
+  }
+}
+
+// The bias has the margin added, so an estimate that's within it of either end of its code has a
+// fraction under twice the margin.
+inline fn sure_code(estimate: F64) -> u64? {
+  if estimate.bits() & sure_mask == 0 { return none }
+  (estimate.bits() >> fraction_bits) & ((1 << max_bits) - 1)
+}
+
+// Returns none if the quaternion isn't a rotation. It's the rare path, so it's kept out of line.
+internal fn RotationFormat.checked_encode(self, rotation: Quaternion) -> u64? {
+  hint.no_inline()
+  if rotation.is_rotation() { @encode(rotation) } else { none }
 }
 
 // The quaternion has to be a rotation.
@@ -100,23 +148,23 @@ internal inline fn RotationFormat.encode(self, rotation: Quaternion) -> u64 {
 // Returns none if a code is the unused one, or the three are too large for a quaternion of
 // length 1.
 internal inline fn RotationFormat.decode(self, field: u64) -> Quaternion? {
-  largest = Int(field & 3)
-  mask = (u64(1) << @component_bits) - 1
+  grid = grids[@component_bits]
+  (codes, bits) = (field >> index_bits, @component_bits)
+  a = Int(codes & grid.code_mask) - grid.zero_code
+  b = Int((codes >> bits) & grid.code_mask) - grid.zero_code
+  c = Int((codes >> bits >> bits) & grid.code_mask) - grid.zero_code
 
   // Squares are counted in steps, where they're exact.
-  whole = @whole()
-  var missing = whole, components = [0.0; 4]
-  for i in 0..3 {
-    code = (field >> (index_bits + i * @component_bits)) & mask
-    if code == mask { return none }
-    steps = Int(code) - @zero_code()
-    missing -= steps * steps
-    components[(largest + 1 + i) % 4] = F64(steps) * @step()
+  missing = grid.whole - F64(a * a + b * b + c * c)
+  if max(max(a, b), c) > grid.zero_code or missing < 0.0 { return none }
+  largest = (missing / grid.whole).sqrt()
+  (first, second, third) = (F64(a) * grid.step, F64(b) * grid.step, F64(c) * grid.step)
+  match field & 3 {
+    0 => Quaternion { x: largest, y: first, z: second, w: third }
+    1 => Quaternion { x: third, y: largest, z: first, w: second }
+    2 => Quaternion { x: second, y: third, z: largest, w: first }
+    else => Quaternion { x: first, y: second, z: third, w: largest }
   }
-
-  if missing < 0 { return none }
-  components[largest] = (F64(missing) / F64(whole)).sqrt()
-  Quaternion { x: components[0], y: components[1], z: components[2], w: components[3] }
 }
 
 // The code for 0, which is also the number of steps from there to either limit.
@@ -134,4 +182,36 @@ inline fn find_largest(components: [F64; 4]) -> Int {
   first = Int(components[1].abs() > components[0].abs())
   second = 2 + Int(components[3].abs() > components[2].abs())
   first + (second - first) * Int(components[second].abs() > components[first].abs())
+}
+
+type ZeroCode = Int where 0 <= it < 1 << (max_bits - 1)
+type CodeMask = u64 where it < 1 << max_bits
+
+// The numbers that a precision needs for each rotation, worked out as the package is built.
+type Grid {
+  steps_in_one: F64,
+  bias: F64,
+  unit_tolerance: F64,
+  step: F64,
+  whole: F64,
+  zero_code: ZeroCode,
+  code_mask: CodeMask,
+}
+
+// It's indexed by component_bits, so those before min_bits are never used.
+const grids: [Grid; max_bits + 1] =
+  arrays.filled_by(bits => RotationFormat { component_bits: max(bits, min_bits) }.grid())
+
+fn RotationFormat.grid(self) -> Grid {
+  Grid {
+    steps_in_one: @steps_in_one(),
+    bias: estimate_base + F64(@zero_code()) + 0.5 + F64(margin) / F64(1 << fraction_bits),
+
+    // Taking such a length as 1 moves a component by at most half the margin.
+    unit_tolerance: 1.0 / F64(1 << (@component_bits + 10)),
+    step: @step(),
+    whole: F64(@whole()),
+    zero_code: @zero_code(),
+    code_mask: (u64(1) << @component_bits) - 1,
+  }
 }

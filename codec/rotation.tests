@@ -183,3 +183,24 @@ test "fields are read exactly as they first were" (seed: u32) {
     }
   }
 }
+
+// The error is greatest in a large component, with a length that only just passes for 1.
+test "an estimate is exact or refused, however near it is to another code" (seed: u32) {
+  var rng = random.new(seed), trusted = 0
+  for bits in min_bits..=max_bits {
+    format = RotationFormat.with_bits(bits)
+    zero = format.zero_code()
+    for _ in 0..50 {
+      steps = F64(zero - 1 - rng.below(zero / 8 + 1)) + 0.5 + (rng.float() - 0.5) / 512.0
+      c = [1.0, -1.0][rng.below(2)] * steps * format.step()
+      length = 1.0 + [0.499, -0.499, 0.0, 1.5][rng.below(4)] * grids[bits].unit_tolerance
+      rotation = quaternion([0.0, (1.0 - c * c).sqrt() * length, 0.0, c * length])
+      if format.estimate(rotation) is some(field) {
+        expect field == plain.rotation_field(bits, rotation)
+        trusted += 1
+      }
+    }
+  }
+
+  expect trusted > 100
+}

@@ -102,7 +102,7 @@ pub inline fn RowEncoder.encode(self, formats: [RotationFormat], joints: [Quater
     lane = doubts.trailing_zeros()
     doubts &= doubts - 1
     joint = joint_in(lane, @first, joints.size)
-    field = try exact_field(formats[joint], joints[joint])
+    field = try formats[joint].checked_encode(joints[joint])
 
     // Writing fields[lane] would move the whole vector from its registers to memory.
     for k in 0..lanes {
@@ -111,11 +111,6 @@ pub inline fn RowEncoder.encode(self, formats: [RotationFormat], joints: [Quater
   }
 
   @packing.pack(fields)
-}
-
-fn exact_field(format: RotationFormat, rotation: Quaternion) -> u64? {
-  hint.no_inline()
-  if rotation.is_rotation() { format.encode(rotation) } else { none }
 }
 
 // Narrowing comes before transposing, since that leaves half as much to move.
