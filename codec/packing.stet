@@ -1,31 +1,33 @@
 // Packs a vector of fields end to end into words, lowest bit first. The widths are fixed, so where
-// each field goes is worked out once.
+// each bit goes is worked out once.
+//
+// A field comes in three pieces, each somewhere in a u32. Rotating a piece puts its bits at the
+// places that they have in the stream's half words, even if it spans two. Each half word then takes
+// the bits that it needs from the pieces that touch it.
 
-import ./bits { Row, RowBits, max_row_bits, row_words, word_bits }
+import ./bits { Row, RowBits, max_row_bits, row_words }
 
-pub const lanes = 16
+pub const lanes = 2 * row_words
+pub const pieces = 3
+const half_bits = 32
 
-// A field is narrower than a word, so shifting it right by 63 bits does what 64 would.
-const min_width = 14
-const max_width = 62
-
-// The most fields that can start in one word.
-const max_heads = (word_bits - 1) / min_width + 1
+// Of one kind of piece, no more than this many touch a half word, since a field has at least 14
+// bits. Most skeletons have wider ones, and need a slot less.
+const max_slots = 3
 
 pub type Lane = Int where 0 <= it < lanes
-type Shift = Int where 0 <= it < word_bits
+pub type Piece = Int where 0 <= it < pieces
+pub type Halves = [u32; lanes]
 
-// A field's head is its part in the word where it starts, and its tail is any part in the next.
+type Source = u32 where it < lanes
+
+// For each half word, a lane and the bits to take from it.
+data Slot { source: [Source; lanes] = [0; lanes], mask: Halves = [0; lanes] }
+
 pub type Packing {
-  // These are for each lane.
-  head_shift: [Shift; lanes] = [0; lanes],
-  tail_shift: [Shift; lanes] = [word_bits - 1; lanes],
-
-  // These are for each word, and name the lanes that go into it. A word with fewer heads repeats
-  // one, and a word with none has no bits in its mask. Lane 0 has no tail, so it stands for none.
-  heads: [[Lane; row_words]; max_heads] = [[0; row_words]; max_heads],
-  head_mask: Row = [0; row_words],
-  tail: [Lane; row_words] = [0; row_words],
+  rotations: [Halves; pieces] = [[0; lanes]; pieces],
+  slots: [[Slot; pieces]; max_slots] = [[Slot {}; pieces]; max_slots],
+  needs_last_slot: Bool = false,
   pub readonly bits: RowBits = 0,
 }
 
@@ -33,34 +35,52 @@ pub fn Packing.new() -> Packing { Packing {} }
 
 pub fn Packing.has_room(self, width: Int) -> Bool { width <= max_row_bits - @bits }
 
-// Puts a lane's field after those of earlier lanes. A lane that's never added is left out.
-pub fn Packing.add(edit self, lane: Lane, width: Int) {
-  require min_width <= width <= max_width, @has_room(width)
+// Puts width bits of a piece, from low_bit up, after those that have been added. Its other bits are
+// left out.
+pub fn Packing.add(edit self, lane: Lane, piece: Piece, low_bit: Int, width: Int) {
+  require 0 <= low_bit < half_bits, 0 < width <= half_bits - low_bit, @has_room(width)
 
-  (word, shift) = (@bits / word_bits, @bits % word_bits)
-  @head_shift[lane] = shift
-  @tail_shift[lane] = min(word_bits - shift, word_bits - 1)
-
-  // No two heads are within min_width of each other, so each has a slot that no later one takes.
-  first_slot = if @head_mask[word] == 0 { 0 } else { shift / min_width }
-  for slot in first_slot..max_heads { @heads[slot][word] = lane }
-  @head_mask[word] = u64.max_value()
-  if shift + width > word_bits { @tail[word + 1] = lane }
+  (half, shift) = (@bits / half_bits, @bits % half_bits)
+  @rotations[piece][lane] = u32((shift - low_bit).floor_mod(half_bits))
+  mask = ((u64(1) << width) - 1) << shift
+  @take_bits(half, lane, piece, u32.wrap(mask))
+  if shift + width > half_bits { @take_bits(half + 1, lane, piece, u32(mask >> half_bits)) }
   @bits += width
 }
 
-// Each field has to fit its width. The bits after the last one are zeros.
-pub inline fn Packing.pack(self, fields: [u64; lanes]) -> Row {
-  var heads = [u64(0); lanes], tails = [u64(0); lanes], words = [u64(0); row_words]
-  for k in 0..lanes {
-    heads[k] = fields[k] <<% @head_shift[k]
-    tails[k] = fields[k] >> @tail_shift[k]
+fn Packing.take_bits(edit self, half: Lane, lane: Lane, piece: Piece, mask: u32) {
+  claim @bits == old @bits
+
+  slot = @slots.find_where(slots => slots[piece].mask[half] == 0)
+    else panic("no field is narrow enough to need another slot")
+  @slots[slot][piece].source[half] = u32(lane)
+  @slots[slot][piece].mask[half] = mask
+  if slot == max_slots - 1 { @needs_last_slot = true }
+}
+
+// The bits after the last piece are zeros.
+pub inline fn Packing.pack(self, fields: [Halves; pieces]) -> Row {
+  var rotated = [[u32(0); lanes]; pieces], halves = [u32(0); lanes], words = [u64(0); row_words]
+  for piece in 0..pieces {
+    for k in 0..lanes {
+      rotated[piece][k] = fields[piece][k].rotate_left(Int(@rotations[piece][k]))
+    }
   }
 
-  for slot in 0..max_heads {
-    for k in 0..row_words { words[k] |= heads[@heads[slot][k]] }
+  for slot in 0..max_slots - 1 { gather(@slots[slot], rotated, edit halves) }
+  if @needs_last_slot { gather(@slots[max_slots - 1], rotated, edit halves) }
+  for k in 0..row_words {
+    words[k] = u64(halves[2 * k]) | (u64(halves[2 * k + 1]) << half_bits)
   }
 
-  for k in 0..row_words { words[k] = (words[k] & @head_mask[k]) | tails[@tail[k]] }
   words
+}
+
+inline fn gather(slots: [Slot; pieces], rotated: [Halves; pieces], edit halves: Halves) {
+  for piece in 0..pieces {
+    from = rotated[piece]
+    for k in 0..lanes {
+      halves[k] |= from[Int(slots[piece].source[k])] & slots[piece].mask[k]
+    }
+  }
 }

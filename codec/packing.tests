@@ -1,19 +1,23 @@
 import random
 import ./bits { BitWriter }
 
-test "packed fields are the bits that writing them singly gives" (seed: u32) {
+test "packed pieces are the bits that writing them singly gives" (seed: u32) {
   var rng = random.new(seed)
   for start in 0..64 {
-    widest = [min_width, 20, 35, max_width][rng.below(4)]
-    var packing = Packing(), fields = [u64(0); lanes], writer = BitWriter()
+    widest = [4, 6, 11, 20][rng.below(4)]
+    var packing = Packing(), fields = [[u32(0); lanes]; pieces], writer = BitWriter()
     writer.write_signed(-start.sign(), start)
     var singly = copy writer
     for lane in 0..lanes {
-      width = min_width + rng.below(widest - min_width + 1)
-      fields[lane] = u64((1 << width) - 1 - rng.below(2) * rng.below(1 << width))
-      if packing.has_room(width) and rng.below(8) > 0 {
-        packing.add(lane, width)
-        singly.write(fields[lane], width)
+      bits = 4 + rng.below(widest - 3)
+      is_packed = packing.has_room(2 + 3 * bits) and rng.below(8) > 0
+      for piece, width in [2 + bits, bits, bits] {
+        low_bit = rng.below(half_bits - width + 1)
+        fields[piece][lane] = ~u32(rng.below(2) * rng.below(1 << half_bits))
+        if is_packed {
+          packing.add(lane, piece, low_bit, width)
+          singly.write(u64(Int(fields[piece][lane] >> low_bit) % (1 << width)), width)
+        }
       }
     }
 

@@ -6,13 +6,12 @@
 import hint
 import ./bits { Row, RowBits }
 import ./groups { group_size, group_start, joint_in }
-import ./packing { Packing, lanes }
+import ./packing { Halves, Packing, lanes, pieces }
 import ./quaternion { Quaternion }
 import ./rotation { RotationFormat, index_bits }
 
 // An estimate is a code in fixed point, held in the low bits of an F32 between 2^23 and 2^24.
 const estimate_bits = 23
-const estimate_mask: u32 = (1 << estimate_bits) - 1
 
 // An estimate is off by less than this many of its last bit. With u = 2^-24, a component's relative
 // error is 3u from narrowing it and scaling it. Dividing by the length adds 4.5u, and taking the
@@ -26,13 +25,12 @@ const min_length_squared: F32 = 1e-18
 const max_length_squared: F32 = 1e18
 
 type Floats = [F32; lanes]
-type FractionBits = u32 where it < estimate_bits
-type FieldShift = Int where 0 <= it < 64
 
 data Components { x: Floats, y: Floats, z: Floats, w: Floats }
 
-// Bit k of doubts is set if lane k's field can't be trusted.
-data Estimates { fields: [u64; lanes], doubts: u32 }
+// Each lane has three estimates, and the first has the largest component's index in place of the
+// top of its fraction. Bit k of doubts is set if lane k can't be trusted.
+data Estimates { first: Halves, second: Halves, third: Halves, doubts: u32 }
 
 // It encodes the joints from first up to end. Its other lanes hold other joints or repeats, which
 // aren't packed.
@@ -42,10 +40,9 @@ pub type RowEncoder {
   // This has the margin added, so that an estimate that's too close to either end of its code has
   // none of the bits in sure_mask.
   bias: Floats = [0.0; lanes],
-  sure_mask: [u32; lanes] = [0; lanes],
-  fraction_bits: [FractionBits; lanes] = [0; lanes],
-  second_shift: [FieldShift; lanes] = [0; lanes],
-  third_shift: [FieldShift; lanes] = [0; lanes],
+  sure_mask: Halves = [0; lanes],
+  odd_bit: Halves = [0; lanes],
+  late_bit: Halves = [0; lanes],
   packing: Packing = Packing(),
   first: Size,
   pub readonly end: Size,
@@ -71,16 +68,17 @@ fn RowEncoder.new(formats: [RotationFormat], first: Size) -> RowEncoder {
   for lane in 0..lanes {
     joint = joint_in(lane, first, formats.size)
     format = formats[joint]
-    fraction_bits = estimate_bits - format.component_bits
+    bits = format.component_bits
+    fraction_bits = estimate_bits - bits
     one = 1 << fraction_bits
     row.scale[lane] = F32(format.steps_in_one() * F64(one))
     row.bias[lane] = F32((1 << estimate_bits) + format.zero_code() * one + one / 2 + margin)
     row.sure_mask[lane] = u32(one - 2 * margin)
-    row.fraction_bits[lane] = u32(fraction_bits)
-    row.second_shift[lane] = index_bits + format.component_bits
-    row.third_shift[lane] = index_bits + 2 * format.component_bits
+    (row.odd_bit[lane], row.late_bit[lane]) = (u32(one / 4), u32(one / 2))
     if joint == row.end and row.packing.has_room(format.bits()) {
-      row.packing.add(lane, format.bits())
+      row.packing.add(lane, 0, fraction_bits - index_bits, index_bits + bits)
+      row.packing.add(lane, 1, fraction_bits, bits)
+      row.packing.add(lane, 2, fraction_bits, bits)
       row.end += 1
     }
   }
@@ -96,21 +94,37 @@ pub inline fn RowEncoder.encode(self, formats: [RotationFormat], joints: [Quater
   require joints.size == formats.size
 
   estimates = @estimate(@load(joints))
-  var fields = copy estimates.fields, doubts = estimates.doubts
+  var first = copy estimates.first, second = copy estimates.second, third = copy estimates.third
+  var doubts = estimates.doubts
   while doubts != 0 {
     hint.cold_path()
     lane = doubts.trailing_zeros()
     doubts &= doubts - 1
     joint = joint_in(lane, @first, joints.size)
-    field = try formats[joint].checked_encode(joints[joint])
+    (a, b, c) = try exact_codes(formats[joint], joints[joint])
 
-    // Writing fields[lane] would move the whole vector from its registers to memory.
+    // Writing first[lane] would move the vector from its register to memory.
     for k in 0..lanes {
-      fields[k] = if k == lane { field } else { fields[k] }
+      (first[k], second[k], third[k]) = if k == lane {
+        (a, b, c)
+      } else {
+        (first[k], second[k], third[k])
+      }
     }
   }
 
-  @packing.pack(fields)
+  @packing.pack([first, second, third])
+}
+
+// Puts the pieces of a joint's true field where its estimates would have them.
+fn exact_codes(format: RotationFormat, rotation: Quaternion) -> (u32, u32, u32)? {
+  hint.no_inline()
+  field = try format.checked_encode(rotation)
+  bits = format.component_bits
+  first = field <<% (estimate_bits - bits - index_bits)
+  second = (field >> (index_bits + bits)) <<% (estimate_bits - bits)
+  third = (field >> (index_bits + 2 * bits)) <<% (estimate_bits - bits)
+  (u32.wrap(first), u32.wrap(second), u32.wrap(third))
 }
 
 // Narrowing comes before transposing, since that leaves half as much to move.
@@ -158,7 +172,7 @@ inline fn RowEncoder.estimate(self, components: Components) -> Estimates {
     (p, q, r, s) = if late > early { (z[k], w[k], x[k], y[k]) } else { (x[k], y[k], z[k], w[k]) }
     is_odd = q.abs() > p.abs()
     (largest, first, second, third) = if is_odd { (q, r, s, p) } else { (p, q, r, s) }
-    index: u32 = (if late > early { u32(2) } else { 0 }) | (if is_odd { u32(1) } else { 0 })
+    index = (if late > early { @late_bit[k] } else { 0 }) | (if is_odd { @odd_bit[k] } else { 0 })
 
     scale = if largest < 0.0 { -scales[k] } else { scales[k] }
     a = fixed_point(first * scale + @bias[k])
@@ -171,23 +185,15 @@ inline fn RowEncoder.estimate(self, components: Components) -> Estimates {
     is_sure = is_untied & (a & mask != 0) & (b & mask != 0) & (c & mask != 0)
     doubts |= if is_sure { 0 } else { u32(1) << k }
 
-    shift = Int(@fraction_bits[k])
-    (firsts[k], seconds[k], thirds[k]) =
-      ((a >> shift << index_bits) | index, b >> shift, c >> shift)
+    (firsts[k], seconds[k], thirds[k]) = ((a & ~(@late_bit[k] | @odd_bit[k])) | index, b, c)
   }
 
-  var fields = [u64(0); lanes]
-  for k in 0..lanes {
-    fields[k] =
-      u64(firsts[k]) | (u64(seconds[k]) <<% @second_shift[k]) | (u64(thirds[k]) <<% @third_shift[k])
-  }
-
-  Estimates { fields, doubts }
+  Estimates { first: firsts, second: seconds, third: thirds, doubts }
 }
 
 // Only a lane that's in doubt can have a NaN. Dropping it takes one instruction, where `bits` would
 // spend two on making it standard.
-inline fn fixed_point(estimate: F32) -> u32 { greater(1.0, estimate).bits() & estimate_mask }
+inline fn fixed_point(estimate: F32) -> u32 { greater(1.0, estimate).bits() }
 
 // This is one instruction, unlike `max`, since it gives a if either is NaN.
 inline fn greater(a: F32, b: F32) -> F32 {

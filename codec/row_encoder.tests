@@ -4,12 +4,18 @@ import ./plain
 // Returns how many lanes were settled by their estimates.
 fn expect_exact_or_doubted(bits: Int, joints: [Quaternion]) -> Int {
   row = RowEncoder(List.filled(lanes, RotationFormat.with_bits(bits)), 0)
-  Estimates { fields, doubts } = row.estimate(row.load(joints))
+  estimates = row.estimate(row.load(joints))
   for lane, joint in joints {
-    if (doubts >> lane) & 1 == 0 { expect fields[lane] == plain.rotation_field(bits, joint) }
+    if (estimates.doubts >> lane) & 1 == 0 {
+      codes = [estimates.first, estimates.second, estimates.third]
+      fixed = codes.map(piece => u64(piece[lane]) % (1 << estimate_bits))
+      first = fixed[0] >> (estimate_bits - bits - 2)
+      (second, third) = (fixed[1] >> (estimate_bits - bits), fixed[2] >> (estimate_bits - bits))
+      expect first + ((second + (third << bits)) << (2 + bits)) == plain.rotation_field(bits, joint)
+    }
   }
 
-  lanes - doubts.count_ones()
+  lanes - estimates.doubts.count_ones()
 }
 
 fn turned(c: [F64], length: F64, edit rng: random.Rng) -> Quaternion {
