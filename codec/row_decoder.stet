@@ -101,7 +101,7 @@ inline fn RowDecoder.rebuild(self, fields: [u64; lanes]) -> Components? {
     a = biased(codes & @code_mask[k]) - @biased_zero[k]
     b = biased((codes >> bits) & @code_mask[k]) - @biased_zero[k]
     c = biased((codes >> bits >> bits) & @code_mask[k]) - @biased_zero[k]
-    missing = (@whole[k] - a * a) - (b * b + c * c)
+    missing = (-c).mul_add(c, (-b).mul_add(b, (-a).mul_add(a, @whole[k])))
     is_impossible = is_impossible | (missing < 0.0) | (greater(greater(a, b), c) > @max_steps[k])
 
     largest = quotient(missing, @inverse_high[k], @inverse_low[k]).sqrt()

@@ -1,6 +1,7 @@
 // Stores a puppet's pose as the x, y and z of its root, and then each joint's rotation. Every pose
 // of a skeleton takes the same number of bits.
 
+import arrays
 import hint
 import ./bits { BitReader, BitWriter, ReadError, RowBits, WriteError, row_words }
 import ./quaternion { Quaternion }
@@ -46,6 +47,9 @@ pub simd fn Skeleton.write(self, edit writer: BitWriter, pose: Pose) fails Write
 
   if not @is_on_stage(pose) { fail :out_of_range }
 
+  // The root goes first, so that its divisions run while the joints are encoded.
+  root: [u64; 3] = arrays.filled_by(axis => @stage[axis].encode(pose.position[axis]))
+
   // Encoding the first row checks its joints, and most puppets have no others.
   var first_row = [u64(0); row_words], first_bits: RowBits = 0, checked: Size = 0
   if @encoders.first() is some(encoder) {
@@ -56,7 +60,7 @@ pub simd fn Skeleton.write(self, edit writer: BitWriter, pose: Pose) fails Write
   has_more = checked < @joints.size
   if has_more and not are_rotations(pose.joints[checked..]) { fail :not_a_rotation }
   writer.reserve(@pose_bits)
-  for axis, range in @stage { writer.append(range.encode(pose.position[axis]), range.bits) }
+  for axis, range in @stage { writer.append(root[axis], range.bits) }
   writer.put_row(first_row, first_bits)
   if has_more { @put_other_joints(edit writer, pose.joints) }
 }
