@@ -106,7 +106,7 @@ inline fn RotationFormat.estimate(self, rotation: Quaternion) -> u64? {
 }
 
 // A joint keeps its largest component for many frames, so branches are quicker here than indexes.
-inline fn largest_first(rotation: Quaternion) -> (u64, F64, F64, F64, F64) {
+internal inline fn largest_first(rotation: Quaternion) -> (u64, F64, F64, F64, F64) {
   Quaternion { x, y, z, w } = rotation
   (is_y, is_w) = (y.abs() > x.abs(), w.abs() > z.abs())
   if (if is_w { w.abs() } else { z.abs() }) > (if is_y { y.abs() } else { x.abs() }) {
@@ -124,7 +124,7 @@ inline fn sure_code(estimate: F64) -> u64? {
 }
 
 // Returns none if the quaternion isn't a rotation. It's the rare path, so it's kept out of line.
-internal fn RotationFormat.checked_encode(self, rotation: Quaternion) -> u64? {
+fn RotationFormat.checked_encode(self, rotation: Quaternion) -> u64? {
   hint.no_inline()
   if rotation.is_rotation() { @encode(rotation) } else { none }
 }

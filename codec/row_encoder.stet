@@ -1,14 +1,14 @@
 // Encodes up to sixteen joints side by side, one in each lane of a vector.
 //
 // The fields are exactly those that RotationFormat.encode gives. They're estimated in F32s, which
-// settles nearly all of them, and a joint whose estimate leaves any doubt is encoded by itself.
+// settles nearly every row, and a row that's in any doubt is worked out in F64s.
 
 import hint
 import ./bits { Row, RowBits }
 import ./groups { group_size, group_start, joint_in }
-import ./packing { Halves, Packing, lanes, pieces }
+import ./packing { Halves, Packing, lanes }
 import ./quaternion { Quaternion }
-import ./rotation { RotationFormat, index_bits }
+import ./rotation { RotationFormat, index_bits, largest_first }
 
 // An estimate is a code in fixed point, held in the low bits of an F32 between 2^23 and 2^24.
 const estimate_bits = 23
@@ -24,13 +24,17 @@ const unit_tolerance: F32 = 12.0 / F32(1 << 24)
 const min_length_squared: F32 = 1e-18
 const max_length_squared: F32 = 1e18
 
+// Each bit of precision doubles the chance of a doubt. Sixteen joints of 12 bits would have one in
+// a sixth of their rows, and with more than that, estimating is a waste of time.
+const max_doubt_weight = lanes << 12
+
 type Floats = [F32; lanes]
 
 data Components { x: Floats, y: Floats, z: Floats, w: Floats }
 
-// Each lane has three estimates, and the first has the largest component's index in place of the
-// top of its fraction. Bit k of doubts is set if lane k can't be trusted.
-data Estimates { first: Halves, second: Halves, third: Halves, doubts: u32 }
+// Each lane has three codes in fixed point. The first has the largest component's index in place of
+// the top of its fraction.
+data Codes { first: Halves, second: Halves, third: Halves }
 
 // It encodes the joints from first up to end. Its other lanes hold other joints or repeats, which
 // aren't packed.
@@ -43,6 +47,12 @@ pub type RowEncoder {
   sure_mask: Halves = [0; lanes],
   odd_bit: Halves = [0; lanes],
   late_bit: Halves = [0; lanes],
+  doubt_weight: Int = 0,
+
+  // These are for working a row out exactly. `one` is 1 in fixed point.
+  steps_in_one: [F64; lanes] = [0.0; lanes],
+  rounding_offset: [F64; lanes] = [0.0; lanes],
+  one: [F64; lanes] = [0.0; lanes],
   packing: Packing = Packing(),
   first: Size,
   pub readonly end: Size,
@@ -75,6 +85,10 @@ fn RowEncoder.new(formats: [RotationFormat], first: Size) -> RowEncoder {
     row.bias[lane] = F32((1 << estimate_bits) + format.zero_code() * one + one / 2 + margin)
     row.sure_mask[lane] = u32(one - 2 * margin)
     (row.odd_bit[lane], row.late_bit[lane]) = (u32(one / 4), u32(one / 2))
+    row.doubt_weight += 1 << bits
+    row.steps_in_one[lane] = format.steps_in_one()
+    row.rounding_offset[lane] = F64(format.zero_code()) + 0.5
+    row.one[lane] = F64(one)
     if joint == row.end and row.packing.has_room(format.bits()) {
       row.packing.add(lane, 0, fraction_bits - index_bits, index_bits + bits)
       row.packing.add(lane, 1, fraction_bits, bits)
@@ -88,44 +102,62 @@ fn RowEncoder.new(formats: [RotationFormat], first: Size) -> RowEncoder {
 
 pub fn RowEncoder.bits(self) -> RowBits { @packing.bits }
 
-// Takes all of a skeleton's formats and joints. Returns none if a joint in any lane isn't a
-// rotation.
-pub inline fn RowEncoder.encode(self, formats: [RotationFormat], joints: [Quaternion]) -> Row? {
-  require joints.size == formats.size
+// Takes all of a pose's joints. Returns none if the one in any lane isn't a rotation.
+pub inline fn RowEncoder.encode(self, joints: [Quaternion]) -> Row? {
+  if @doubt_weight <= max_doubt_weight and @estimate(@load(joints)) is some(codes) {
+    return @packing.pack([codes.first, codes.second, codes.third])
+  }
 
-  estimates = @estimate(@load(joints))
-  var first = copy estimates.first, second = copy estimates.second, third = copy estimates.third
-  var doubts = estimates.doubts
-  while doubts != 0 {
-    hint.cold_path()
-    lane = doubts.trailing_zeros()
-    doubts &= doubts - 1
-    joint = joint_in(lane, @first, joints.size)
-    (a, b, c) = try exact_codes(formats[joint], joints[joint])
+  hint.cold_path()
+  @encode_exactly(joints)
+}
 
-    // Writing first[lane] would move the vector from its register to memory.
-    for k in 0..lanes {
-      (first[k], second[k], third[k]) = if k == lane {
-        (a, b, c)
-      } else {
-        (first[k], second[k], third[k])
-      }
+// This is RotationFormat.encode's arithmetic, step for step.
+simd fn RowEncoder.encode_exactly(self, joints: [Quaternion]) -> Row? {
+  hint.no_inline()
+  var flat = [0.0; 4 * lanes]
+  for group in 0..lanes / group_size {
+    four = joints[group_start(group, @first, joints.size)..][..group_size]
+    for k in 0..group_size {
+      at = 4 * (group * group_size + k)
+      (flat[at], flat[at + 1], flat[at + 2], flat[at + 3]) =
+        (four[k].x, four[k].y, four[k].z, four[k].w)
     }
   }
 
-  @packing.pack([first, second, third])
+  var firsts = [u32(0); lanes], seconds = [u32(0); lanes], thirds = [u32(0); lanes]
+  var are_rotations = true, are_in_range = true
+  for k in 0..lanes {
+    rotation = Quaternion {
+      x: flat[4 * k],
+      y: flat[4 * k + 1],
+      z: flat[4 * k + 2],
+      w: flat[4 * k + 3],
+    }
+
+    are_rotations = are_rotations & rotation.is_rotation()
+    (index, largest, first, second, third) = largest_first(rotation)
+    size = @steps_in_one[k] / rotation.length()
+    scale = if largest < 0.0 { -size } else { size }
+    offset = @rounding_offset[k]
+    (a, b, c) = (first * scale + offset, second * scale + offset, third * scale + offset)
+    are_in_range = are_in_range & has_code(a, offset) & has_code(b, offset) & has_code(c, offset)
+    firsts[k] = low_half((a.floor() + F64(index) / 4.0) * @one[k])
+    seconds[k] = low_half(b.floor() * @one[k])
+    thirds[k] = low_half(c.floor() * @one[k])
+  }
+
+  if not are_rotations { return none }
+  if not are_in_range { panic("a smaller component is within 1/√2") }
+  @packing.pack([firsts, seconds, thirds])
 }
 
-// Puts the pieces of a joint's true field where its estimates would have them.
-fn exact_codes(format: RotationFormat, rotation: Quaternion) -> (u32, u32, u32)? {
-  hint.no_inline()
-  field = try format.checked_encode(rotation)
-  bits = format.component_bits
-  first = field <<% (estimate_bits - bits - index_bits)
-  second = (field >> (index_bits + bits)) <<% (estimate_bits - bits)
-  third = (field >> (index_bits + 2 * bits)) <<% (estimate_bits - bits)
-  (u32.wrap(first), u32.wrap(second), u32.wrap(third))
+inline fn has_code(steps: F64, rounding_offset: F64) -> Bool {
+  (0.0 <= steps) & (steps < 2.0 * rounding_offset)
 }
+
+// Adding 2^52 leaves a whole number in an F64's low bits.
+inline fn low_half(whole: F64) -> u32 { u32.wrap((whole + F64(1 << 52)).bits()) }
 
 // Narrowing comes before transposing, since that leaves half as much to move.
 inline fn RowEncoder.load(self, joints: [Quaternion]) -> Components {
@@ -147,7 +179,8 @@ inline fn RowEncoder.load(self, joints: [Quaternion]) -> Components {
   Components { x, y, z, w }
 }
 
-inline fn RowEncoder.estimate(self, components: Components) -> Estimates {
+// Returns none if any lane is in doubt.
+inline fn RowEncoder.estimate(self, components: Components) -> Codes? {
   Components { x, y, z, w } = components
   var squared = [F32(0); lanes], are_all_units = true
   for k in 0..lanes {
@@ -165,7 +198,7 @@ inline fn RowEncoder.estimate(self, components: Components) -> Estimates {
     }
   }
 
-  var firsts = [u32(0); lanes], seconds = [u32(0); lanes], thirds = [u32(0); lanes], doubts: u32 = 0
+  var firsts = [u32(0); lanes], seconds = [u32(0); lanes], thirds = [u32(0); lanes], is_sure = true
   for k in 0..lanes {
     // Turn the four round by two places and then by one, to bring the largest to the front.
     (early, late) = (greater(x[k].abs(), y[k].abs()), greater(z[k].abs(), w[k].abs()))
@@ -182,13 +215,12 @@ inline fn RowEncoder.estimate(self, components: Components) -> Estimates {
     // Narrowing keeps numbers in order, but may make two of them equal.
     is_untied = (early != late) & (p.abs() != q.abs())
     mask = sure_masks[k]
-    is_sure = is_untied & (a & mask != 0) & (b & mask != 0) & (c & mask != 0)
-    doubts |= if is_sure { 0 } else { u32(1) << k }
+    is_sure = is_sure & is_untied & (a & mask != 0) & (b & mask != 0) & (c & mask != 0)
 
     (firsts[k], seconds[k], thirds[k]) = ((a & ~(@late_bit[k] | @odd_bit[k])) | index, b, c)
   }
 
-  Estimates { first: firsts, second: seconds, third: thirds, doubts }
+  if is_sure { Codes { first: firsts, second: seconds, third: thirds } } else { none }
 }
 
 // Only a lane that's in doubt can have a NaN. Dropping it takes one instruction, where `bits` would

@@ -1,21 +1,25 @@
 import random
+import ./bits { BitWriter }
 import ./plain
 
-// Returns how many lanes were settled by their estimates.
-fn expect_exact_or_doubted(bits: Int, joints: [Quaternion]) -> Int {
-  row = RowEncoder(List.filled(lanes, RotationFormat.with_bits(bits)), 0)
-  estimates = row.estimate(row.load(joints))
-  for lane, joint in joints {
-    if (estimates.doubts >> lane) & 1 == 0 {
-      codes = [estimates.first, estimates.second, estimates.third]
-      fixed = codes.map(piece => u64(piece[lane]) % (1 << estimate_bits))
-      first = fixed[0] >> (estimate_bits - bits - 2)
-      (second, third) = (fixed[1] >> (estimate_bits - bits), fixed[2] >> (estimate_bits - bits))
-      expect first + ((second + (third << bits)) << (2 + bits)) == plain.rotation_field(bits, joint)
-    }
+fn expect_fields(row: RowEncoder, words: Row, bits: Int, joints: [Quaternion]) {
+  var writer = BitWriter(), plainly = BitWriter()
+  writer.reserve(row.bits())
+  writer.put_row(words, row.bits())
+  for joint in joints[..row.end] {
+    plainly.write(plain.rotation_field(bits, joint) else panic("it's a rotation"), 2 + 3 * bits)
   }
 
-  lanes - estimates.doubts.count_ones()
+  expect writer.bytes() == plainly.bytes()
+}
+
+// Tries both ways of encoding a row, and returns whether the estimate settled it.
+fn expect_exact_or_doubted(bits: Int, joints: [Quaternion]) -> Bool {
+  row = RowEncoder(List.filled(joints.size, RotationFormat.with_bits(bits)), 0)
+  expect_fields(row, row.encode_exactly(joints) else panic("they're rotations"), bits, joints)
+  codes = row.estimate(row.load(joints)) else return false
+  expect_fields(row, row.packing.pack([codes.first, codes.second, codes.third]), bits, joints)
+  true
 }
 
 fn turned(c: [F64], length: F64, edit rng: random.Rng) -> Quaternion {
@@ -34,42 +38,44 @@ fn near_the_margin(bits: Int, length: F64, edit rng: random.Rng) -> Quaternion {
   turned([(1.0 - c * c).sqrt(), c, 0.0, 0.0], length, edit rng)
 }
 
+// One doubt would hide what the other lanes' estimates were, so they all have the same joint.
 test "an estimate that's trusted is exact, however near it is to another code" (seed: u32) {
   var rng = random.new(seed), settled = 0
   for bits in 4..=20 {
     for length in [1.0, -1.0 - 2.7e-7, 1.0 - 2.7e-7, 1.0 + 6e-7, 0.707_1, -3e-9, 9e8] {
-      joints = List.filled_by(lanes, _ => near_the_margin(bits, length, edit rng))
-      settled += expect_exact_or_doubted(bits, joints)
+      for _ in 0..4 {
+        joints = List.filled(group_size, near_the_margin(bits, length, edit rng))
+        settled += Int(expect_exact_or_doubted(bits, joints))
+      }
     }
   }
 
-  expect settled > 100
+  expect settled > 25
 }
 
-test "a component that's largest by less than an F32 can tell is doubted" (seed: u32) {
+test "a component that's largest by less than an F32 can tell is doubted, in any lane" (seed: u32) {
   var rng = random.new(seed)
-  joints = List.filled_by(lanes, lane => {
-    var c = [0.7, 0.1, -0.1, 0.1]
-    c[1 + lane % 3] = -0.7 - 1e-12
-    turned(c, 1.0, edit rng)
-  })
-
-  expect expect_exact_or_doubted(9, joints) == 0
+  for lane in 0..lanes {
+    var c = [0.7, 0.1, -0.1, 0.1], joints = List.filled(lanes, Quaternion.identity())
+    c[1 + rng.below(3)] = -0.7 - 1e-12
+    joints[lane] = turned(c, 1.0, edit rng)
+    expect not expect_exact_or_doubted(8, joints)
+  }
 }
 
-// Doubting every lane would give the right fields too, but slowly.
-test "nearly all ordinary joints are settled by their estimates" {
+// Doubting every row would give the right fields too, but slowly.
+test "nearly all rows of ordinary joints are settled by their estimates" {
   var rng = random.new(1), settled = 0
   length = each(1.0, 3.0)
-  for _ in 0..100 {
+  for _ in 0..200 {
     joints = List.filled_by(lanes, _ => {
       c = List.filled_by(4, _ => rng.normal())
       turned(c, length / c.sum(part => part * part).sqrt(), edit rng)
     })
 
-    settled += expect_exact_or_doubted(11, joints)
+    settled += Int(expect_exact_or_doubted(8, joints))
   }
 
-  expect settled > 98 * lanes
-  expect expect_exact_or_doubted(11, List.filled(lanes, Quaternion.identity())) == lanes
+  expect settled > 190
+  expect expect_exact_or_doubted(11, List.filled(lanes, Quaternion.identity()))
 }

@@ -53,7 +53,7 @@ pub simd fn Skeleton.write(self, edit writer: BitWriter, pose: Pose) fails Write
   // Encoding the first row checks its joints, and most puppets have no others.
   var first_row = [u64(0); row_words], first_bits: RowBits = 0, checked: Size = 0
   if @encoders.first() is some(encoder) {
-    first_row = encoder.encode(@joints, pose.joints) else fail :not_a_rotation
+    first_row = encoder.encode(pose.joints) else fail :not_a_rotation
     (first_bits, checked) = (encoder.bits(), encoder.end)
   }
 
@@ -90,7 +90,7 @@ simd fn Skeleton.put_other_joints(self, edit writer: BitWriter, joints: [Quatern
   }
 
   for encoder in @encoders[1..] {
-    row = encoder.encode(@joints, joints) else panic("the joints have been checked")
+    row = encoder.encode(joints) else panic("the joints have been checked")
     writer.put_row(row, encoder.bits())
   }
 }
