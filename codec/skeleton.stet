@@ -3,7 +3,7 @@
 
 import arrays
 import hint
-import ./bits { BitReader, BitWriter, ReadError, RowBits, WriteError, row_words }
+import ./bits { BitReader, BitWriter, ReadError, WriteError }
 import ./quaternion { Quaternion }
 import ./range { Range }
 import ./rotation { RotationFormat }
@@ -47,22 +47,29 @@ pub simd fn Skeleton.write(self, edit writer: BitWriter, pose: Pose) fails Write
 
   if not @is_on_stage(pose) { fail :out_of_range }
 
+  encoder = @encoders.first() else return @write_singly(edit writer, pose)
+
   // The root goes first, so that its divisions run while the joints are encoded.
   root: [u64; 3] = arrays.filled_by(axis => @stage[axis].encode(pose.position[axis]))
 
   // Encoding the first row checks its joints, and most puppets have no others.
-  var first_row = [u64(0); row_words], first_bits: RowBits = 0, checked: Size = 0
-  if @encoders.first() is some(encoder) {
-    first_row = encoder.encode(pose.joints) else fail :not_a_rotation
-    (first_bits, checked) = (encoder.bits(), encoder.end)
-  }
-
-  has_more = checked < @joints.size
-  if has_more and not are_rotations(pose.joints[checked..]) { fail :not_a_rotation }
+  first_row = encoder.encode(pose.joints) else fail :not_a_rotation
+  has_more = @encoders.size > 1
+  if has_more and not are_rotations(pose.joints[encoder.end..]) { fail :not_a_rotation }
   writer.reserve(@pose_bits)
   for axis, range in @stage { writer.append(root[axis], range.bits) }
-  writer.put_row(first_row, first_bits)
-  if has_more { @put_other_joints(edit writer, pose.joints) }
+  writer.put_row(first_row, encoder.bits())
+  if has_more { put_rows(@encoders[1..], edit writer, pose.joints) }
+}
+
+// Writes a pose that's on the stage, and has too few joints for a row.
+fn Skeleton.write_singly(self, edit writer: BitWriter, pose: Pose) fails WriteError {
+  require pose.joints.size == @joints.size
+
+  hint.no_inline()
+  if pose.joints.any(joint => not joint.is_rotation()) { fail :not_a_rotation }
+  for axis, range in @stage { writer.append(range.encode(pose.position[axis]), range.bits) }
+  for i, format in @joints { writer.append(format.encode(pose.joints[i]), format.bits()) }
 }
 
 simd fn are_rotations(joints: [Quaternion]) -> Bool {
@@ -77,19 +84,12 @@ fn Skeleton.is_on_stage(self, pose: Pose) -> Bool {
   @stage[0].has(x) and @stage[1].has(y) and @stage[2].has(z)
 }
 
-// Writes the joints after the first row, which have been checked, into room that has been reserved.
-simd fn Skeleton.put_other_joints(self, edit writer: BitWriter, joints: [Quaternion]) {
-  require joints.size == @joints.size
-
+// Writes joints that have been checked, into room that has been reserved.
+simd fn put_rows(encoders: [RowEncoder], edit writer: BitWriter, joints: [Quaternion]) {
   claim never allocates
 
   hint.no_inline()
-  if @encoders.is_empty() {
-    for i, format in @joints { writer.append(format.encode(joints[i]), format.bits()) }
-    return
-  }
-
-  for encoder in @encoders[1..] {
+  for encoder in encoders {
     row = encoder.encode(joints) else panic("the joints have been checked")
     writer.put_row(row, encoder.bits())
   }
