@@ -101,10 +101,15 @@ internal spec fn BitWriter.has_room(self, bits: Int) -> Bool {
 
 // Writes a field that's known to fit its width. Only one that fills a word can need more room.
 internal inline fn BitWriter.append(edit self, value: u64, width: Width) {
-  used = @bit_count & (word_bits - 1)
+  if @bit_count % word_bits + width >= word_bits { @reserve(width) }
+  @put(value, width)
+}
+
+// Writes a field that's known to fit its width, into room that has been reserved.
+internal inline fn BitWriter.put(edit self, value: u64, width: Width) {
+  used = @bit_count % word_bits
   var gathered = @accumulator | (value <<% used)
   if used + width >= word_bits {
-    @reserve(width)
     @buffer.store_le64(word_offset(@bit_count), gathered)
 
     // This takes two shifts, since one can't move all 64 bits.
@@ -115,7 +120,7 @@ internal inline fn BitWriter.append(edit self, value: u64, width: Width) {
   @bit_count += width
 }
 
-// Does what `append` would with each word in turn, into room that has been reserved. The row has
+// Does what `put` would with each word in turn. The row has
 // only zeros after its bits.
 internal inline fn BitWriter.put_row(edit self, words: Row, bits: RowBits) {
   used = @bit_count % word_bits

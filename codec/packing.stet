@@ -40,6 +40,8 @@ pub fn Packing.has_room(self, width: Int) -> Bool { width <= max_row_bits - @bit
 pub fn Packing.add(edit self, lane: Lane, piece: Piece, low_bit: Int, width: Int) {
   require 0 <= low_bit < half_bits, 0 < width <= half_bits - low_bit, @has_room(width)
 
+  claim @bits == old @bits + width
+
   (half, shift) = (@bits / half_bits, @bits % half_bits)
   @rotations[piece][lane] = u32((shift - low_bit).floor_mod(half_bits))
   mask = ((u64(1) << width) - 1) << shift

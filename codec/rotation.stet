@@ -58,6 +58,8 @@ pub fn RotationFormat.with_bits(component_bits: ComponentBits) -> RotationFormat
 // How many bits a whole rotation takes.
 pub fn RotationFormat.bits(self) -> Width { index_bits + 3 * @component_bits }
 
+internal spec fn bits_of(joints: [RotationFormat]) -> Int { joints.sum(format => format.bits()) }
+
 // The largest angle in radians between a rotation and what's read back.
 pub fn RotationFormat.max_error(self) -> F64 {
   // As a vector, the three components are at most √3/2 long, and rounding moves them by at most √3

@@ -76,6 +76,8 @@ fn RowDecoder.new(formats: [RotationFormat], offsets: [Size], first: Size) -> Ro
 // Takes a reader at the start of a pose, and all of the pose's joints. Returns false, and changes
 // none of them, if a field is impossible or the bytes end too soon to load a whole row.
 pub inline fn RowDecoder.decode(self, reader: BitReader, edit joints: [Quaternion]) -> Bool {
+  require joints.size >= group_size
+
   words = reader.peek_row(@offset) else return false
   components = @rebuild(@unpack(words)) else return false
   @store(components, edit joints)

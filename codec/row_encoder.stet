@@ -8,7 +8,7 @@ import ./bits { Row, RowBits }
 import ./groups { group_size, group_start, joint_in }
 import ./packing { Halves, Packing, lanes }
 import ./quaternion { Quaternion }
-import ./rotation { RotationFormat, index_bits, largest_first }
+import ./rotation { RotationFormat, bits_of, index_bits, largest_first }
 
 // An estimate is a code in fixed point, held in the low bits of an F32 between 2^23 and 2^24.
 const estimate_bits = 23
@@ -60,9 +60,13 @@ pub type RowEncoder {
 
 // Returns the rows that cover a skeleton's joints in order, or none if it has too few.
 pub fn encoders_for(formats: [RotationFormat]) -> List<RowEncoder> {
+  claim result.is_empty() or bits_in(result) == bits_of(formats)
+
   var rows = List<RowEncoder>(), done: Size = 0
   if formats.size < group_size { return rows }
   while done < formats.size {
+    invariant done <= formats.size and bits_in(rows) == bits_of(formats[..done])
+
     row = RowEncoder(formats, done)
     done = row.end
     rows.push(row)
@@ -74,8 +78,12 @@ pub fn encoders_for(formats: [RotationFormat]) -> List<RowEncoder> {
 fn RowEncoder.new(formats: [RotationFormat], first: Size) -> RowEncoder {
   require first < formats.size, group_size <= formats.size
 
+  claim first <= result.end <= formats.size and result.bits() == bits_of(formats[first..result.end])
+
   var row = RowEncoder { first, end: first }
   for lane in 0..lanes {
+    invariant first <= row.end <= formats.size and row.bits() == bits_of(formats[first..row.end])
+
     joint = joint_in(lane, first, formats.size)
     format = formats[joint]
     bits = format.component_bits
@@ -102,8 +110,12 @@ fn RowEncoder.new(formats: [RotationFormat], first: Size) -> RowEncoder {
 
 pub fn RowEncoder.bits(self) -> RowBits { @packing.bits }
 
+pub spec fn bits_in(rows: [RowEncoder]) -> Int { rows.sum(row => row.bits()) }
+
 // Takes all of a pose's joints. Returns none if the one in any lane isn't a rotation.
 pub inline fn RowEncoder.encode(self, joints: [Quaternion]) -> Row? {
+  claim never allocates
+
   if @doubt_weight <= max_doubt_weight and @estimate(@load(joints)) is some(codes) {
     return @packing.pack([codes.first, codes.second, codes.third])
   }

@@ -3,12 +3,13 @@
 
 import arrays
 import hint
-import ./bits { BitReader, BitWriter, ReadError, WriteError }
+import ./bits { BitReader, BitWriter, ReadError, Row, WriteError }
+import ./groups { group_size }
 import ./quaternion { Quaternion }
 import ./range { Range }
-import ./rotation { RotationFormat }
+import ./rotation { RotationFormat, bits_of }
 import ./row_decoder { RowDecoder, decoders_for }
-import ./row_encoder { RowEncoder, encoders_for }
+import ./row_encoder { RowEncoder, bits_in, encoders_for }
 
 pub data Pose { position: [F64; 3], joints: List<Quaternion> }
 
@@ -20,6 +21,7 @@ pub type Skeleton {
   decoders: List<RowDecoder>,
 }
   claim @pose_bits == @stage.sum(range => range.bits) + bits_of(@joints)
+  claim @encoders.is_empty() or bits_in(@encoders) == bits_of(@joints)
 
 // The stage has the ranges of the root's x, y and z. Each joint has a precision of its own.
 pub fn Skeleton.new(stage: [Range; 3], joints: [RotationFormat]) -> Skeleton {
@@ -41,12 +43,11 @@ pub fn Skeleton.rest_pose(self) -> Pose {
 pub simd fn Skeleton.write(self, edit writer: BitWriter, pose: Pose) fails WriteError {
   require pose.joints.size == @joints.size
 
-  tested claim fails == not (@is_on_stage(pose) and pose.joints.all(joint => joint.is_rotation()))
-  tested claim if fails { identical(writer, old writer) }
-  tested claim if succeeds { writer.bit_count == old writer.bit_count + @pose_bits }
+  claim (fails :out_of_range) == not @is_on_stage(pose)
+  claim if fails { identical(writer, old writer) }
+  claim if succeeds { writer.bit_count == old writer.bit_count + @pose_bits }
 
   if not @is_on_stage(pose) { fail :out_of_range }
-
   encoder = @encoders.first() else return @write_singly(edit writer, pose)
 
   // The root goes first, so that its divisions run while the joints are encoded.
@@ -54,12 +55,32 @@ pub simd fn Skeleton.write(self, edit writer: BitWriter, pose: Pose) fails Write
 
   // Encoding the first row checks its joints, and most puppets have no others.
   first_row = encoder.encode(pose.joints) else fail :not_a_rotation
-  has_more = @encoders.size > 1
-  if has_more and not are_rotations(pose.joints[encoder.end..]) { fail :not_a_rotation }
+  if @encoders.size > 1 and not are_rotations(pose.joints[encoder.end..]) { fail :not_a_rotation }
   writer.reserve(@pose_bits)
-  for axis, range in @stage { writer.append(root[axis], range.bits) }
-  writer.put_row(first_row, encoder.bits())
-  if has_more { put_rows(@encoders[1..], edit writer, pose.joints) }
+  @put(edit writer, root, first_row, pose.joints)
+}
+
+// Writes a pose that has been checked, into room that has been reserved.
+inline fn Skeleton.put(
+  self,
+  edit writer: BitWriter,
+  root: [u64; 3],
+  first_row: Row,
+  joints: [Quaternion],
+) {
+  require not @encoders.is_empty()
+
+  claim never allocates
+  claim writer.bit_count == old writer.bit_count + @pose_bits
+
+  for axis, range in @stage {
+    invariant writer.bit_count == old writer.bit_count + @stage[..axis].sum(each => each.bits)
+
+    writer.put(root[axis], range.bits)
+  }
+
+  writer.put_row(first_row, @encoders[0].bits())
+  if @encoders.size > 1 { put_rows(@encoders[1..], edit writer, joints) }
 }
 
 // Writes a pose that's on the stage, and has too few joints for a row.
@@ -68,8 +89,27 @@ fn Skeleton.write_singly(self, edit writer: BitWriter, pose: Pose) fails WriteEr
 
   hint.no_inline()
   if pose.joints.any(joint => not joint.is_rotation()) { fail :not_a_rotation }
-  for axis, range in @stage { writer.append(range.encode(pose.position[axis]), range.bits) }
-  for i, format in @joints { writer.append(format.encode(pose.joints[i]), format.bits()) }
+  writer.reserve(@pose_bits)
+  @put_singly(edit writer, pose)
+}
+
+fn Skeleton.put_singly(self, edit writer: BitWriter, pose: Pose) {
+  require pose.joints.size == @joints.size
+
+  claim never allocates
+  claim writer.bit_count == old writer.bit_count + @pose_bits
+
+  for axis, range in @stage {
+    invariant writer.bit_count == old writer.bit_count + @stage[..axis].sum(each => each.bits)
+
+    writer.put(range.encode(pose.position[axis]), range.bits)
+  }
+
+  for i, format in @joints {
+    invariant writer.bit_count + bits_of(@joints[i..]) == old writer.bit_count + @pose_bits
+
+    writer.put(format.encode(pose.joints[i]), format.bits())
+  }
 }
 
 simd fn are_rotations(joints: [Quaternion]) -> Bool {
@@ -86,10 +126,12 @@ fn Skeleton.is_on_stage(self, pose: Pose) -> Bool {
 
 // Writes joints that have been checked, into room that has been reserved.
 simd fn put_rows(encoders: [RowEncoder], edit writer: BitWriter, joints: [Quaternion]) {
-  claim never allocates
+  claim writer.bit_count == old writer.bit_count + bits_in(encoders)
 
   hint.no_inline()
-  for encoder in encoders {
+  for i, encoder in encoders {
+    invariant writer.bit_count == old writer.bit_count + bits_in(encoders[..i])
+
     row = encoder.encode(joints) else panic("the joints have been checked")
     writer.put_row(row, encoder.bits())
   }
@@ -102,9 +144,9 @@ pub simd fn Skeleton.read(self, edit reader: BitReader, edit pose: Pose) fails R
 
   claim never panics
   claim never allocates
-  tested claim if @pose_bits > (old reader).bits_left() { fails }
-  tested claim if fails { identical(reader, old reader) }
-  tested claim if succeeds { reader.position == old reader.position + @pose_bits }
+  claim if @pose_bits > (old reader).bits_left() { fails }
+  claim if fails { identical(reader, old reader) }
+  claim if succeeds { reader.position == old reader.position + @pose_bits }
 
   if @pose_bits > reader.bits_left() { fail :past_end(reader.position) }
   if not @read_rows(reader, edit pose.joints) { return @read_singly(edit reader, edit pose) }
@@ -114,11 +156,12 @@ pub simd fn Skeleton.read(self, edit reader: BitReader, edit pose: Pose) fails R
 }
 
 inline fn Skeleton.read_rows(self, reader: BitReader, edit joints: [Quaternion]) -> Bool {
+  if joints.size < group_size { return false }
   for decoder in @decoders {
     if not decoder.decode(reader, edit joints) { return false }
   }
 
-  not @decoders.is_empty()
+  true
 }
 
 // Reads what the rows can't: a pose with few joints, at the end of the bytes, or with an impossible
@@ -143,5 +186,3 @@ fn Skeleton.read_singly(self, edit reader: BitReader, edit pose: Pose) fails Rea
 
   reader = ahead
 }
-
-spec fn bits_of(joints: [RotationFormat]) -> Int { joints.sum(format => format.bits()) }

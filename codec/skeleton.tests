@@ -1,4 +1,5 @@
 import random
+import sim
 import ./plain
 import ./samples
 
@@ -255,4 +256,37 @@ test "the first joint that no writer could have made is the one that's reported"
       expect_same(back, expected)
     }
   }
+}
+
+test "a pose on the stage is refused exactly when a joint isn't a rotation" (
+  odd_one: Quaternion,
+  seed: u32,
+) {
+  var rng = random.new(seed), writer = BitWriter()
+  skeleton = any_skeleton(1 + rng.below(max_joints), edit rng)
+  var pose = if rng.below(2) == 0 { skeleton.rest_pose() } else { awkward_pose(skeleton, edit rng) }
+  pose.joints[rng.below(pose.joints.size)] = odd_one
+  if plain.rotation_field(4, odd_one) is none {
+    expect skeleton.write(edit writer, pose) fails :not_a_rotation
+    expect writer.bit_count == 0
+  } else {
+    var plainly = BitWriter()
+    skeleton.write(edit writer, pose)
+    _ = write_plainly(skeleton, edit plainly, pose)
+    expect writer.bytes() == plainly.bytes()
+  }
+}
+
+test "reserved poses are recorded and replayed with no allocation" (seed: u32) {
+  var rng = random.new(seed), writer = BitWriter()
+  skeleton = any_skeleton(rng.below(max_joints), edit rng)
+  var pose = awkward_pose(skeleton, edit rng)
+  writer.reserve(100 * skeleton.pose_bits)
+  allocated = sim.bytes_allocated(() => {
+    for _ in 0..100 { skeleton.write(edit writer, pose) }
+    var reader = BitReader(writer.bytes())
+    for _ in 0..100 { skeleton.read(edit reader, edit pose) }
+  })
+
+  expect allocated == 0
 }
