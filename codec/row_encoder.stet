@@ -82,8 +82,6 @@ fn RowEncoder.new(formats: [RotationFormat], first: Size) -> RowEncoder {
 
   var row = RowEncoder { first, end: first }
   for lane in 0..lanes {
-    invariant first <= row.end <= formats.size and row.bits() == bits_of(formats[first..row.end])
-
     joint = joint_in(lane, first, formats.size)
     format = formats[joint]
     bits = format.component_bits

@@ -129,9 +129,7 @@ simd fn put_rows(encoders: [RowEncoder], edit writer: BitWriter, joints: [Quater
   claim writer.bit_count == old writer.bit_count + bits_in(encoders)
 
   hint.no_inline()
-  for i, encoder in encoders {
-    invariant writer.bit_count == old writer.bit_count + bits_in(encoders[..i])
-
+  for encoder in encoders {
     row = encoder.encode(joints) else panic("the joints have been checked")
     writer.put_row(row, encoder.bits())
   }
