@@ -4,9 +4,6 @@
 // bit, the end mark, and then zeros up to a whole byte. Without the mark, a reader couldn't tell
 // those zeros from data.
 
-import arrays
-import hint
-
 internal const word_bits = 64
 const word_bytes = 8
 
@@ -52,17 +49,7 @@ pub inline fn BitWriter.reserve(edit self, bits: Size) {
   claim if (old self).has_room(bits) { identical(self, old self) }
 
   needed = word_offset(@bit_count + bits) + row_bytes
-  if needed > @buffer.size {
-    hint.cold_path()
-    grow(edit @buffer, needed)
-  }
-}
-
-fn grow(edit buffer: List<u8>, needed: Int) {
-  claim buffer.size >= needed and buffer.size >= old buffer.size
-
-  hint.no_inline()
-  buffer.grow_to(needed + growth_bytes, 0)
+  if needed > @buffer.size { @buffer.grow_to(needed + growth_bytes, 0) }
 }
 
 pub inline fn BitWriter.write(edit self, value: u64, width: Width) fails WriteError {
@@ -120,8 +107,7 @@ internal inline fn BitWriter.put(edit self, value: u64, width: Width) {
   @bit_count += width
 }
 
-// Does what `put` would with each word in turn. The row has
-// only zeros after its bits.
+// Does what `put` would with each word in turn. The row has only zeros after its bits.
 internal inline fn BitWriter.put_row(edit self, words: Row, bits: RowBits) {
   used = @bit_count % word_bits
   var carried = [u64(0); row_words], gathered = [u64(0); row_words], full = [u64(0); row_words]
@@ -246,22 +232,26 @@ internal inline fn BitReader.skip(edit self, bits: Size) {
 inline fn load_word(bytes: [u8], offset: Size) -> u64 {
   require offset <= bytes.size
 
-  if offset <= bytes.size - word_bytes { return bytes.load_le64(offset) }
-  hint.cold_path()
-  bytes[offset..].load_le64_padded()
+  if offset <= bytes.size - word_bytes {
+    bytes.load_le64(offset)
+  } else {
+    bytes[offset..].load_le64_padded()
+  }
 }
 
 // Returns the offset in bytes of the word that holds a bit.
 fn word_offset(bit: Int) -> Int { (bit >> 6) * word_bytes }
 
-// Returns the largest value of a width.
+// Returns the largest value of a width. A table is quicker than a shift, which needs a case for 64.
 inline fn low_bits(width: Width) -> u64 { masks[width] }
 
-const masks: [u64; word_bits + 1] = arrays.filled_by(width => if width == word_bits {
-  u64.max_value()
-} else {
-  (u64(1) << width) - 1
-})
+const masks = all_masks()
+
+fn all_masks() -> [u64; word_bits + 1] {
+  var all = [u64(0); word_bits + 1]
+  for width in 1..=word_bits { all[width] = u64.max_value() >> (word_bits - width) }
+  all
+}
 
 fn sign_extended(field: u64, width: Width) -> Int {
   if width == 0 { return 0 }

@@ -1,7 +1,6 @@
 // Quantises a number with known limits. Evenly spaced values, from the lower limit to the upper,
 // are numbered from 0, and the code for a number is that of the nearest one.
 
-import hint
 import ./bits { BitReader, BitWriter, ReadError, WriteError }
 
 // An F64 has 53 bits, and the other five keep its rounding well under half a step.
@@ -86,7 +85,5 @@ internal inline fn Range.encode(self, value: F64) -> u64 {
 // The last code is a case of its own, since rounding could otherwise carry it past the limit.
 internal inline fn Range.decode(self, code: u64) -> F64 {
   steps = Int(code)
-  if steps != @last_code { return @low + F64(steps) * @step }
-  hint.cold_path()
-  @high
+  if steps < @last_code { @low + F64(steps) * @step } else { @high }
 }

@@ -10,8 +10,6 @@
 // None of the three can be beyond ±1/√2, so the codes are spread over just that range. The code of
 // all ones isn't used, which leaves one in the middle for 0, so a joint at rest comes back exactly.
 
-import arrays
-import hint
 import ./bits { BitReader, BitWriter, ReadError, Width, WriteError }
 import ./quaternion { Quaternion }
 
@@ -125,9 +123,8 @@ inline fn sure_code(estimate: F64) -> u64? {
   (estimate.bits() >> fraction_bits) & ((1 << max_bits) - 1)
 }
 
-// Returns none if the quaternion isn't a rotation. It's the rare path, so it's kept out of line.
+// Returns none if the quaternion isn't a rotation.
 fn RotationFormat.checked_encode(self, rotation: Quaternion) -> u64? {
-  hint.no_inline()
   if rotation.is_rotation() { @encode(rotation) } else { none }
 }
 
@@ -179,7 +176,7 @@ internal fn RotationFormat.steps_in_one(self) -> F64 { F64(@zero_code()) * root_
 
 internal fn RotationFormat.step(self) -> F64 { 1.0 / @steps_in_one() }
 
-// This has no branches, since a tumbling joint would make them hard to predict.
+// This has no branches, since a skeleton's loop calls it for one joint after another.
 inline fn find_largest(components: [F64; 4]) -> Int {
   first = Int(components[1].abs() > components[0].abs())
   second = 2 + Int(components[3].abs() > components[2].abs())
@@ -201,8 +198,13 @@ type Grid {
 }
 
 // It's indexed by component_bits, so those before min_bits are never used.
-const grids: [Grid; max_bits + 1] =
-  arrays.filled_by(bits => RotationFormat { component_bits: max(bits, min_bits) }.grid())
+const grids = all_grids()
+
+fn all_grids() -> [Grid; max_bits + 1] {
+  var all = [RotationFormat.with_bits(min_bits).grid(); max_bits + 1]
+  for bits in min_bits..=max_bits { all[bits] = RotationFormat.with_bits(bits).grid() }
+  all
+}
 
 fn RotationFormat.grid(self) -> Grid {
   Grid {

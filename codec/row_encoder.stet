@@ -3,7 +3,6 @@
 // The fields are exactly those that RotationFormat.encode gives. They're estimated in F32s, which
 // settles nearly every row, and a row that's in any doubt is worked out in F64s.
 
-import hint
 import ./bits { Row, RowBits }
 import ./groups { group_size, group_start, joint_in }
 import ./packing { Halves, Packing, lanes }
@@ -118,13 +117,11 @@ pub inline fn RowEncoder.encode(self, joints: [Quaternion]) -> Row? {
     return @packing.pack([codes.first, codes.second, codes.third])
   }
 
-  hint.cold_path()
   @encode_exactly(joints)
 }
 
 // This is RotationFormat.encode's arithmetic, step for step.
 simd fn RowEncoder.encode_exactly(self, joints: [Quaternion]) -> Row? {
-  hint.no_inline()
   var flat = [0.0; 4 * lanes]
   for group in 0..lanes / group_size {
     four = joints[group_start(group, @first, joints.size)..][..group_size]

@@ -1,8 +1,6 @@
 // Stores a puppet's pose as the x, y and z of its root, and then each joint's rotation. Every pose
 // of a skeleton takes the same number of bits.
 
-import arrays
-import hint
 import ./bits { BitReader, BitWriter, ReadError, Row, WriteError }
 import ./groups { group_size }
 import ./quaternion { Quaternion }
@@ -51,7 +49,8 @@ pub simd fn Skeleton.write(self, edit writer: BitWriter, pose: Pose) fails Write
   encoder = @encoders.first() else return @write_singly(edit writer, pose)
 
   // The root goes first, so that its divisions run while the joints are encoded.
-  root: [u64; 3] = arrays.filled_by(axis => @stage[axis].encode(pose.position[axis]))
+  [x, y, z] = pose.position
+  root = [@stage[0].encode(x), @stage[1].encode(y), @stage[2].encode(z)]
 
   // Encoding the first row checks its joints, and most puppets have no others.
   first_row = encoder.encode(pose.joints) else fail :not_a_rotation
@@ -87,7 +86,6 @@ inline fn Skeleton.put(
 fn Skeleton.write_singly(self, edit writer: BitWriter, pose: Pose) fails WriteError {
   require pose.joints.size == @joints.size
 
-  hint.no_inline()
   if pose.joints.any(joint => not joint.is_rotation()) { fail :not_a_rotation }
   writer.reserve(@pose_bits)
   @put_singly(edit writer, pose)
@@ -112,10 +110,7 @@ fn Skeleton.put_singly(self, edit writer: BitWriter, pose: Pose) {
   }
 }
 
-simd fn are_rotations(joints: [Quaternion]) -> Bool {
-  hint.no_inline()
-  joints.all(joint => joint.is_rotation())
-}
+fn are_rotations(joints: [Quaternion]) -> Bool { joints.all(joint => joint.is_rotation()) }
 
 fn Skeleton.is_on_stage(self, pose: Pose) -> Bool {
   claim result == every axis, range in @stage { range.low <= pose.position[axis] <= range.high }
@@ -128,7 +123,6 @@ fn Skeleton.is_on_stage(self, pose: Pose) -> Bool {
 simd fn put_rows(encoders: [RowEncoder], edit writer: BitWriter, joints: [Quaternion]) {
   claim writer.bit_count == old writer.bit_count + bits_in(encoders)
 
-  hint.no_inline()
   for encoder in encoders {
     row = encoder.encode(joints) else panic("the joints have been checked")
     writer.put_row(row, encoder.bits())
@@ -167,7 +161,6 @@ inline fn Skeleton.read_rows(self, reader: BitReader, edit joints: [Quaternion])
 fn Skeleton.read_singly(self, edit reader: BitReader, edit pose: Pose) fails ReadError {
   require pose.joints.size == @joints.size, @pose_bits <= reader.bits_left()
 
-  hint.no_inline()
   var ahead = copy reader
   for axis, range in @stage {
     invariant ahead.position == reader.position + @stage[..axis].sum(each => each.bits)
