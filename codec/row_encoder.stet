@@ -65,6 +65,7 @@ pub fn encoders_for(formats: [RotationFormat]) -> List<RowEncoder> {
   if formats.size < group_size { return rows }
   while done < formats.size {
     invariant done <= formats.size and bits_in(rows) == bits_of(formats[..done])
+    decreases formats.size - done
 
     row = RowEncoder(formats, done)
     done = row.end
@@ -77,7 +78,7 @@ pub fn encoders_for(formats: [RotationFormat]) -> List<RowEncoder> {
 fn RowEncoder.new(formats: [RotationFormat], first: Size) -> RowEncoder {
   require first < formats.size, group_size <= formats.size
 
-  claim first <= result.end <= formats.size and result.bits() == bits_of(formats[first..result.end])
+  claim first < result.end <= formats.size and result.bits() == bits_of(formats[first..result.end])
 
   var row = RowEncoder { first, end: first }
   for lane in 0..lanes {
