@@ -13,6 +13,7 @@ SPEC.md leaves these open. Each was decided as follows, and the owner may want o
 4. Reading past the end is an error, even by one bit. No bytes can crash the reader.
 5. A value that can't be stored is refused, and the take that I've recorded so far is unharmed.
 6. Recording and replaying allocate nothing per pose.
+7. A take has the same bytes, and replays with the same numbers, on every processor and in every version of the package.
 
 ## Other rules
 - A stream ends at the last 1 bit in its bytes, so zero bytes after it are ignored. One that's cut short reads as a shorter stream, and gives only bits that were written.

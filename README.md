@@ -64,21 +64,31 @@ demo/ has the puppet and its routine. This records a million poses and replays t
 ```text
 1,000,000 poses of 12 joints
 47.375 bytes a pose, 47,375,005 in all
-recorded in 220 ms
-replayed in 130 ms
+recorded in 65 ms
+replayed in 50 ms
 the root is out by at most 0.49 mm on any axis
 a joint is out by at most 0.58 degrees
 ```
+
+## Speed
+bench/ records and replays twenty takes of a million frames, each a pose and six other fields:
+
+    stet build bench/takes.stet -o tmp/takes && tmp/takes
+
+On one core of a busy server that takes 3 s with AVX-512, and 5 s with AVX2. The peak memory is one take's bytes, 57 MB, and little else. Using a new writer for each take adds about 0.4 s.
+
+A pose's joints are encoded sixteen at a time and decoded eight at a time, if it has four or more. A Skeleton works out a few KB of tables for that, so make one and keep it. Writing is quickest for joints of up to 12 bits a component, with quaternions of length 1. Finer joints take about three times as long, and a pose with a tie for a joint's largest component twice as long. The code is tuned for native builds, and JavaScript and Wasm have to emulate some of it. The bytes and the numbers are the same either way.
 
 ## What's proved
 - No bytes can crash a reader.
 - A plain field is refused exactly when it would go past the reader's end, and no other kind of read succeeds past it. Finding that end in the bytes is only tested.
 - A write that's refused leaves the writer as it was, and a read that's refused leaves the reader as it was.
-- An unsigned integer is refused exactly when it's too wide, and a number or a pose's position exactly when it's outside its range. Which signed integers and quaternions are refused is only tested.
+- An unsigned integer is refused exactly when it's too wide, and a number exactly when it's outside its range. A pose is refused as `out_of_range` exactly when its position is. Which signed integers and quaternions are refused is only tested, and so is that a good pose is accepted.
 - Writing or reading a pose moves on by exactly `pose_bits`.
 - Reading allocates nothing, and nor does encoding a pose. `reserve` leaves the buffer alone if it has the room.
 
 ## What's only tested
 - Integers come back exactly. Every width is tried at every place in a word and at the end of a stream, and the bytes are compared with a writer that goes a bit at a time.
 - Numbers and rotations come back within their stated errors. Every precision is tried on its worst cases, and a million different poses are checked in test/.
-- Writing doesn't crash. Each write checks at run time that its codes are in range and its buffer has room.
+- The fast code gives the same bytes and numbers as the plain arithmetic in codec/plain.tests, to the last bit. Most rotations are encoded from an estimate, which is trusted only outside a margin for its error. That's tried at the margin's edge, on ties, on damaged fields and on skeletons of 0 to 36 joints.
+- Writing doesn't crash. Each write checks at run time that its buffer has room, and that its codes are in range unless they come from a trusted estimate.
