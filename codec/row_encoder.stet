@@ -63,10 +63,10 @@ pub fn encoders_for(formats: [RotationFormat]) -> List<RowEncoder> {
 
   var rows = List<RowEncoder>(), done: Size = 0
   if formats.size < group_size { return rows }
-  while done < formats.size {
-    invariant done <= formats.size and bits_in(rows) == bits_of(formats[..done])
-    decreases formats.size - done
+  for joint in 0..formats.size {
+    invariant joint <= done <= formats.size and bits_in(rows) == bits_of(formats[..done])
 
+    if joint < done { continue }
     row = RowEncoder(formats, done)
     done = row.end
     rows.push(row)
