@@ -5,6 +5,7 @@ SPEC.md leaves these open. Each was decided as follows, and the owner may want o
 - **Where does a stream end?** At the last bit that was written, and not at the end of its last byte. A stream spends one extra bit to mark that place.
 - **What happens to a number outside its range?** It's refused. Clamping would change a performance without telling anyone.
 - **Does a take describe itself?** No. The stream holds only the fields that were written, so the program that replays it has to use the same skeleton and precisions.
+- **May a Skeleton have private fields?** It now does, for its tables. A caller that takes one apart with `Skeleton { stage, joints, pose_bits }` has to add `..`, and nothing else in the interface changed. Without them, every pose would have to work the tables out again.
 
 ## Rules that must always hold
 1. Every integer comes back exactly as I wrote it, wherever it falls in the stream, down to the last bit.
