@@ -12,3 +12,14 @@ pub inline fn group_start(group: Int, first: Size, joint_count: Size) -> Int {
 pub inline fn joint_in(lane: Int, first: Size, joint_count: Size) -> Int {
   group_start(lane / group_size, first, joint_count) + lane % group_size
 }
+
+// Returns a lane that has the joint.
+pub spec fn lane_of(joint: Int, first: Size, joint_count: Size) -> Int {
+  require group_size <= joint_count, first <= joint < joint_count
+
+  claim 0 <= result and result / group_size == (joint - first) / group_size
+  claim joint_in(result, first, joint_count) == joint
+
+  group = (joint - first) / group_size
+  group * group_size + joint - group_start(group, first, joint_count)
+}

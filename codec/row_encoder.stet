@@ -3,9 +3,11 @@
 // The fields are exactly those that RotationFormat.encode gives. They're estimated in F32s, which
 // settles nearly every row, and a row that's in any doubt is worked out in F64s.
 
+part proofs/lanes
+
 import ./bits { Row, RowBits }
-import ./groups { group_size, group_start, joint_in }
-import ./packing { Halves, Packing, lanes }
+import ./groups { group_size, group_start, joint_in, lane_of }
+import ./packing { Halves, Lane, Packing, lanes }
 import ./quaternion { Quaternion }
 import ./rotation { RotationFormat, bits_of, index_bits, largest_first }
 
@@ -53,18 +55,21 @@ pub type RowEncoder {
   rounding_offset: [F64; lanes] = [0.0; lanes],
   one: [F64; lanes] = [0.0; lanes],
   packing: Packing = Packing(),
-  first: Size,
+  pub readonly first: Size,
   pub readonly end: Size,
 }
+  claim @first <= @end <= @first + lanes
 
 // Returns the rows that cover a skeleton's joints in order, or none if it has too few.
 pub fn encoders_for(formats: [RotationFormat]) -> List<RowEncoder> {
   claim result.is_empty() or bits_in(result) == bits_of(formats)
+  claim result.is_empty() or covers(result, formats.size)
 
   var rows = List<RowEncoder>(), done: Size = 0
   if formats.size < group_size { return rows }
   for joint in 0..formats.size {
     invariant joint <= done <= formats.size and bits_in(rows) == bits_of(formats[..done])
+    invariant if rows.is_empty() { done == 0 } else { covers(rows, done) }
 
     if joint < done { continue }
     row = RowEncoder(formats, done)
@@ -79,6 +84,7 @@ fn RowEncoder.new(formats: [RotationFormat], first: Size) -> RowEncoder {
   require first < formats.size, group_size <= formats.size
 
   claim first < result.end <= formats.size and result.bits() == bits_of(formats[first..result.end])
+  claim result.first == first
 
   var row = RowEncoder { first, end: first }
   for lane in 0..lanes {
@@ -110,11 +116,32 @@ pub fn RowEncoder.bits(self) -> RowBits { @packing.bits }
 
 pub spec fn bits_in(rows: [RowEncoder]) -> Int { rows.sum(row => row.bits()) }
 
+// Whether each row starts where the one before ends, and they have this many joints in all.
+pub spec fn covers(rows: [RowEncoder], joint_count: Int) -> Bool {
+  not rows.is_empty()
+    and rows[0].first == 0
+    and rows[rows.size - 1].end == joint_count
+    and (every row in rows { row.end <= joint_count })
+    and every i in 1..rows.size { rows[i].first == rows[i - 1].end }
+}
+
 // Takes all of a pose's joints. Returns none if the one in any lane isn't a rotation.
 pub inline fn RowEncoder.encode(self, joints: [Quaternion]) -> Row? {
-  claim never allocates
+  proved require group_size <= joints.size, @end <= joints.size
 
+  claim never allocates
+  claim if every joint in joints { joint.is_rotation() } { result is not none }
+  claim if result is not none {
+    every i in @first..@end { joints[i].is_rotation() }
+  }
+
+  proof @lanes_have_every_joint(joints)
+  spec components = @load(joints)
   if @doubt_weight <= max_doubt_weight and @estimate(@load(joints)) is some(codes) {
+    prove every k in 0..lanes { @joint(k, joints).is_rotation() } by {
+      is_rotation_if_in_reach(components, k, @joint(k, joints))
+    }
+
     return @packing.pack([codes.first, codes.second, codes.third])
   }
 
@@ -123,6 +150,10 @@ pub inline fn RowEncoder.encode(self, joints: [Quaternion]) -> Row? {
 
 // This is RotationFormat.encode's arithmetic, step for step.
 simd fn RowEncoder.encode_exactly(self, joints: [Quaternion]) -> Row? {
+  proved require group_size <= joints.size
+
+  claim (result is not none) == every k in 0..lanes { @joint(k, joints).is_rotation() }
+
   var flat = [0.0; 4 * lanes]
   for group in 0..lanes / group_size {
     four = joints[group_start(group, @first, joints.size)..][..group_size]
@@ -136,6 +167,8 @@ simd fn RowEncoder.encode_exactly(self, joints: [Quaternion]) -> Row? {
   var firsts = [u32(0); lanes], seconds = [u32(0); lanes], thirds = [u32(0); lanes]
   var are_rotations = true, are_in_range = true
   for k in 0..lanes {
+    invariant are_rotations == every j in 0..k { @joint(j, joints).is_rotation() }
+
     rotation = Quaternion {
       x: flat[4 * k],
       y: flat[4 * k + 1],
@@ -143,6 +176,7 @@ simd fn RowEncoder.encode_exactly(self, joints: [Quaternion]) -> Row? {
       w: flat[4 * k + 3],
     }
 
+    prove identical(rotation, @joint(k, joints)) by { cases k }
     are_rotations = are_rotations & rotation.is_rotation()
     (index, largest, first, second, third) = largest_first(rotation)
     size = @steps_in_one[k] / rotation.length()
@@ -169,6 +203,10 @@ inline fn low_half(whole: F64) -> u32 { u32.wrap((whole + F64(1 << 52)).bits()) 
 
 // Narrowing comes before transposing, since that leaves half as much to move.
 inline fn RowEncoder.load(self, joints: [Quaternion]) -> Components {
+  proved require group_size <= joints.size
+
+  claim every k in 0..lanes { result.is_narrowed(k, @joint(k, joints)) }
+
   var flat = [F32(0); 4 * lanes]
   for group in 0..lanes / group_size {
     four = joints[group_start(group, @first, joints.size)..][..group_size]
@@ -189,9 +227,18 @@ inline fn RowEncoder.load(self, joints: [Quaternion]) -> Components {
 
 // Returns none if any lane is in doubt.
 inline fn RowEncoder.estimate(self, components: Components) -> Codes? {
+  claim if result is not none {
+    every k in 0..lanes { components.is_in_reach(k) }
+  }
+
   Components { x, y, z, w } = components
   var squared = [F32(0); lanes], are_all_units = true
   for k in 0..lanes {
+    invariant every j in 0..k { identical(squared[j], components.squared(j)) }
+    invariant if are_all_units {
+      every j in 0..k { components.is_in_reach(j) }
+    }
+
     squared[k] = (x[k] * x[k] + y[k] * y[k]) + (z[k] * z[k] + w[k] * w[k])
     are_all_units = are_all_units & ((squared[k] - 1.0).abs() <= unit_tolerance)
   }
@@ -200,6 +247,8 @@ inline fn RowEncoder.estimate(self, components: Components) -> Codes? {
   var scales = @scale, sure_masks = @sure_mask
   if not are_all_units {
     for k in 0..lanes {
+      invariant every j in 0..k { sure_masks[j] == 0 or components.is_in_reach(j) }
+
       scales[k] /= squared[k].sqrt()
       is_in_reach = (min_length_squared < squared[k]) & (squared[k] < max_length_squared)
       sure_masks[k] = if is_in_reach { sure_masks[k] } else { 0 }
@@ -208,6 +257,10 @@ inline fn RowEncoder.estimate(self, components: Components) -> Codes? {
 
   var firsts = [u32(0); lanes], seconds = [u32(0); lanes], thirds = [u32(0); lanes], is_sure = true
   for k in 0..lanes {
+    invariant if is_sure {
+      every j in 0..k { sure_masks[j] != 0 }
+    }
+
     // Turn the four round by two places and then by one, to bring the largest to the front.
     (early, late) = (greater(x[k].abs(), y[k].abs()), greater(z[k].abs(), w[k].abs()))
     (p, q, r, s) = if late > early { (z[k], w[k], x[k], y[k]) } else { (x[k], y[k], z[k], w[k]) }

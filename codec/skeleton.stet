@@ -7,7 +7,7 @@ import ./quaternion { Quaternion }
 import ./range { Range }
 import ./rotation { RotationFormat, bits_of }
 import ./row_decoder { RowDecoder, decoders_for }
-import ./row_encoder { RowEncoder, bits_in, encoders_for }
+import ./row_encoder { RowEncoder, bits_in, covers, encoders_for }
 
 pub data Pose { position: [F64; 3], joints: List<Quaternion> }
 
@@ -20,6 +20,7 @@ pub type Skeleton {
 }
   claim @pose_bits == @stage.sum(range => range.bits) + bits_of(@joints)
   claim @encoders.is_empty() or bits_in(@encoders) == bits_of(@joints)
+  claim @encoders.is_empty() or (group_size <= @joints.size and covers(@encoders, @joints.size))
 
 // The stage has the ranges of the root's x, y and z. Each joint has a precision of its own.
 pub fn Skeleton.new(stage: [Range; 3], joints: [RotationFormat]) -> Skeleton {
@@ -41,7 +42,9 @@ pub fn Skeleton.rest_pose(self) -> Pose {
 pub simd fn Skeleton.write(self, edit writer: BitWriter, pose: Pose) fails WriteError {
   require pose.joints.size == @joints.size
 
+  claim succeeds == (@is_on_stage(pose) and every joint in pose.joints { joint.is_rotation() })
   claim (fails :out_of_range) == not @is_on_stage(pose)
+  claim never fails :too_wide(_)
   claim if fails { identical(writer, old writer) }
   claim if succeeds { writer.bit_count == old writer.bit_count + @pose_bits }
 
@@ -68,6 +71,7 @@ inline fn Skeleton.put(
   joints: [Quaternion],
 ) {
   require not @encoders.is_empty()
+  proved require joints.size == @joints.size
 
   claim never allocates
   claim writer.bit_count == old writer.bit_count + @pose_bits
@@ -121,6 +125,8 @@ fn Skeleton.is_on_stage(self, pose: Pose) -> Bool {
 
 // Writes joints that have been checked, into room that has been reserved.
 simd fn put_rows(encoders: [RowEncoder], edit writer: BitWriter, joints: [Quaternion]) {
+  proved require group_size <= joints.size, every encoder in encoders { encoder.end <= joints.size }
+
   claim writer.bit_count == old writer.bit_count + bits_in(encoders)
 
   for encoder in encoders {
