@@ -4,6 +4,8 @@
 // bit, the end mark, and then zeros up to a whole byte. Without the mark, a reader couldn't tell
 // those zeros from data.
 
+part proofs/bits
+
 internal const word_bits = 64
 const word_bytes = 8
 
@@ -20,6 +22,36 @@ internal type Row = [u64; row_words]
 internal type RowBits = Int where 0 <= it <= max_row_bits
 
 pub type Width = Int where 0 <= it <= word_bits
+
+// Bit i of some bytes, counting from the lowest bit of the first.
+pub spec fn bit_at(bytes: [u8], i: Int) -> Bool {
+  0 <= i < 8 * bytes.size and has_bit(bytes[i / 8], i % 8)
+}
+
+// The unsigned integer that has these bits of the bytes, lowest first.
+pub spec fn field_at(bytes: [u8], at: Int, width: Int) -> u64 {
+  opaque
+
+  require 0 <= width <= word_bits
+  decreases width
+
+  claim every i in 0..word_bits { has_bit(result, i) == (i < width and bit_at(bytes, at + i)) }
+
+  if width == 0 { return 0 }
+  proof set_bit_if(field_at(bytes, at, width - 1), width - 1, bit_at(bytes, at + width - 1))
+  field_at(bytes, at, width - 1)
+    | (if bit_at(bytes, at + width - 1) { u64(1) <<% (width - 1) } else { 0 })
+}
+
+// Whether two's complement can hold the integer in this many bits.
+pub spec fn fits_signed(value: Int, width: Width) -> Bool {
+  if width == 0 { value == 0 } else { -(1 << (width - 1)) <= value < 1 << (width - 1) }
+}
+
+// The bits that stand for a signed integer.
+pub spec fn signed_field(value: Int, width: Width) -> Int {
+  if value < 0 { value + (1 << width) } else { value }
+}
 
 pub type WriteError = too_wide(Width) | out_of_range | not_a_rotation
 
@@ -157,13 +189,32 @@ pub type BitReader {
   where position <= held_end <= bit_count
     and held_end - position <= max_held
     and bit_count / 8 < bytes.size
+  claim matches(@accumulator, @bytes, @position, @held_end - @position)
+
+// The field that the next read of this width would return.
+pub spec fn BitReader.next(self, width: Width) -> u64 { field_at(@bytes, @position, width) }
+
+// Whether it's the earlier reader, moved on by this many bits.
+pub spec fn BitReader.is_after(self, earlier: BitReader, bits: Int) -> Bool {
+  @bytes == earlier.bytes
+    and @bit_count == earlier.bit_count
+    and @position == earlier.position + bits
+}
 
 // The end mark is the last 1 bit, so zeros after it, as in a file that was padded, do no harm.
 pub fn BitReader.new(bytes: [u8]) -> BitReader fails ReadError {
   claim never panics
+  claim never allocates
+  claim fails == every byte in bytes { byte == 0 }
+  claim if succeeds { result.bytes == bytes and result.position == 0 }
+  claim if succeeds {
+    bit_at(bytes, result.bit_count)
+      and every i in result.bit_count + 1..8 * bytes.size { not bit_at(bytes, i) }
+  }
 
   last = bytes.find_last_where(byte => byte != 0) else fail :no_end_mark
   bit_count = last * 8 + u64(bytes[last]).bit_width() - 1
+  proof top_bit_is_last(bytes[last])
   BitReader { bytes, accumulator: 0, held_end: 0, position: 0, bit_count }
 }
 
@@ -173,26 +224,31 @@ pub inline fn BitReader.read(edit self, width: Width) -> u64 fails ReadError {
   claim never panics
   claim never allocates
   claim fails == (old @position + width > @bit_count)
-  claim if fails { identical(self, old self) } else { @position == old @position + width }
-  claim @bit_count == old @bit_count
+  claim if fails { identical(self, old self) } else { @is_after(old self, width) }
+  claim if succeeds { result == (old self).next(width) }
 
   end = @position + width
   var value = @accumulator
   if end <= @held_end {
+    proof shifted_right(@accumulator, @bytes, @position, @held_end - @position, width)
     @accumulator >>= width
   } else {
     if end > @bit_count { fail :past_end(@position) }
     (first_byte, shift) = (@position >> 3, @position & 7)
     value = load_word(@bytes, first_byte) >> shift
+    proof shifted_right(load_word(@bytes, first_byte), @bytes, 8 * first_byte, word_bits, shift)
     if width <= max_held {
+      proof shifted_right(value, @bytes, @position, max_held, width)
       @accumulator = value >> width
       @held_end = min(@position + max_held, @bit_count)
     } else {
+      proof joined(value, load_word(@bytes, first_byte + 1), @bytes, first_byte, shift)
       value |= load_word(@bytes, first_byte + 1) <<% (8 - shift)
       @held_end = end
     }
   }
 
+  proof masked(value, @bytes, @position, width)
   @position = end
   value & low_bits(width)
 }
@@ -201,8 +257,12 @@ pub inline fn BitReader.read_signed(edit self, width: Width) -> Int fails ReadEr
   claim never panics
   claim never allocates
   claim fails == (old @position + width > @bit_count)
-  claim if fails { identical(self, old self) } else { @position == old @position + width }
+  claim if fails { identical(self, old self) } else { @is_after(old self, width) }
+  claim if succeeds {
+    fits_signed(result, width) and signed_field(result, width) == (old self).next(width)
+  }
 
+  proof field_fits(@bytes, @position, width)
   sign_extended(@read(width), width)
 }
 
@@ -232,9 +292,17 @@ internal inline fn BitReader.skip(edit self, bits: Size) {
 inline fn load_word(bytes: [u8], offset: Size) -> u64 {
   require offset <= bytes.size
 
+  claim matches(result, bytes, 8 * offset, word_bits)
+
   if offset <= bytes.size - word_bytes {
+    proof {
+      loaded_word_has_bytes(bytes, offset)
+      same_bytes_match(bytes.load_le64(offset), bytes, offset)
+    }
+
     bytes.load_le64(offset)
   } else {
+    proof same_bytes_match(bytes[offset..].load_le64_padded(), bytes, offset)
     bytes[offset..].load_le64_padded()
   }
 }
@@ -243,7 +311,11 @@ inline fn load_word(bytes: [u8], offset: Size) -> u64 {
 fn word_offset(bit: Int) -> Int { (bit >> 6) * word_bytes }
 
 // Returns the largest value of a width. A table is quicker than a shift, which needs a case for 64.
-inline fn low_bits(width: Width) -> u64 { masks[width] }
+inline fn low_bits(width: Width) -> u64 {
+  claim result == (1 << width) - 1
+
+  masks[width]
+}
 
 const masks = all_masks()
 
@@ -254,6 +326,9 @@ fn all_masks() -> [u64; word_bits + 1] {
 }
 
 fn sign_extended(field: u64, width: Width) -> Int {
+  claim fits_signed(result, width)
+  claim if field < 1 << width { signed_field(result, width) == field }
+
   if width == 0 { return 0 }
   Int.wrap(field <<% (word_bits - width)) >> (word_bits - width)
 }
