@@ -82,9 +82,9 @@ A pose's joints are encoded sixteen at a time and decoded eight at a time, if it
 ## What's proved
 - No bytes can crash a reader.
 - A plain field is refused exactly when it would go past the reader's end, and no other kind of read succeeds past it. That end is the last 1 bit in the bytes.
-- A plain read returns exactly the bits at the reader's position.
+- A plain read returns exactly the bits at the reader's position, and a plain write adds exactly its integer's bits. No write changes an earlier bit.
 - A write that's refused leaves the writer as it was, and a read that's refused leaves the reader as it was.
-- An unsigned integer is refused exactly when it's too wide, and a number exactly when it's outside its range. Which signed integers and quaternions are refused is only tested.
+- An integer is refused exactly when it's too wide, and a number exactly when it's outside its range. Which quaternions are refused is only tested.
 - A pose is refused exactly when its root is off the stage, as `out_of_range`, or else when a joint's `is_rotation()` is false, as `not_a_rotation`.
 - Writing or reading a pose moves on by exactly `pose_bits`.
 - Reading allocates nothing, and nor does encoding a pose. `reserve` leaves the buffer alone if it has the room.

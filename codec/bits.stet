@@ -43,6 +43,19 @@ pub spec fn field_at(bytes: [u8], at: Int, width: Int) -> u64 {
     | (if bit_at(bytes, at + width - 1) { u64(1) <<% (width - 1) } else { 0 })
 }
 
+internal spec fn row_bit(words: Row, i: Int) -> Bool {
+  0 <= i < row_words * word_bits and has_bit(words[i / word_bits], i % word_bits)
+}
+
+internal spec fn is_clear_from(words: Row, bits: Int) -> Bool {
+  every i in bits..row_words * word_bits { not row_bit(words, i) }
+}
+
+// Whether this is the last bit that's 1.
+pub spec fn ends_at(bytes: [u8], mark: Int) -> Bool {
+  bit_at(bytes, mark) and every i in mark + 1..8 * bytes.size { not bit_at(bytes, i) }
+}
+
 // Whether two's complement can hold the integer in this many bits.
 pub spec fn fits_signed(value: Int, width: Width) -> Bool {
   if width == 0 { value == 0 } else { -(1 << (width - 1)) <= value < 1 << (width - 1) }
@@ -69,15 +82,48 @@ pub WriteError is Shown {
 // has room for a row, starting with the word that's being gathered.
 pub type BitWriter { buffer: List<u8>, accumulator: u64, pub readonly bit_count: Size }
   where word_offset(bit_count) + row_bytes <= buffer.size
+  claim @accumulator < 1 << (@bit_count % word_bits)
+
+// Bit i of what has been written.
+pub spec fn BitWriter.bit(self, i: Int) -> Bool {
+  gathered_from = @bit_count / word_bits * word_bits
+  if i < gathered_from { bit_at(@buffer, i) } else { has_bit(@accumulator, i - gathered_from) }
+}
+
+// Whether it has all of the earlier writer's bits, and then this many more.
+pub spec fn BitWriter.extends(self, earlier: BitWriter, bits: Int) -> Bool {
+  @bit_count == earlier.bit_count + bits
+    and every i in 0..earlier.bit_count { @bit(i) == earlier.bit(i) }
+}
+
+// Whether the field has been written at this position.
+pub spec fn BitWriter.holds(self, at: Int, field: u64, width: Width) -> Bool {
+  0 <= at
+    and at + width <= @bit_count
+    and field < 1 << width
+    and every i in 0..width { @bit(at + i) == has_bit(field, i) }
+}
+
+// Whether it's the earlier writer with one more field.
+pub spec fn BitWriter.adds(self, earlier: BitWriter, field: u64, width: Width) -> Bool {
+  @extends(earlier, width) and @holds(earlier.bit_count, field, width)
+}
+
+// Whether the bytes are what has been written, then the end mark, and then only zeros.
+pub spec fn BitWriter.is_saved_as(self, bytes: [u8]) -> Bool {
+  (every i in 0..@bit_count { bit_at(bytes, i) == @bit(i) }) and ends_at(bytes, @bit_count)
+}
 
 pub fn BitWriter.new() -> BitWriter {
+  claim result.bit_count == 0
+
   BitWriter { buffer: List.filled(row_bytes, u8(0)), accumulator: 0, bit_count: 0 }
 }
 
 // Makes room for this many more bits, so that writing them allocates nothing. Without it, the
 // buffer grows as a List does.
 pub inline fn BitWriter.reserve(edit self, bits: Size) {
-  claim @has_room(bits) and @bit_count == old @bit_count
+  claim @has_room(bits) and @extends(old self, 0)
   claim if (old self).has_room(bits) { identical(self, old self) }
 
   needed = word_offset(@bit_count + bits) + row_bytes
@@ -86,7 +132,7 @@ pub inline fn BitWriter.reserve(edit self, bits: Size) {
 
 pub inline fn BitWriter.write(edit self, value: u64, width: Width) fails WriteError {
   claim fails == (value >= 1 << width)
-  claim if fails { identical(self, old self) } else { @bit_count == old @bit_count + width }
+  claim if fails { identical(self, old self) } else { @adds(old self, value, width) }
 
   if value > low_bits(width) { fail :too_wide(width) }
   @append(value, width)
@@ -94,8 +140,14 @@ pub inline fn BitWriter.write(edit self, value: u64, width: Width) fails WriteEr
 
 // Writes in two's complement, so 8 bits hold -128 to 127.
 pub inline fn BitWriter.write_signed(edit self, value: Int, width: Width) fails WriteError {
-  claim if fails { identical(self, old self) } else { @bit_count == old @bit_count + width }
+  claim fails == not fits_signed(value, width)
+  claim if fails {
+    identical(self, old self)
+  } else {
+    @adds(old self, u64(signed_field(value, width)), width)
+  }
 
+  proof signed_field_is_low_bits(value, width)
   field = u64.wrap(value) & low_bits(width)
   if sign_extended(field, width) != value { fail :too_wide(width) }
   @append(field, width)
@@ -103,13 +155,24 @@ pub inline fn BitWriter.write_signed(edit self, value: Int, width: Width) fails 
 
 // Returns the stream so far. Writing can go on afterward, so a take can be saved as it's recorded.
 pub fn BitWriter.bytes(edit self) -> edit [u8] {
+  @mark_end()
+  @buffer[..@bit_count / 8 + 1]
+}
+
+// The mark goes only in the buffer, where the next full word will replace it.
+inline fn BitWriter.mark_end(edit self) {
+  claim @extends(old self, 0) and @is_saved_as(@buffer[..@bit_count / 8 + 1])
+
   end_mark = u64(1) << (@bit_count % word_bits)
   @buffer.store_le64(word_offset(@bit_count), @accumulator | end_mark)
-  @buffer[..@bit_count / 8 + 1]
+  proof stored(old @buffer, @buffer, word_offset(@bit_count), @accumulator | end_mark)
+  proof marked(@accumulator, @bit_count % word_bits)
 }
 
 // Starts an empty stream, and keeps the memory for it.
 pub fn BitWriter.clear(edit self) {
+  claim @bit_count == 0
+
   @accumulator = 0
   @bit_count = 0
 }
@@ -120,16 +183,26 @@ internal spec fn BitWriter.has_room(self, bits: Int) -> Bool {
 
 // Writes a field that's known to fit its width. Only one that fills a word can need more room.
 internal inline fn BitWriter.append(edit self, value: u64, width: Width) {
+  proved require value < 1 << width
+
+  claim @adds(old self, value, width)
+
   if @bit_count % word_bits + width >= word_bits { @reserve(width) }
   @put(value, width)
 }
 
 // Writes a field that's known to fit its width, into room that has been reserved.
 internal inline fn BitWriter.put(edit self, value: u64, width: Width) {
+  proved require value < 1 << width
+
+  claim @adds(old self, value, width) and @buffer.size == old @buffer.size
+
+  proof gathered_bits(@accumulator, @bit_count % word_bits, value, width)
   used = @bit_count % word_bits
   var gathered = @accumulator | (value <<% used)
   if used + width >= word_bits {
     @buffer.store_le64(word_offset(@bit_count), gathered)
+    proof stored(old @buffer, @buffer, word_offset(@bit_count), gathered)
 
     // This takes two shifts, since one can't move all 64 bits.
     gathered = (value >> 1) >> (word_bits - 1 - used)
@@ -139,8 +212,13 @@ internal inline fn BitWriter.put(edit self, value: u64, width: Width) {
   @bit_count += width
 }
 
-// Does what `put` would with each word in turn. The row has only zeros after its bits.
+// Does what `put` would with each word in turn.
 internal inline fn BitWriter.put_row(edit self, words: Row, bits: RowBits) {
+  proved require is_clear_from(words, bits)
+
+  claim @extends(old self, bits) and @buffer.size == old @buffer.size
+  claim every i in 0..bits { @bit(old @bit_count + i) == row_bit(words, i) }
+
   used = @bit_count % word_bits
   var carried = [u64(0); row_words], gathered = [u64(0); row_words], full = [u64(0); row_words]
   for k in 0..row_words { carried[k] = (words[k] >> 1) >> (word_bits - 1 - used) }
@@ -149,13 +227,23 @@ internal inline fn BitWriter.put_row(edit self, words: Row, bits: RowBits) {
   }
 
   for k in 0..row_words { full[k] = gathered[k] | (words[k] <<% used) }
+  prove is_moved(full, @accumulator, used, words)
+  proof moved_bits(full, @accumulator, used, words, bits)
   edit room = @buffer[word_offset(@bit_count)..][..row_bytes]
   for k in 0..row_words { room.store_le64(k * word_bytes, full[k]) }
+  prove every k in 0..row_words {
+    has_le64(@buffer, word_offset(@bit_count) + k * word_bytes, full[k])
+  } by {
+    cases k
+  }
+
+  proof stored_row(old @buffer, @buffer, word_offset(@bit_count), full)
 
   // Turning the row keeps it in its register. Reading full[last] would wait for memory.
   last = (used + bits) >> 6
   var turned = [u64(0); row_words]
   for k in 0..row_words { turned[k] = full[(last + k) & (row_words - 1)] }
+  prove turned[0] == full[last]
   @accumulator = turned[0]
   @bit_count += bits
 }
@@ -207,10 +295,7 @@ pub fn BitReader.new(bytes: [u8]) -> BitReader fails ReadError {
   claim never allocates
   claim fails == every byte in bytes { byte == 0 }
   claim if succeeds { result.bytes == bytes and result.position == 0 }
-  claim if succeeds {
-    bit_at(bytes, result.bit_count)
-      and every i in result.bit_count + 1..8 * bytes.size { not bit_at(bytes, i) }
-  }
+  claim if succeeds { ends_at(bytes, result.bit_count) }
 
   last = bytes.find_last_where(byte => byte != 0) else fail :no_end_mark
   bit_count = last * 8 + u64(bytes[last]).bit_width() - 1

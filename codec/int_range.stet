@@ -10,12 +10,18 @@ pub type IntRange { pub readonly low: Int, pub readonly high: Int, pub readonly 
 pub fn IntRange.new(low: Int, high: Int) -> IntRange {
   require low <= high
 
+  claim result.low == low and result.high == high
+
   IntRange { low, high, bits: distance(low, high).bit_width() }
 }
 
 pub fn IntRange.write(self, edit writer: BitWriter, value: Int) fails WriteError {
   claim fails == not (@low <= value <= @high)
-  claim if fails { identical(writer, old writer) }
+  claim if fails {
+    identical(writer, old writer)
+  } else {
+    writer.adds(old writer, u64(value - @low), @bits)
+  }
 
   if not (@low <= value <= @high) { fail :out_of_range }
   writer.append(distance(@low, value), @bits)
@@ -24,8 +30,11 @@ pub fn IntRange.write(self, edit writer: BitWriter, value: Int) fails WriteError
 pub fn IntRange.read(self, edit reader: BitReader) -> Int fails ReadError {
   claim never panics
   claim never allocates
-  claim if @bits > (old reader).bits_left() { fails }
-  claim if fails { identical(reader, old reader) } else { @low <= result <= @high }
+  claim fails == (@bits > (old reader).bits_left() or (old reader).next(@bits) > @high - @low)
+  claim if fails { identical(reader, old reader) } else { reader.is_after(old reader, @bits) }
+  claim if succeeds {
+    @low <= result <= @high and result - @low == (old reader).next(@bits)
+  }
 
   var ahead = copy reader
   code = ahead.read(@bits)

@@ -5,7 +5,9 @@
 // places that they have in the stream's half words, even if it spans two. Each half word then takes
 // the bits that it needs from the pieces that touch it.
 
-import ./bits { Row, RowBits, max_row_bits, row_words }
+part proofs/packing
+
+import ./bits { Row, RowBits, is_clear_from, max_row_bits, row_bit, row_words }
 
 pub const lanes = 2 * row_words
 pub const pieces = 3
@@ -24,12 +26,17 @@ type Source = u32 where it < lanes
 // For each half word, a lane and the bits to take from it.
 data Slot { source: [Source; lanes] = [0; lanes], mask: Halves = [0; lanes] }
 
+type Slots {
+  all: [[Slot; pieces]; max_slots] = [[Slot {}; pieces]; max_slots],
+  needs_last: Bool = false,
+}
+
 pub type Packing {
   rotations: [Halves; pieces] = [[0; lanes]; pieces],
-  slots: [[Slot; pieces]; max_slots] = [[Slot {}; pieces]; max_slots],
-  needs_last_slot: Bool = false,
+  slots: Slots = Slots {},
   pub readonly bits: RowBits = 0,
 }
+  claim @slots.take_nothing_from(@bits)
 
 pub fn Packing.new() -> Packing { Packing {} }
 
@@ -45,23 +52,35 @@ pub fn Packing.add(edit self, lane: Lane, piece: Piece, low_bit: Int, width: Int
   (half, shift) = (@bits / half_bits, @bits % half_bits)
   @rotations[piece][lane] = u32((shift - low_bit).floor_mod(half_bits))
   mask = ((u64(1) << width) - 1) << shift
-  @take_bits(half, lane, piece, u32.wrap(mask))
-  if shift + width > half_bits { @take_bits(half + 1, lane, piece, u32(mask >> half_bits)) }
+  proof mask_has_bits(shift, width)
+  @slots.take_bits(half, lane, piece, u32.wrap(mask))
+  if shift + width > half_bits {
+    @slots.take_bits(half + 1, lane, piece, u32(mask >> half_bits))
+  }
+
   @bits += width
 }
 
-fn Packing.take_bits(edit self, half: Lane, lane: Lane, piece: Piece, mask: u32) {
-  claim @bits == old @bits
+fn Slots.take_bits(edit self, half: Lane, lane: Lane, piece: Piece, mask: u32) {
+  claim every slot in 0..max_slots {
+    every other in 0..pieces {
+      every k in 0..lanes {
+        @all[slot][other].mask[k] == old @all[slot][other].mask[k]
+          or (k == half and @all[slot][other].mask[k] == mask)
+      }
+    }
+  }
 
-  slot = @slots.find_where(slots => slots[piece].mask[half] == 0)
+  slot = @all.find_where(slots => slots[piece].mask[half] == 0)
     else panic("no field is narrow enough to need another slot")
-  @slots[slot][piece].source[half] = u32(lane)
-  @slots[slot][piece].mask[half] = mask
-  if slot == max_slots - 1 { @needs_last_slot = true }
+  @all[slot][piece].source[half] = u32(lane)
+  @all[slot][piece].mask[half] = mask
+  if slot == max_slots - 1 { @needs_last = true }
 }
 
-// The bits after the last piece are zeros.
 pub inline fn Packing.pack(self, fields: [Halves; pieces]) -> Row {
+  claim is_clear_from(result, @bits)
+
   var rotated = [[u32(0); lanes]; pieces], halves = [u32(0); lanes], words = [u64(0); row_words]
   for piece in 0..pieces {
     for k in 0..lanes {
@@ -69,16 +88,24 @@ pub inline fn Packing.pack(self, fields: [Halves; pieces]) -> Row {
     }
   }
 
-  for slot in 0..max_slots - 1 { gather(@slots[slot], rotated, edit halves) }
-  if @needs_last_slot { gather(@slots[max_slots - 1], rotated, edit halves) }
+  for slot in 0..max_slots - 1 { gather(@slots.all[slot], rotated, edit halves) }
+  if @slots.needs_last { gather(@slots.all[max_slots - 1], rotated, edit halves) }
+  prove every k in 0..lanes { halves[k] == @slots.gathered(rotated, k) }
   for k in 0..row_words {
     words[k] = u64(halves[2 * k]) | (u64(halves[2 * k + 1]) << half_bits)
+  }
+
+  proof words_have_halves(words, halves)
+  prove every i in @bits..lanes * half_bits { not half_bit(halves, i) } by {
+    @slots.bit_of_gathered(rotated, i)
   }
 
   words
 }
 
 inline fn gather(slots: [Slot; pieces], rotated: [Halves; pieces], edit halves: Halves) {
+  claim every k in 0..lanes { halves[k] == old halves[k] | taken(slots, rotated, k) }
+
   for piece in 0..pieces {
     from = rotated[piece]
     for k in 0..lanes {

@@ -28,6 +28,7 @@ pub type Range {
   step: F64,
   last_code: Code,
 }
+  claim @last_code == (1 << @bits) - 1
 
 // Returns the range with the fewest bits that keeps numbers within max_error. Both limits are
 // included.
@@ -60,7 +61,11 @@ pub fn Range.has(self, value: F64) -> Bool { @low <= value <= @high }
 
 pub fn Range.write(self, edit writer: BitWriter, value: F64) fails WriteError {
   claim fails == not (@low <= value <= @high)
-  claim if fails { identical(writer, old writer) }
+  claim if fails {
+    identical(writer, old writer)
+  } else {
+    writer.adds(old writer, @encode(value), @bits)
+  }
 
   if not @has(value) { fail :out_of_range }
   writer.append(@encode(value), @bits)
@@ -77,6 +82,8 @@ pub fn Range.read(self, edit reader: BitReader) -> F64 fails ReadError {
 
 // The value has to be in the range.
 internal inline fn Range.encode(self, value: F64) -> u64 {
+  claim result < 1 << @bits
+
   nearest = ((value - @low) / @step + 0.5).to_int() else panic("a number in the range is finite")
   if not (0 <= nearest <= @last_code) { panic("a number in the range has a code") }
   u64(nearest)

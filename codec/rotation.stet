@@ -72,7 +72,7 @@ pub fn RotationFormat.max_error(self) -> F64 {
 // The quaternion needn't have a length of 1.
 pub fn RotationFormat.write(self, edit writer: BitWriter, rotation: Quaternion) fails WriteError {
   claim fails == not rotation.is_rotation()
-  claim if fails { identical(writer, old writer) }
+  claim if fails { identical(writer, old writer) } else { writer.extends(old writer, @bits()) }
 
   field = @estimate(rotation) else @checked_encode(rotation) else fail :not_a_rotation
   writer.append(field, @bits())
@@ -94,13 +94,15 @@ pub fn RotationFormat.read(self, edit reader: BitReader) -> Quaternion fails Rea
 // Gives what `encode` would, with no square root or division, or none if it can't be sure to.
 // That's when the length isn't 1, or a component is almost halfway between two steps.
 inline fn RotationFormat.estimate(self, rotation: Quaternion) -> u64? {
+  claim if result is some(field) { field < 1 << @bits() }
+
   grid = grids[@component_bits]
   if not ((rotation.length_squared() - 1.0).abs() <= grid.unit_tolerance) { return none }
   (index, largest, first, second, third) = largest_first(rotation)
   scale = if largest < 0.0 { -grid.steps_in_one } else { grid.steps_in_one }
-  a = try sure_code(first * scale + grid.bias)
-  b = try sure_code(second * scale + grid.bias)
-  c = try sure_code(third * scale + grid.bias)
+  a = try sure_code(first * scale + grid.bias, grid.code_mask)
+  b = try sure_code(second * scale + grid.bias, grid.code_mask)
+  c = try sure_code(third * scale + grid.bias, grid.code_mask)
   codes = (((c << @component_bits) | b) << @component_bits) | a
   (codes << index_bits) | index
 }
@@ -118,9 +120,9 @@ internal inline fn largest_first(rotation: Quaternion) -> (u64, F64, F64, F64, F
 
 // The bias has the margin added, so an estimate that's within it of either end of its code has a
 // fraction under twice the margin.
-inline fn sure_code(estimate: F64) -> u64? {
+inline fn sure_code(estimate: F64, code_mask: u64) -> u64? {
   if estimate.bits() & sure_mask == 0 { return none }
-  (estimate.bits() >> fraction_bits) & ((1 << max_bits) - 1)
+  (estimate.bits() >> fraction_bits) & code_mask
 }
 
 // Returns none if the quaternion isn't a rotation.
@@ -130,11 +132,15 @@ fn RotationFormat.checked_encode(self, rotation: Quaternion) -> u64? {
 
 // The quaternion has to be a rotation.
 internal inline fn RotationFormat.encode(self, rotation: Quaternion) -> u64 {
+  claim result < 1 << @bits()
+
   components = [rotation.x, rotation.y, rotation.z, rotation.w]
   largest = find_largest(components)
   scale = (@steps_in_one() / rotation.length()).copysign(components[largest])
   var field = u64(largest)
   for i in 0..3 {
+    invariant field < 1 << (index_bits + i * @component_bits)
+
     steps = components[(largest + 1 + i) % 4] * scale
     code = (steps + (F64(@zero_code()) + 0.5)).to_int(0, 2 * @zero_code())
       else panic("a smaller component is within 1/√2")

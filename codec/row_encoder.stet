@@ -5,7 +5,7 @@
 
 part proofs/lanes
 
-import ./bits { Row, RowBits }
+import ./bits { Row, RowBits, is_clear_from }
 import ./groups { group_size, group_start, joint_in, lane_of }
 import ./packing { Halves, Lane, Packing, lanes }
 import ./quaternion { Quaternion }
@@ -130,6 +130,7 @@ pub inline fn RowEncoder.encode(self, joints: [Quaternion]) -> Row? {
   proved require group_size <= joints.size, @end <= joints.size
 
   claim never allocates
+  claim if result is some(words) { is_clear_from(words, @bits()) }
   claim if every joint in joints { joint.is_rotation() } { result is not none }
   claim if result is not none {
     every i in @first..@end { joints[i].is_rotation() }
@@ -152,6 +153,7 @@ pub inline fn RowEncoder.encode(self, joints: [Quaternion]) -> Row? {
 simd fn RowEncoder.encode_exactly(self, joints: [Quaternion]) -> Row? {
   proved require group_size <= joints.size
 
+  claim if result is some(words) { is_clear_from(words, @bits()) }
   claim (result is not none) == every k in 0..lanes { @joint(k, joints).is_rotation() }
 
   var flat = [0.0; 4 * lanes]

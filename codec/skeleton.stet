@@ -1,7 +1,7 @@
 // Stores a puppet's pose as the x, y and z of its root, and then each joint's rotation. Every pose
 // of a skeleton takes the same number of bits.
 
-import ./bits { BitReader, BitWriter, ReadError, Row, WriteError }
+import ./bits { BitReader, BitWriter, ReadError, Row, WriteError, is_clear_from }
 import ./groups { group_size }
 import ./quaternion { Quaternion }
 import ./range { Range }
@@ -46,7 +46,7 @@ pub simd fn Skeleton.write(self, edit writer: BitWriter, pose: Pose) fails Write
   claim (fails :out_of_range) == not @is_on_stage(pose)
   claim never fails :too_wide(_)
   claim if fails { identical(writer, old writer) }
-  claim if succeeds { writer.bit_count == old writer.bit_count + @pose_bits }
+  claim if succeeds { writer.extends(old writer, @pose_bits) }
 
   if not @is_on_stage(pose) { fail :out_of_range }
   encoder = @encoders.first() else return @write_singly(edit writer, pose)
@@ -71,13 +71,14 @@ inline fn Skeleton.put(
   joints: [Quaternion],
 ) {
   require not @encoders.is_empty()
-  proved require joints.size == @joints.size
+  proved require joints.size == @joints.size, is_clear_from(first_row, @encoders[0].bits())
+  proved require every axis, range in @stage { root[axis] < 1 << range.bits }
 
   claim never allocates
-  claim writer.bit_count == old writer.bit_count + @pose_bits
+  claim writer.extends(old writer, @pose_bits)
 
   for axis, range in @stage {
-    invariant writer.bit_count == old writer.bit_count + @stage[..axis].sum(each => each.bits)
+    invariant writer.extends(old writer, @stage[..axis].sum(each => each.bits))
 
     writer.put(root[axis], range.bits)
   }
@@ -99,16 +100,16 @@ fn Skeleton.put_singly(self, edit writer: BitWriter, pose: Pose) {
   require pose.joints.size == @joints.size
 
   claim never allocates
-  claim writer.bit_count == old writer.bit_count + @pose_bits
+  claim writer.extends(old writer, @pose_bits)
 
   for axis, range in @stage {
-    invariant writer.bit_count == old writer.bit_count + @stage[..axis].sum(each => each.bits)
+    invariant writer.extends(old writer, @stage[..axis].sum(each => each.bits))
 
     writer.put(range.encode(pose.position[axis]), range.bits)
   }
 
   for i, format in @joints {
-    invariant writer.bit_count + bits_of(@joints[i..]) == old writer.bit_count + @pose_bits
+    invariant writer.extends(old writer, @pose_bits - bits_of(@joints[i..]))
 
     writer.put(format.encode(pose.joints[i]), format.bits())
   }
@@ -127,9 +128,11 @@ fn Skeleton.is_on_stage(self, pose: Pose) -> Bool {
 simd fn put_rows(encoders: [RowEncoder], edit writer: BitWriter, joints: [Quaternion]) {
   proved require group_size <= joints.size, every encoder in encoders { encoder.end <= joints.size }
 
-  claim writer.bit_count == old writer.bit_count + bits_in(encoders)
+  claim writer.extends(old writer, bits_in(encoders))
 
-  for encoder in encoders {
+  for i, encoder in encoders {
+    invariant writer.extends(old writer, bits_in(encoders[..i]))
+
     row = encoder.encode(joints) else panic("the joints have been checked")
     writer.put_row(row, encoder.bits())
   }

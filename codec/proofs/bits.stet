@@ -103,3 +103,138 @@ internal proof fn field_fits(bytes: [u8], at: Int, width: Width) {
 
   masked(field_at(bytes, at, width), bytes, at, width)
 }
+
+proof fn signed_field_is_low_bits(value: Int, width: Width) {
+  require Int.min_value() <= value <= Int.max_value()
+
+  spec field = u64.wrap(value) & low_bits(width)
+  claim field < 1 << width
+  claim if fits_signed(value, width) {
+    field == signed_field(value, width) and sign_extended(field, width) == value
+  }
+}
+
+// Storing a word gives the bytes its bits there, and leaves those before it alone.
+proof fn stored(before: [u8], after: [u8], offset: Int, word: u64) {
+  require has_le64(after, offset, word), before.size == after.size
+  require every k in 0..offset { after[k] == before[k] }
+
+  claim every i in 0..8 * offset { bit_at(after, i) == bit_at(before, i) }
+  claim every i in 8 * offset..8 * offset + 64 { bit_at(after, i) == has_bit(word, i - 8 * offset) }
+
+  prove every k in 0..8 { byte_of(word, k) == byte_or_zero(after, offset + k) } by { cases k }
+
+  same_bytes_match(word, after, offset)
+}
+
+proof fn bit_above(word: u64, width: Int, i: Int) {
+  require 0 <= width <= 64, word < 1 << width, width <= i
+
+  claim not has_bit(word, i)
+}
+
+proof fn marked(word: u64, used: Int) {
+  require 0 <= used < 64, word < 1 << used
+
+  claim every i in 0..64 {
+    has_bit(word | (u64(1) << used), i) == (i == used or i < used and has_bit(word, i))
+  }
+}
+
+// A field goes after the bits that have been gathered, and what doesn't fit starts the next word.
+proof fn gathered_bits(word: u64, used: Int, value: u64, width: Width) {
+  require 0 <= used < 64, word < 1 << used, value < 1 << width
+
+  spec full = word | (value <<% used)
+  spec rest = (value >> 1) >> (63 - used)
+  claim every i in 0..64 {
+    has_bit(full, i) == if i < used { has_bit(word, i) } else { has_bit(value, i - used) }
+  }
+
+  claim every i in 0..64 { has_bit(rest, i) == has_bit(value, i + 64 - used) }
+  claim if used + width < 64 { full < 1 << (used + width) } else { rest < 1 << (used + width - 64) }
+
+  prove every i in 0..64 {
+    has_bit(full, i) == if i < used { has_bit(word, i) } else { has_bit(value, i - used) }
+  } by {
+    bit_of_or(word, value <<% used, i)
+    bit_of_left_shift(value, used, i)
+    if i >= used { bit_above(word, used, i) }
+  }
+
+  prove every i in 0..64 { has_bit(rest, i) == has_bit(value, i + 64 - used) } by {
+    bit_of_right_shift(value >> 1, 63 - used, i)
+    bit_of_right_shift(value, 1, i + 63 - used)
+  }
+}
+
+// Whether `full` is the words, moved up to follow the bits that had been gathered.
+spec fn is_moved(full: Row, gathered: u64, used: Int, words: Row) -> Bool {
+  require 0 <= used < 64
+
+  full[0] == gathered | (words[0] <<% used) and every k in 1..row_words {
+    full[k] == ((words[k - 1] >> 1) >> (63 - used)) | (words[k] <<% used)
+  }
+}
+
+proof fn moved_bits(full: Row, gathered: u64, used: Int, words: Row, bits: RowBits) {
+  require 0 <= used < 64, gathered < 1 << used, is_moved(full, gathered, used, words)
+  require is_clear_from(words, bits)
+
+  claim every i in 0..512 {
+    row_bit(full, i) == if i < used { has_bit(gathered, i) } else { row_bit(words, i - used) }
+  }
+
+  claim full[(used + bits) / 64] < 1 << ((used + bits) % 64)
+
+  prove every i in 0..512 {
+    row_bit(full, i) == if i < used { has_bit(gathered, i) } else { row_bit(words, i - used) }
+  } by {
+    k = i / 64
+    if k == 0 {
+      gathered_bits(gathered, used, words[0], 64)
+    } else {
+      gathered_bits(0, used, words[k - 1], 64)
+      gathered_bits((words[k - 1] >> 1) >> (63 - used), used, words[k], 64)
+    }
+  }
+
+  last = (used + bits) / 64
+  prove every i in (used + bits) % 64..64 { not has_bit(full[last], i) } by {
+    prove not row_bit(full, 64 * last + i)
+  }
+
+  fits_if_clear(full[last], (used + bits) % 64)
+}
+
+proof fn fits_if_clear(word: u64, width: Width) {
+  require every i in width..64 { not has_bit(word, i) }
+
+  claim word < 1 << width
+
+  prove every i in 0..64 { has_bit(word & low_bits(width), i) == has_bit(word, i) } by {
+    bit_of_mask(word, width, i)
+  }
+
+  same_bits_are_equal(word & low_bits(width), word)
+}
+
+proof fn stored_row(before: [u8], after: [u8], offset: Int, words: Row) {
+  require 0 <= offset,
+    every k in 0..row_words { has_le64(after, offset + k * word_bytes, words[k]) }
+  require before.size == after.size,
+    offset <= after.size,
+    every k in 0..offset { after[k] == before[k] }
+
+  claim every i in 0..8 * offset { bit_at(after, i) == bit_at(before, i) }
+  claim every i in 8 * offset..8 * offset + 512 {
+    bit_at(after, i) == row_bit(words, i - 8 * offset)
+  }
+
+  prove every i in 8 * offset..8 * offset + 512 {
+    bit_at(after, i) == row_bit(words, i - 8 * offset)
+  } by {
+    k = (i - 8 * offset) / 64
+    stored(after, after, offset + k * word_bytes, words[k])
+  }
+}
