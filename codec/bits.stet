@@ -282,6 +282,11 @@ pub type BitReader {
 // The field that the next read of this width would return.
 pub spec fn BitReader.next(self, width: Width) -> u64 { field_at(@bytes, @position, width) }
 
+// Whether it was made from bytes that the writer gave, as it is now.
+pub spec fn BitReader.replays(self, writer: BitWriter) -> Bool {
+  writer.is_saved_as(@bytes) and @bit_count == writer.bit_count
+}
+
 // Whether it's the earlier reader, moved on by this many bits.
 pub spec fn BitReader.is_after(self, earlier: BitReader, bits: Int) -> Bool {
   @bytes == earlier.bytes

@@ -75,7 +75,7 @@ pub fn Range.read(self, edit reader: BitReader) -> F64 fails ReadError {
   claim never panics
   claim never allocates
   claim fails == (@bits > (old reader).bits_left())
-  claim if fails { identical(reader, old reader) }
+  claim if fails { identical(reader, old reader) } else { reader.is_after(old reader, @bits) }
 
   @decode(reader.read(@bits))
 }

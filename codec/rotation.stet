@@ -83,7 +83,7 @@ pub fn RotationFormat.read(self, edit reader: BitReader) -> Quaternion fails Rea
   claim never panics
   claim never allocates
   claim if @bits() > (old reader).bits_left() { fails }
-  claim if fails { identical(reader, old reader) }
+  claim if fails { identical(reader, old reader) } else { reader.is_after(old reader, @bits()) }
 
   var ahead = copy reader
   rotation = @decode(ahead.read(@bits())) else fail :impossible_value(reader.position)

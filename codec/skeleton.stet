@@ -147,7 +147,7 @@ pub simd fn Skeleton.read(self, edit reader: BitReader, edit pose: Pose) fails R
   claim never allocates
   claim if @pose_bits > (old reader).bits_left() { fails }
   claim if fails { identical(reader, old reader) }
-  claim if succeeds { reader.position == old reader.position + @pose_bits }
+  claim if succeeds { reader.is_after(old reader, @pose_bits) }
 
   if @pose_bits > reader.bits_left() { fail :past_end(reader.position) }
   if not @read_rows(reader, edit pose.joints) { return @read_singly(edit reader, edit pose) }
@@ -172,13 +172,13 @@ fn Skeleton.read_singly(self, edit reader: BitReader, edit pose: Pose) fails Rea
 
   var ahead = copy reader
   for axis, range in @stage {
-    invariant ahead.position == reader.position + @stage[..axis].sum(each => each.bits)
+    invariant ahead.is_after(reader, @stage[..axis].sum(each => each.bits))
 
     pose.position[axis] = range.decode(ahead.read(range.bits))
   }
 
   for i, format in @joints {
-    invariant ahead.position + bits_of(@joints[i..]) == reader.position + @pose_bits
+    invariant ahead.is_after(reader, @pose_bits - bits_of(@joints[i..]))
 
     pose.joints[i] = format.decode(ahead.read(format.bits()))
       else fail :impossible_value(ahead.position - format.bits())

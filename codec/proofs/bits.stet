@@ -238,3 +238,17 @@ proof fn stored_row(before: [u8], after: [u8], offset: Int, words: Row) {
     stored(after, after, offset + k * word_bytes, words[k])
   }
 }
+
+// A reader that has come to a field gets what was written there.
+pub proof fn BitReader.finds(self, writer: BitWriter, field: u64, width: Width) {
+  require @replays(writer), writer.holds(@position, field, width)
+
+  claim @next(width) == field
+
+  (bytes, at) = (@bytes, @position)
+  prove every i in 0..word_bits { has_bit(field_at(bytes, at, width), i) == has_bit(field, i) } by {
+    if i >= width { bit_above(field, width, i) }
+  }
+
+  same_bits_are_equal(field_at(bytes, at, width), field)
+}

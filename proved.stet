@@ -1,0 +1,99 @@
+// Rules about several calls, which are proved by making them. No program runs this file.
+
+import ./codec/bits { BitReader, BitWriter, Width, fits_signed, signed_field }
+import ./codec/int_range { IntRange }
+
+pub type Integer = unsigned(u64, Width) | signed(Int, Width) | ranged(Int, IntRange)
+
+// Rule 1. Whatever the writer held before, integers that it accepts are all read back exactly, and
+// the stream ends at the last one's last bit.
+pub fn integers_come_back(take writer: BitWriter, integers: [Integer]) -> Bool {
+  claim succeeds and result == every integer in integers { fits(integer) }
+
+  start = writer.bit_count
+  for i, integer in integers {
+    invariant writer.bit_count == start + widths(integers[..i])
+    invariant every k in 0..i {
+      is_written(writer, start + widths(integers[..k]), integers[k])
+    }
+
+    write(edit writer, integer) catch _ { return false }
+  }
+
+  spec written = writer
+  bytes = writer.bytes()
+  var reader = BitReader(bytes)
+  prove reader.replays(written)
+  while reader.position < start {
+    invariant reader.replays(written) and reader.position <= start
+
+    _ = reader.read(min(start - reader.position, 64))
+  }
+
+  for i, integer in integers {
+    invariant reader.replays(written) and reader.position == start + widths(integers[..i])
+
+    prove is_written(written, reader.position, integer)
+    proof reader.finds(written, field_of(integer), width_of(integer))
+    if not is_next(edit reader, integer) { return false }
+  }
+
+  reader.bits_left() == 0
+}
+
+fn write(edit writer: BitWriter, integer: Integer) {
+  claim succeeds == fits(integer)
+  claim if succeeds {
+    writer.adds(old writer, field_of(integer), width_of(integer))
+  }
+
+  match integer {
+    :unsigned(value, width) => writer.write(value, width)
+    :signed(value, width) => writer.write_signed(value, width)
+    :ranged(value, range) => range.write(edit writer, value)
+  }
+}
+
+fn is_next(edit reader: BitReader, integer: Integer) -> Bool {
+  proved require fits(integer), width_of(integer) <= reader.bits_left()
+  proved require reader.next(width_of(integer)) == field_of(integer)
+
+  claim succeeds and result and reader.is_after(old reader, width_of(integer))
+
+  match integer {
+    :unsigned(value, width) => reader.read(width) == value
+    :signed(value, width) => reader.read_signed(width) == value
+    :ranged(value, range) => range.read(edit reader) == value
+  }
+}
+
+spec fn width_of(integer: Integer) -> Width {
+  match integer {
+    :unsigned(_, width) | :signed(_, width) => width
+    :ranged(_, range) => range.bits
+  }
+}
+
+spec fn widths(integers: [Integer]) -> Int { integers.sum(integer => width_of(integer)) }
+
+spec fn fits(integer: Integer) -> Bool {
+  match integer {
+    :unsigned(value, width) => value < 1 << width
+    :signed(value, width) => fits_signed(value, width)
+    :ranged(value, range) => range.low <= value <= range.high
+  }
+}
+
+spec fn field_of(integer: Integer) -> u64 {
+  require fits(integer)
+
+  match integer {
+    :unsigned(value, _) => value
+    :signed(value, width) => u64(signed_field(value, width))
+    :ranged(value, range) => u64(value - range.low)
+  }
+}
+
+spec fn is_written(writer: BitWriter, at: Int, integer: Integer) -> Bool {
+  fits(integer) and writer.holds(at, field_of(integer), width_of(integer))
+}
