@@ -87,7 +87,7 @@ A pose's joints are encoded sixteen at a time and decoded eight at a time, if it
 - An integer is refused exactly when it's too wide, and a number exactly when it's outside its range. Which quaternions are refused is only tested.
 - A pose is refused exactly when its root is off the stage, as `out_of_range`, or else when a joint's `is_rotation()` is false, as `not_a_rotation`.
 - Writing or reading a pose moves on by exactly `pose_bits`.
-- Reading allocates nothing, and nor does encoding a pose. `reserve` leaves the buffer alone if it has the room.
+- Reading allocates nothing. Once room is reserved, no write of a pose or any other field grows the buffer, and none of the helpers that it calls allocates. That a write's own few lines allocate nothing else is only tested.
 
 ## What's only tested
 - Numbers and rotations come back within their stated errors. Every precision is tried on its worst cases, and a million different poses are checked in test/.

@@ -1,3 +1,5 @@
+import sim
+
 test "every kind of field can share one stream" {
   scene = IntRange(1, 40)
   jaw = Range(0.0, 0.6, max_error: 0.01)
@@ -22,4 +24,39 @@ test "every kind of field can share one stream" {
   expect pose.position == [0.0, 0.6, 0.0] and pose.joints[0].angle_to(turn) <= 0.01
   expect reader.read_signed(4) == -5
   expect reader.read(1) fails :past_end(89)  // The fields take 1, 6, 5, 29, 44 and 4 bits.
+}
+
+// The room is reserved to the bit, and is several times what the buffer grows by. Half of the
+// quaternions are too long to be estimated, and some values are refused.
+test "every kind of field is written in reserved room and read with no allocation" (start: Width) {
+  scene = IntRange(1, 40)
+  jaw = Range(0.0, 0.6, max_error: 0.01)
+  wrist = RotationFormat(max_error: 0.01)
+  turns = [Quaternion.identity(), Quaternion { x: -5.0, y: 1.0, z: -8.0, w: 3.0 }]
+  frames = 1000
+  var writer = BitWriter()
+  writer.reserve(start + frames * (64 + 11 + scene.bits + jaw.bits + wrist.bits()))
+  allocated = sim.bytes_allocated(() => {
+    for _ in 0..2 {
+      writer.clear()
+      writer.write(0, start)
+      for frame in 0..frames {
+        writer.write(u64.max_value(), 64)
+        writer.write_signed(-frame, 11)
+        scene.write(edit writer, 17)
+        jaw.write(edit writer, 0.25)
+        wrist.write(edit writer, turns[frame % 2])
+        jaw.write(edit writer, 0.7) catch _ {}
+      }
+    }
+
+    var reader = BitReader(writer.bytes())
+    _ = reader.read(start)
+    while reader.bits_left() > 0 {
+      _ = (reader.read(64), reader.read_signed(11), scene.read(edit reader))
+      _ = (jaw.read(edit reader), wrist.read(edit reader))
+    }
+  })
+
+  expect allocated == 0
 }

@@ -1,7 +1,8 @@
 // Rules about several calls, which are proved by making them. No program runs this file.
 
-import ./codec/bits { BitReader, BitWriter, Width, fits_signed, signed_field }
+import ./codec/bits { BitReader, BitWriter, Width, fits_signed, grow, signed_field }
 import ./codec/int_range { IntRange }
+import ./codec/skeleton { Pose, Skeleton }
 
 pub type Integer = unsigned(u64, Width) | signed(Int, Width) | ranged(Int, IntRange)
 
@@ -96,4 +97,23 @@ spec fn field_of(integer: Integer) -> u64 {
 
 spec fn is_written(writer: BitWriter, at: Int, integer: Integer) -> Bool {
   fits(integer) and writer.holds(at, field_of(integer), width_of(integer))
+}
+
+// Rule 6. Reserving room for a take is the only time that the buffer grows, even if poses are
+// refused.
+pub fn take_grows_once(edit writer: BitWriter, skeleton: Skeleton, poses: [Pose]) {
+  writer.reserve(poses.size * skeleton.pose_bits)
+  record(edit writer, skeleton, poses)
+}
+
+fn record(edit writer: BitWriter, skeleton: Skeleton, poses: [Pose]) {
+  proved require writer.has_room(poses.size * skeleton.pose_bits)
+
+  claim grow never called
+
+  for i, pose in poses {
+    invariant writer.has_room((poses.size - i) * skeleton.pose_bits)
+
+    skeleton.write(edit writer, pose) catch _ {}
+  }
 }

@@ -90,9 +90,10 @@ pub spec fn BitWriter.bit(self, i: Int) -> Bool {
   if i < gathered_from { bit_at(@buffer, i) } else { has_bit(@accumulator, i - gathered_from) }
 }
 
-// Whether it has all of the earlier writer's bits, and then this many more.
+// Whether it has all of the earlier writer's bits, and then this many more. It has lost no memory.
 pub spec fn BitWriter.extends(self, earlier: BitWriter, bits: Int) -> Bool {
   @bit_count == earlier.bit_count + bits
+    and @buffer.size >= earlier.buffer.size
     and every i in 0..earlier.bit_count { @bit(i) == earlier.bit(i) }
 }
 
@@ -124,15 +125,20 @@ pub fn BitWriter.new() -> BitWriter {
 // buffer grows as a List does.
 pub inline fn BitWriter.reserve(edit self, bits: Size) {
   claim @has_room(bits) and @extends(old self, 0)
-  claim if (old self).has_room(bits) { identical(self, old self) }
+  claim if (old self).has_room(bits) { identical(self, old self) and grow never called }
 
   needed = word_offset(@bit_count + bits) + row_bytes
-  if needed > @buffer.size { @buffer.grow_to(needed + growth_bytes, 0) }
+  if needed > @buffer.size { grow(edit @buffer, needed) }
 }
+
+// This is the only allocation in any write. `never allocates` can't have a condition, so each write
+// claims that this isn't called if there's room, and its other helpers claim `never allocates`.
+pub inline fn grow(edit buffer: List<u8>, needed: Int) { buffer.grow_to(needed + growth_bytes, 0) }
 
 pub inline fn BitWriter.write(edit self, value: u64, width: Width) fails WriteError {
   claim fails == (value >= 1 << width)
   claim if fails { identical(self, old self) } else { @adds(old self, value, width) }
+  claim if (old self).has_room(width) { grow never called }
 
   if value > low_bits(width) { fail :too_wide(width) }
   @append(value, width)
@@ -146,6 +152,8 @@ pub inline fn BitWriter.write_signed(edit self, value: Int, width: Width) fails 
   } else {
     @adds(old self, u64(signed_field(value, width)), width)
   }
+
+  claim if (old self).has_room(width) { grow never called }
 
   proof signed_field_is_low_bits(value, width)
   field = u64.wrap(value) & low_bits(width)
@@ -161,6 +169,7 @@ pub fn BitWriter.bytes(edit self) -> edit [u8] {
 
 // The mark goes only in the buffer, where the next full word will replace it.
 inline fn BitWriter.mark_end(edit self) {
+  claim never allocates
   claim @extends(old self, 0) and @is_saved_as(@buffer[..@bit_count / 8 + 1])
 
   end_mark = u64(1) << (@bit_count % word_bits)
@@ -171,13 +180,15 @@ inline fn BitWriter.mark_end(edit self) {
 
 // Starts an empty stream, and keeps the memory for it.
 pub fn BitWriter.clear(edit self) {
-  claim @bit_count == 0
+  claim never allocates
+  claim @bit_count == 0 and @has_room(old @bit_count)
 
   @accumulator = 0
   @bit_count = 0
 }
 
-internal spec fn BitWriter.has_room(self, bits: Int) -> Bool {
+// Whether this many more bits can be written without growing the buffer.
+pub spec fn BitWriter.has_room(self, bits: Int) -> Bool {
   (@bit_count + bits) / word_bits * word_bytes + row_bytes <= @buffer.size
 }
 
@@ -186,6 +197,7 @@ internal inline fn BitWriter.append(edit self, value: u64, width: Width) {
   proved require value < 1 << width
 
   claim @adds(old self, value, width)
+  claim if (old self).has_room(width) { grow never called }
 
   if @bit_count % word_bits + width >= word_bits { @reserve(width) }
   @put(value, width)
@@ -195,7 +207,8 @@ internal inline fn BitWriter.append(edit self, value: u64, width: Width) {
 internal inline fn BitWriter.put(edit self, value: u64, width: Width) {
   proved require value < 1 << width
 
-  claim @adds(old self, value, width) and @buffer.size == old @buffer.size
+  claim never allocates
+  claim @adds(old self, value, width)
 
   proof gathered_bits(@accumulator, @bit_count % word_bits, value, width)
   used = @bit_count % word_bits
@@ -216,7 +229,8 @@ internal inline fn BitWriter.put(edit self, value: u64, width: Width) {
 internal inline fn BitWriter.put_row(edit self, words: Row, bits: RowBits) {
   proved require is_clear_from(words, bits)
 
-  claim @extends(old self, bits) and @buffer.size == old @buffer.size
+  claim never allocates
+  claim @extends(old self, bits)
   claim every i in 0..bits { @bit(old @bit_count + i) == row_bit(words, i) }
 
   used = @bit_count % word_bits
@@ -402,6 +416,7 @@ fn word_offset(bit: Int) -> Int { (bit >> 6) * word_bytes }
 
 // Returns the largest value of a width. A table is quicker than a shift, which needs a case for 64.
 inline fn low_bits(width: Width) -> u64 {
+  claim never allocates
   claim result == (1 << width) - 1
 
   masks[width]
@@ -416,6 +431,7 @@ fn all_masks() -> [u64; word_bits + 1] {
 }
 
 fn sign_extended(field: u64, width: Width) -> Int {
+  claim never allocates
   claim fits_signed(result, width)
   claim if field < 1 << width { signed_field(result, width) == field }
 

@@ -1,6 +1,6 @@
 // Stores an integer with known limits exactly, as its distance from the lower one.
 
-import ./bits { BitReader, BitWriter, ReadError, Width, WriteError }
+import ./bits { BitReader, BitWriter, ReadError, Width, WriteError, grow }
 
 pub type IntRange { pub readonly low: Int, pub readonly high: Int, pub readonly bits: Width }
   where low <= high
@@ -22,6 +22,8 @@ pub fn IntRange.write(self, edit writer: BitWriter, value: Int) fails WriteError
   } else {
     writer.adds(old writer, u64(value - @low), @bits)
   }
+
+  claim if (old writer).has_room(@bits) { grow never called }
 
   if not (@low <= value <= @high) { fail :out_of_range }
   writer.append(distance(@low, value), @bits)
@@ -46,6 +48,8 @@ pub fn IntRange.read(self, edit reader: BitReader) -> Int fails ReadError {
 // The distance between two Ints may be too large for an Int.
 fn distance(low: Int, high: Int) -> u64 {
   require low <= high
+
+  claim never allocates
 
   u64(i128(high) - i128(low))
 }

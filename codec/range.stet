@@ -1,7 +1,7 @@
 // Quantises a number with known limits. Evenly spaced values, from the lower limit to the upper,
 // are numbered from 0, and the code for a number is that of the nearest one.
 
-import ./bits { BitReader, BitWriter, ReadError, WriteError }
+import ./bits { BitReader, BitWriter, ReadError, WriteError, grow }
 
 // An F64 has 53 bits, and the other five keep its rounding well under half a step.
 const max_bits = 48
@@ -57,7 +57,11 @@ pub fn Range.max_error(self) -> F64 {
   @step / 2.0 + 8.0 * F64.epsilon() * max(@low.abs(), @high.abs())
 }
 
-pub fn Range.has(self, value: F64) -> Bool { @low <= value <= @high }
+pub fn Range.has(self, value: F64) -> Bool {
+  claim never allocates
+
+  @low <= value <= @high
+}
 
 pub fn Range.write(self, edit writer: BitWriter, value: F64) fails WriteError {
   claim fails == not (@low <= value <= @high)
@@ -66,6 +70,8 @@ pub fn Range.write(self, edit writer: BitWriter, value: F64) fails WriteError {
   } else {
     writer.adds(old writer, @encode(value), @bits)
   }
+
+  claim if (old writer).has_room(@bits) { grow never called }
 
   if not @has(value) { fail :out_of_range }
   writer.append(@encode(value), @bits)
@@ -82,6 +88,7 @@ pub fn Range.read(self, edit reader: BitReader) -> F64 fails ReadError {
 
 // The value has to be in the range.
 internal inline fn Range.encode(self, value: F64) -> u64 {
+  claim never allocates
   claim result < 1 << @bits
 
   nearest = ((value - @low) / @step + 0.5).to_int() else panic("a number in the range is finite")

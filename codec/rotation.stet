@@ -10,7 +10,7 @@
 // None of the three can be beyond ±1/√2, so the codes are spread over just that range. The code of
 // all ones isn't used, which leaves one in the middle for 0, so a joint at rest comes back exactly.
 
-import ./bits { BitReader, BitWriter, ReadError, Width, WriteError }
+import ./bits { BitReader, BitWriter, ReadError, Width, WriteError, grow }
 import ./quaternion { Quaternion }
 
 internal const index_bits = 2
@@ -73,6 +73,7 @@ pub fn RotationFormat.max_error(self) -> F64 {
 pub fn RotationFormat.write(self, edit writer: BitWriter, rotation: Quaternion) fails WriteError {
   claim fails == not rotation.is_rotation()
   claim if fails { identical(writer, old writer) } else { writer.extends(old writer, @bits()) }
+  claim if (old writer).has_room(@bits()) { grow never called }
 
   field = @estimate(rotation) else @checked_encode(rotation) else fail :not_a_rotation
   writer.append(field, @bits())
@@ -94,6 +95,7 @@ pub fn RotationFormat.read(self, edit reader: BitReader) -> Quaternion fails Rea
 // Gives what `encode` would, with no square root or division, or none if it can't be sure to.
 // That's when the length isn't 1, or a component is almost halfway between two steps.
 inline fn RotationFormat.estimate(self, rotation: Quaternion) -> u64? {
+  claim never allocates
   claim if result is some(field) { field < 1 << @bits() }
 
   grid = grids[@component_bits]
@@ -127,6 +129,8 @@ inline fn sure_code(estimate: F64, code_mask: u64) -> u64? {
 
 // Returns none if the quaternion isn't a rotation.
 fn RotationFormat.checked_encode(self, rotation: Quaternion) -> u64? {
+  claim never allocates
+
   if rotation.is_rotation() { @encode(rotation) } else { none }
 }
 

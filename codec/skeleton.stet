@@ -1,7 +1,7 @@
 // Stores a puppet's pose as the x, y and z of its root, and then each joint's rotation. Every pose
 // of a skeleton takes the same number of bits.
 
-import ./bits { BitReader, BitWriter, ReadError, Row, WriteError, is_clear_from }
+import ./bits { BitReader, BitWriter, ReadError, Row, WriteError, grow, is_clear_from }
 import ./groups { group_size }
 import ./quaternion { Quaternion }
 import ./range { Range }
@@ -47,6 +47,7 @@ pub simd fn Skeleton.write(self, edit writer: BitWriter, pose: Pose) fails Write
   claim never fails :too_wide(_)
   claim if fails { identical(writer, old writer) }
   claim if succeeds { writer.extends(old writer, @pose_bits) }
+  claim if (old writer).has_room(@pose_bits) { grow never called }
 
   if not @is_on_stage(pose) { fail :out_of_range }
   encoder = @encoders.first() else return @write_singly(edit writer, pose)
@@ -91,7 +92,7 @@ inline fn Skeleton.put(
 fn Skeleton.write_singly(self, edit writer: BitWriter, pose: Pose) fails WriteError {
   require pose.joints.size == @joints.size
 
-  if pose.joints.any(joint => not joint.is_rotation()) { fail :not_a_rotation }
+  if not are_rotations(pose.joints) { fail :not_a_rotation }
   writer.reserve(@pose_bits)
   @put_singly(edit writer, pose)
 }
@@ -115,9 +116,14 @@ fn Skeleton.put_singly(self, edit writer: BitWriter, pose: Pose) {
   }
 }
 
-fn are_rotations(joints: [Quaternion]) -> Bool { joints.all(joint => joint.is_rotation()) }
+fn are_rotations(joints: [Quaternion]) -> Bool {
+  claim never allocates
+
+  joints.all(joint => joint.is_rotation())
+}
 
 fn Skeleton.is_on_stage(self, pose: Pose) -> Bool {
+  claim never allocates
   claim result == every axis, range in @stage { range.low <= pose.position[axis] <= range.high }
 
   [x, y, z] = pose.position
