@@ -83,6 +83,7 @@ A pose's joints are encoded sixteen at a time and decoded eight at a time, if it
 - No bytes can crash a reader.
 - A plain field is refused exactly when it would go past the reader's end, and no other kind of read succeeds past it. That end is the last 1 bit in the bytes.
 - Any series of unsigned, signed and ranged integers comes back exactly, whatever was written before it. No later write of any kind changes an earlier bit.
+- A number comes back within `max_error()`, and a limit exactly, if the range's limits are within ±1e40 and at least 1e-30 apart. Writing an integer or a number never panics.
 - A write that's refused leaves the writer as it was, and a read that's refused leaves the reader as it was.
 - An integer is refused exactly when it's too wide, and a number exactly when it's outside its range. Which quaternions are refused is only tested.
 - A pose is refused exactly when its root is off the stage, as `out_of_range`, or else when a joint's `is_rotation()` is false, as `not_a_rotation`.
@@ -90,6 +91,6 @@ A pose's joints are encoded sixteen at a time and decoded eight at a time, if it
 - Reading allocates nothing. Once room is reserved, no write of a pose or any other field grows the buffer, and none of the helpers that it calls allocates. That a write's own few lines allocate nothing else is only tested.
 
 ## What's only tested
-- Numbers and rotations come back within their stated errors. Every precision is tried on its worst cases, and a million different poses are checked in test/.
+- Numbers in other ranges, and rotations, come back within their stated errors. Every precision is tried on its worst cases, and a million different poses are checked in test/.
 - The fast code gives the same bytes and numbers as the plain arithmetic in codec/plain.tests, to the last bit. Most rotations are encoded from an estimate, which is trusted only outside a margin for its error. That's tried at the margin's edge, on ties, on damaged fields and on skeletons of 0 to 36 joints.
 - Writing doesn't crash. Each write checks at run time that its buffer has room, and that its codes are in range unless they come from a trusted estimate.

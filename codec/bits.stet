@@ -133,9 +133,12 @@ pub inline fn BitWriter.reserve(edit self, bits: Size) {
 
 // This is the only allocation in any write. `never allocates` can't have a condition, so each write
 // claims that this isn't called if there's room, and its other helpers claim `never allocates`.
-pub inline fn grow(edit buffer: List<u8>, needed: Int) { buffer.grow_to(needed + growth_bytes, 0) }
+internal inline fn grow(edit buffer: List<u8>, needed: Int) {
+  buffer.grow_to(needed + growth_bytes, 0)
+}
 
 pub inline fn BitWriter.write(edit self, value: u64, width: Width) fails WriteError {
+  claim never panics
   claim fails == (value >= 1 << width)
   claim if fails { identical(self, old self) } else { @adds(old self, value, width) }
   claim if (old self).has_room(width) { grow never called }
@@ -146,6 +149,7 @@ pub inline fn BitWriter.write(edit self, value: u64, width: Width) fails WriteEr
 
 // Writes in two's complement, so 8 bits hold -128 to 127.
 pub inline fn BitWriter.write_signed(edit self, value: Int, width: Width) fails WriteError {
+  claim never panics
   claim fails == not fits_signed(value, width)
   claim if fails {
     identical(self, old self)

@@ -16,6 +16,7 @@ pub fn IntRange.new(low: Int, high: Int) -> IntRange {
 }
 
 pub fn IntRange.write(self, edit writer: BitWriter, value: Int) fails WriteError {
+  claim never panics
   claim fails == not (@low <= value <= @high)
   claim if fails {
     identical(writer, old writer)

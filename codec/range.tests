@@ -71,6 +71,22 @@ test "any range that can be made keeps its stated error" (a: F64, b: F64, c: F64
   }
 }
 
+// The error is only proved for moderate limits. These have any exponent, and may be only a few
+// floats apart.
+test "ranges of every size keep their stated error, and read only numbers inside them" (seed: u32) {
+  var rng = random.new(seed)
+  for bits in 1..=max_bits {
+    low = (2.0 * rng.float() - 1.0).ldexp(rng.below(1960) - 937)
+    high = max(low + (low.abs() * rng.float()).ldexp(rng.below(64) - 56), low.nextafter(1e308))
+    range = Range.with_bits(low, high, bits) catch _ { continue }
+    expect round_trip(range, low) == low and round_trip(range, high) == high
+    expect low <= range.decode(u64(range.last_code - 1)) <= high
+    for _ in 0..4 {
+      expect_close(range, samples.number(low, high, bits, edit rng))
+    }
+  }
+}
+
 test "a number outside its range is refused" {
   range = Range.with_bits(-1.0, 1.0, 8)
   var writer = BitWriter()

@@ -1,8 +1,9 @@
 // Rules about several calls, which are proved by making them. No program runs this file.
 
-import ./codec/bits { BitReader, BitWriter, Width, fits_signed, grow, signed_field }
-import ./codec/int_range { IntRange }
-import ./codec/skeleton { Pose, Skeleton }
+import ./bits { BitReader, BitWriter, Width, fits_signed, grow, signed_field }
+import ./int_range { IntRange }
+import ./range { Range, are_moderate }
+import ./skeleton { Pose, Skeleton }
 
 pub type Integer = unsigned(u64, Width) | signed(Int, Width) | ranged(Int, IntRange)
 
@@ -22,15 +23,9 @@ pub fn integers_come_back(take writer: BitWriter, integers: [Integer]) -> Bool {
   }
 
   spec written = writer
-  bytes = writer.bytes()
-  var reader = BitReader(bytes)
+  var reader = BitReader(writer.bytes())
   prove reader.replays(written)
-  while reader.position < start {
-    invariant reader.replays(written) and reader.position <= start
-
-    _ = reader.read(min(start - reader.position, 64))
-  }
-
+  move_to(edit reader, start)
   for i, integer in integers {
     invariant reader.replays(written) and reader.position == start + widths(integers[..i])
 
@@ -40,6 +35,19 @@ pub fn integers_come_back(take writer: BitWriter, integers: [Integer]) -> Bool {
   }
 
   reader.bits_left() == 0
+}
+
+fn move_to(edit reader: BitReader, position: Size) {
+  proved require reader.position <= position <= reader.bit_count
+
+  claim succeeds and reader.is_after(old reader, position - old reader.position)
+
+  while reader.position < position {
+    invariant reader.is_after(old reader, reader.position - old reader.position)
+    invariant reader.position <= position
+
+    _ = reader.read(min(position - reader.position, 64))
+  }
 }
 
 fn write(edit writer: BitWriter, integer: Integer) {
@@ -97,6 +105,28 @@ spec fn field_of(integer: Integer) -> u64 {
 
 spec fn is_written(writer: BitWriter, at: Int, integer: Integer) -> Bool {
   fits(integer) and writer.holds(at, field_of(integer), width_of(integer))
+}
+
+// Rule 2. This returns what's read back.
+pub fn number_comes_back(take writer: BitWriter, range: Range, value: F64) -> F64 {
+  proved require are_moderate(range.low, range.high), range.low <= value <= range.high
+
+  claim succeeds and (result - value).abs() <= range.max_error()
+  claim if succeeds and (value == range.low or value == range.high) { result == value }
+
+  start = writer.bit_count
+  range.write(edit writer, value)
+  spec written = writer
+  var reader = BitReader(writer.bytes())
+  prove reader.replays(written)
+  move_to(edit reader, start)
+  proof {
+    reader.finds(written, range.encode(value), range.bits)
+    range.keeps_its_error(value)
+    range.keeps_its_limits(value)
+  }
+
+  range.read(edit reader)
 }
 
 // Rule 6. Reserving room for a take is the only time that the buffer grows, even if poses are
