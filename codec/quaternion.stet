@@ -6,7 +6,29 @@ pub fn Quaternion.identity() -> Quaternion { Quaternion { x: 0.0, y: 0.0, z: 0.0
 
 // Whether it can be scaled to a length of 1. That takes a length from about 1e-154 to 1e154.
 pub fn Quaternion.is_rotation(self) -> Bool {
+  claim if @is_moderate() { result }
+  claim if result {
+    every i in 0..4 { @part(i).is_finite() }
+  }
+
+  claim if result {
+    any i in 0..4 { @part(i) != 0.0 }
+  }
+
   F64.smallest_normal() <= @length_squared() <= F64.max_value()
+}
+
+// Whether its length is from 1e-20 to 1e20, where the prover can follow rounding.
+pub spec fn Quaternion.is_moderate(self) -> Bool { 1e-40 <= @length_squared() <= 1e40 }
+
+// The components are numbered from 0 for x, and go round from w to x.
+pub spec fn Quaternion.part(self, i: Int) -> F64 {
+  match i % 4 {
+    0 => @x
+    1 => @y
+    2 => @z
+    else => @w
+  }
 }
 
 // Returns the angle in radians, from 0 to pi, of the shortest turn from one rotation to the other.

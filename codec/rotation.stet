@@ -10,6 +10,8 @@
 // None of the three can be beyond ±1/√2, so the codes are spread over just that range. The code of
 // all ones isn't used, which leaves one in the middle for 0, so a joint at rest comes back exactly.
 
+part proofs/rotation
+
 import ./bits { BitReader, BitWriter, ReadError, Width, WriteError, grow }
 import ./quaternion { Quaternion }
 
@@ -41,6 +43,8 @@ pub type RotationFormat { pub readonly component_bits: ComponentBits }
 
 // Returns the format with the fewest bits that keeps rotations within max_error radians.
 pub fn RotationFormat.new(max_error: F64) -> RotationFormat fails AngleTooSmall {
+  claim if succeeds { result.max_error() <= max_error }
+
   for component_bits in min_bits..=max_bits {
     format = RotationFormat { component_bits }
     if format.max_error() <= max_error { return format }
@@ -67,6 +71,60 @@ pub fn RotationFormat.max_error(self) -> F64 {
   moved = 3.0.sqrt() * @step() / 2.0
   arithmetic_error = 1e-12
   2.0 * ((longest + moved).asin() - longest.asin()) + arithmetic_error
+}
+
+// The most by which each of the three smaller components is moved.
+fn RotationFormat.smaller_error(self) -> F64 { @step() / 2.0 + 1e-14 }
+
+// The largest is moved most when all four are 1/2, and the other three are rounded up.
+fn RotationFormat.largest_error(self) -> F64 {
+  smaller = 0.5 + @smaller_error()
+  0.5 - (1.0 - 3.0 * smaller * smaller).sqrt() + 2e-13
+}
+
+// Whether `back` is near the rotation, once that's scaled to a length of 1 and its largest
+// component is positive. The three smaller components are within half a step.
+pub spec fn RotationFormat.is_close(self, rotation: Quaternion, back: Quaternion) -> Bool {
+  largest = largest_index(rotation)
+  (back.part(largest) - unit_part(rotation, 0)).abs() <= @largest_error() and every k in 1..4 {
+    (back.part(largest + k) - unit_part(rotation, k)).abs() <= @smaller_error()
+  }
+}
+
+// Component k, counting round from the largest, of the same rotation with a length of 1.
+spec fn unit_part(rotation: Quaternion, k: Int) -> F64 {
+  size = rotation.part(largest_index(rotation) + k) / rotation.length()
+  if rotation.part(largest_index(rotation)) < 0.0 { -size } else { size }
+}
+
+internal spec fn largest_index(rotation: Quaternion) -> Int {
+  claim 0 <= result < 4
+
+  find_largest([rotation.x, rotation.y, rotation.z, rotation.w])
+}
+
+// The field that the format gives a rotation. Each way of encoding is compared with this.
+pub spec fn RotationFormat.field(self, rotation: Quaternion) -> u64 {
+  opaque
+  @joined(u64(largest_index(rotation)), @code(rotation, 1), @code(rotation, 2), @code(rotation, 3))
+}
+
+spec fn RotationFormat.joined(self, index: u64, a: u64, b: u64, c: u64) -> u64 {
+  index
+    | (a <<% index_bits)
+    | (b <<% (index_bits + @component_bits))
+    | (c <<% (index_bits + 2 * @component_bits))
+}
+
+internal spec fn RotationFormat.code(self, rotation: Quaternion, k: Int) -> u64 {
+  u64(@position(rotation, k).to_int(0, 2 * @zero_code()) else 0)
+}
+
+// Where component k, counting round from the largest, falls among the codes.
+internal spec fn RotationFormat.position(self, rotation: Quaternion, k: Int) -> F64 {
+  largest = largest_index(rotation)
+  scale = (@steps_in_one() / rotation.length()).copysign(rotation.part(largest))
+  rotation.part(largest + k) * scale + (F64(@zero_code()) + 0.5)
 }
 
 // The quaternion needn't have a length of 1.
@@ -136,23 +194,35 @@ fn RotationFormat.checked_encode(self, rotation: Quaternion) -> u64? {
 
 // The quaternion has to be a rotation.
 internal inline fn RotationFormat.encode(self, rotation: Quaternion) -> u64 {
-  claim result < 1 << @bits()
+  claim never panics except [no_code]
+  claim if rotation.is_moderate() { no_code never called }
+  claim result == @field(rotation) and result < 1 << @bits()
 
+  proof if rotation.is_moderate() { @has_codes(rotation) }
   components = [rotation.x, rotation.y, rotation.z, rotation.w]
   largest = find_largest(components)
   scale = (@steps_in_one() / rotation.length()).copysign(components[largest])
   var field = u64(largest)
   for i in 0..3 {
     invariant field < 1 << (index_bits + i * @component_bits)
+    invariant field == @joined(
+      u64(largest),
+      if i > 0 { @code(rotation, 1) } else { 0 },
+      if i > 1 { @code(rotation, 2) } else { 0 },
+      if i > 2 { @code(rotation, 3) } else { 0 },
+    )
 
     steps = components[(largest + 1 + i) % 4] * scale
-    code = (steps + (F64(@zero_code()) + 0.5)).to_int(0, 2 * @zero_code())
-      else panic("a smaller component is within 1/√2")
+    prove identical(steps + (F64(@zero_code()) + 0.5), @position(rotation, i + 1))
+    code = (steps + (F64(@zero_code()) + 0.5)).to_int(0, 2 * @zero_code()) else no_code()
     field |= u64(code) << (index_bits + i * @component_bits)
   }
 
   field
 }
+
+// It has a name so that claims can say when it's never reached.
+internal fn no_code() -> never { panic("a smaller component is within 1/√2") }
 
 // Returns none if a code is the unused one, or the three are too large for a quaternion of
 // length 1.
