@@ -84,6 +84,7 @@ A pose's joints are encoded sixteen at a time and decoded eight at a time, if it
 - A plain field is refused exactly when it would go past the reader's end, and no other kind of read succeeds past it. That end is the last 1 bit in the bytes.
 - Any series of unsigned, signed and ranged integers comes back exactly, whatever was written before it. No later write of any kind changes an earlier bit.
 - A number comes back within `max_error()`, and a limit exactly, if the range's limits are within ±1e40 and at least 1e-30 apart. Writing an integer or a number never panics.
+- A rotation of length 1e-20 to 1e20 that's written by itself can't panic, and each of its components comes back within a bound. The angle that those bounds allow is `max_error()`.
 - A write that's refused leaves the writer as it was, and a read that's refused leaves the reader as it was.
 - An integer is refused exactly when it's too wide, and a number exactly when it's outside its range. Which quaternions are refused is only tested.
 - A pose is refused exactly when its root is off the stage, as `out_of_range`, or else when a joint's `is_rotation()` is false, as `not_a_rotation`.

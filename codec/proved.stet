@@ -2,7 +2,9 @@
 
 import ./bits { BitReader, BitWriter, Width, fits_signed, grow, signed_field }
 import ./int_range { IntRange }
+import ./quaternion { Quaternion }
 import ./range { Range, are_moderate }
+import ./rotation { RotationFormat }
 import ./skeleton { Pose, Skeleton }
 
 pub type Integer = unsigned(u64, Width) | signed(Int, Width) | ranged(Int, IntRange)
@@ -127,6 +129,30 @@ pub fn number_comes_back(take writer: BitWriter, range: Range, value: F64) -> F6
   }
 
   range.read(edit reader)
+}
+
+// Rule 3. This returns what's read back.
+pub fn rotation_comes_back(
+  take writer: BitWriter,
+  format: RotationFormat,
+  rotation: Quaternion,
+) -> Quaternion {
+  proved require rotation.is_moderate()
+
+  claim succeeds and format.is_close(rotation, result)
+
+  start = writer.bit_count
+  format.write(edit writer, rotation)
+  spec written = writer
+  var reader = BitReader(writer.bytes())
+  prove reader.replays(written)
+  move_to(edit reader, start)
+  proof {
+    reader.finds(written, format.field(rotation), format.bits())
+    format.keeps_its_error(rotation)
+  }
+
+  format.read(edit reader)
 }
 
 // Rule 6. Reserving room for a take is the only time that the buffer grows, even if poses are

@@ -10,7 +10,7 @@
 // None of the three can be beyond ±1/√2, so the codes are spread over just that range. The code of
 // all ones isn't used, which leaves one in the middle for 0, so a joint at rest comes back exactly.
 
-part proofs/rotation
+part proofs/rotation, proofs/estimate
 
 import ./bits { BitReader, BitWriter, ReadError, Width, WriteError, grow }
 import ./quaternion { Quaternion }
@@ -23,9 +23,8 @@ const root_two = 2.0.sqrt()
 const min_bits = 4
 const max_bits = 20
 
-// An estimate is a code in fixed point, held in the low bits of an F64 between 2^22 and 2^23.
+// An estimate is a code in fixed point, with this many bits of fraction.
 const fraction_bits = 30
-const estimate_base = F64(1 << (52 - fraction_bits))
 
 // An estimate is trusted only if it's 2^-11 of a step from any other code.
 const margin = 1 << (fraction_bits - 11)
@@ -129,8 +128,15 @@ internal spec fn RotationFormat.position(self, rotation: Quaternion, k: Int) -> 
 
 // The quaternion needn't have a length of 1.
 pub fn RotationFormat.write(self, edit writer: BitWriter, rotation: Quaternion) fails WriteError {
+  claim never panics except [no_code]
+  claim if rotation.is_moderate() { no_code never called }
   claim fails == not rotation.is_rotation()
-  claim if fails { identical(writer, old writer) } else { writer.extends(old writer, @bits()) }
+  claim if fails {
+    identical(writer, old writer)
+  } else {
+    writer.adds(old writer, @field(rotation), @bits())
+  }
+
   claim if (old writer).has_room(@bits()) { grow never called }
 
   field = @estimate(rotation) else @checked_encode(rotation) else fail :not_a_rotation
@@ -143,6 +149,13 @@ pub fn RotationFormat.read(self, edit reader: BitReader) -> Quaternion fails Rea
   claim never allocates
   claim if @bits() > (old reader).bits_left() { fails }
   claim if fails { identical(reader, old reader) } else { reader.is_after(old reader, @bits()) }
+  claim if @bits() <= (old reader).bits_left() {
+    if @decode((old reader).next(@bits())) is some(back) {
+      succeeds and identical(result, back)
+    } else {
+      fails
+    }
+  }
 
   var ahead = copy reader
   rotation = @decode(ahead.read(@bits())) else fail :impossible_value(reader.position)
@@ -154,21 +167,30 @@ pub fn RotationFormat.read(self, edit reader: BitReader) -> Quaternion fails Rea
 // That's when the length isn't 1, or a component is almost halfway between two steps.
 inline fn RotationFormat.estimate(self, rotation: Quaternion) -> u64? {
   claim never allocates
-  claim if result is some(field) { field < 1 << @bits() }
+  claim never panics
+  claim if result is some(field) { field == @field(rotation) and field < 1 << @bits() }
 
   grid = grids[@component_bits]
   if not ((rotation.length_squared() - 1.0).abs() <= grid.unit_tolerance) { return none }
   (index, largest, first, second, third) = largest_first(rotation)
-  scale = if largest < 0.0 { -grid.steps_in_one } else { grid.steps_in_one }
-  a = try sure_code(first * scale + grid.bias, grid.code_mask)
-  b = try sure_code(second * scale + grid.bias, grid.code_mask)
-  c = try sure_code(third * scale + grid.bias, grid.code_mask)
+  scale = if largest < 0.0 { -grid.scale } else { grid.scale }
+  proof { @estimates_are_near(rotation) }
+  a = try sure_code(first * scale + grid.bias)
+  b = try sure_code(second * scale + grid.bias)
+  c = try sure_code(third * scale + grid.bias)
+  proof @joins_from_the_top(index, a, b, c)
   codes = (((c << @component_bits) | b) << @component_bits) | a
   (codes << index_bits) | index
 }
 
 // A joint keeps its largest component for many frames, so branches are quicker here than indexes.
 internal inline fn largest_first(rotation: Quaternion) -> (u64, F64, F64, F64, F64) {
+  spec index = largest_index(rotation)
+  claim result.0 == index and identical(result.1, rotation.part(index))
+  claim identical(result.2, rotation.part(index + 1))
+    and identical(result.3, rotation.part(index + 2))
+  claim identical(result.4, rotation.part(index + 3))
+
   Quaternion { x, y, z, w } = rotation
   (is_y, is_w) = (y.abs() > x.abs(), w.abs() > z.abs())
   if (if is_w { w.abs() } else { z.abs() }) > (if is_y { y.abs() } else { x.abs() }) {
@@ -180,9 +202,10 @@ internal inline fn largest_first(rotation: Quaternion) -> (u64, F64, F64, F64, F
 
 // The bias has the margin added, so an estimate that's within it of either end of its code has a
 // fraction under twice the margin.
-inline fn sure_code(estimate: F64, code_mask: u64) -> u64? {
-  if estimate.bits() & sure_mask == 0 { return none }
-  (estimate.bits() >> fraction_bits) & code_mask
+inline fn sure_code(estimate: F64) -> u64? {
+  fixed = u64.wrap(try estimate.to_int())
+  if fixed & sure_mask == 0 { return none }
+  fixed >> fraction_bits
 }
 
 // Returns none if the quaternion isn't a rotation.
@@ -268,7 +291,7 @@ type CodeMask = u64 where it < 1 << max_bits
 
 // The numbers that a precision needs for each rotation, worked out as the package is built.
 type Grid {
-  steps_in_one: F64,
+  scale: F64,
   bias: F64,
   unit_tolerance: F64,
   step: F64,
@@ -288,8 +311,8 @@ fn all_grids() -> [Grid; max_bits + 1] {
 
 fn RotationFormat.grid(self) -> Grid {
   Grid {
-    steps_in_one: @steps_in_one(),
-    bias: estimate_base + F64(@zero_code()) + 0.5 + F64(margin) / F64(1 << fraction_bits),
+    scale: @steps_in_one() * F64(1 << fraction_bits),
+    bias: (F64(@zero_code()) + 0.5) * F64(1 << fraction_bits) + F64(margin),
 
     // Taking such a length as 1 moves a component by at most half the margin.
     unit_tolerance: 1.0 / F64(1 << (@component_bits + 10)),

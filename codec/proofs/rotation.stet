@@ -266,7 +266,7 @@ proof fn RotationFormat.grid_is_right(self) {
   spec grid = grids[@component_bits]
   claim grid.zero_code == @zero_code() and grid.code_mask == (1 << @component_bits) - 1
   claim identical(grid.step, @step()) and identical(grid.whole, F64(@whole()))
-  claim identical(grid.steps_in_one, @steps_in_one())
+  claim grid == @grid()
 
   prove grids_are_right
   prove has_every_grid(grids)
