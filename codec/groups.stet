@@ -5,11 +5,11 @@
 // A skeleton with fewer joints than this has no rows.
 pub const group_size = 4
 
-pub inline fn group_start(group: Int, first: Size, joint_count: Size) -> Int {
+pub inline fn group_start(group: Size, first: Size, joint_count: Size) -> Int {
   min(first + group * group_size, joint_count - group_size)
 }
 
-pub inline fn joint_in(lane: Int, first: Size, joint_count: Size) -> Int {
+pub inline fn joint_in(lane: Size, first: Size, joint_count: Size) -> Int {
   group_start(lane / group_size, first, joint_count) + lane % group_size
 }
 

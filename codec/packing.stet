@@ -31,14 +31,26 @@ type Slots {
   needs_last: Bool = false,
 }
 
+// Which bit of which piece goes to some place in the row.
+pub data Origin { lane: Lane, piece: Piece, bit: Int }
+
 pub type Packing {
   rotations: [Halves; pieces] = [[0; lanes]; pieces],
   slots: Slots = Slots {},
   pub readonly bits: RowBits = 0,
+  pub readonly origins: ProofOnly<List<Origin>> = proof_only([]),
 }
+  claim @origins.size == @bits
+  claim every i, origin in @origins {
+    @slots.take_only(i, origin) and is_turned(@rotations, i, origin)
+  }
   claim @slots.take_nothing_from(@bits)
 
-pub fn Packing.new() -> Packing { Packing {} }
+pub fn Packing.new() -> Packing {
+  claim result.bits == 0
+
+  Packing {}
+}
 
 pub fn Packing.has_room(self, width: Int) -> Bool { width <= max_row_bits - @bits }
 
@@ -46,8 +58,13 @@ pub fn Packing.has_room(self, width: Int) -> Bool { width <= max_row_bits - @bit
 // left out.
 pub fn Packing.add(edit self, lane: Lane, piece: Piece, low_bit: Int, width: Int) {
   require 0 <= low_bit < half_bits, 0 < width <= half_bits - low_bit, @has_room(width)
+  proved require every origin in @origins { origin.lane != lane or origin.piece != piece }
 
   claim @bits == old @bits + width
+  claim every i in 0..old @bits { @origins[i] == old @origins[i] }
+  claim every i in old @bits..@bits {
+    @origins[i] == Origin { lane, piece, bit: low_bit + i - old @bits }
+  }
 
   (half, shift) = (@bits / half_bits, @bits % half_bits)
   @rotations[piece][lane] = u32((shift - low_bit).floor_mod(half_bits))
@@ -58,16 +75,25 @@ pub fn Packing.add(edit self, lane: Lane, piece: Piece, low_bit: Int, width: Int
     @slots.take_bits(half + 1, lane, piece, u32(mask >> half_bits))
   }
 
+  @origins =
+    proof_only(@origins + range_list(0, width).map(k => Origin { lane, piece, bit: low_bit + k }))
   @bits += width
+  prove every i in 0..old @bits {
+    @slots.take_only(i, @origins[i]) and is_turned(@rotations, i, @origins[i])
+  }
+
+  prove every i in old @bits..@bits {
+    @slots.take_only(i, @origins[i]) and is_turned(@rotations, i, @origins[i])
+  }
 }
 
 fn Slots.take_bits(edit self, half: Lane, lane: Lane, piece: Piece, mask: u32) {
-  claim every slot in 0..max_slots {
-    every other in 0..pieces {
-      every k in 0..lanes {
-        @all[slot][other].mask[k] == old @all[slot][other].mask[k]
-          or (k == half and @all[slot][other].mask[k] == mask)
-      }
+  spec before = old self
+  claim every i in 0..lanes * half_bits {
+    if i / half_bits == half and has_bit32(mask, i % half_bits) {
+      not before.leave(i) or (@have(i, piece) and @only_have(i, lane, piece))
+    } else {
+      @agree(before, i)
     }
   }
 
@@ -75,11 +101,15 @@ fn Slots.take_bits(edit self, half: Lane, lane: Lane, piece: Piece, mask: u32) {
     else panic("no field is narrow enough to need another slot")
   @all[slot][piece].source[half] = u32(lane)
   @all[slot][piece].mask[half] = mask
+  proof zero_has_no_bits()
   if slot == max_slots - 1 { @needs_last = true }
 }
 
 pub inline fn Packing.pack(self, fields: [Halves; pieces]) -> Row {
   claim is_clear_from(result, @bits)
+  claim every i, origin in @origins {
+    row_bit(result, i) == has_bit32(fields[origin.piece][origin.lane], origin.bit)
+  }
 
   var rotated = [[u32(0); lanes]; pieces], halves = [u32(0); lanes], words = [u64(0); row_words]
   for piece in 0..pieces {
@@ -88,6 +118,7 @@ pub inline fn Packing.pack(self, fields: [Halves; pieces]) -> Row {
     }
   }
 
+  prove are_rotated(rotated, fields, @rotations)
   for slot in 0..max_slots - 1 { gather(@slots.all[slot], rotated, edit halves) }
   if @slots.needs_last { gather(@slots.all[max_slots - 1], rotated, edit halves) }
   prove every k in 0..lanes { halves[k] == @slots.gathered(rotated, k) }
@@ -95,11 +126,7 @@ pub inline fn Packing.pack(self, fields: [Halves; pieces]) -> Row {
     words[k] = u64(halves[2 * k]) | (u64(halves[2 * k + 1]) << half_bits)
   }
 
-  proof words_have_halves(words, halves)
-  prove every i in @bits..lanes * half_bits { not half_bit(halves, i) } by {
-    @slots.bit_of_gathered(rotated, i)
-  }
-
+  proof @places_each_bit(fields, rotated, halves, words)
   words
 }
 

@@ -5,9 +5,9 @@
 
 part proofs/lanes
 
-import ./bits { Row, RowBits, is_clear_from }
+import ./bits { Row, RowBits, is_clear_from, row_bit }
 import ./groups { group_size, group_start, joint_in, lane_of }
-import ./packing { Halves, Lane, Packing, lanes }
+import ./packing { Halves, Lane, Origin, Packing, lanes }
 import ./quaternion { Quaternion }
 import ./rotation { RotationFormat, bits_of, index_bits, largest_first }
 
@@ -55,10 +55,13 @@ pub type RowEncoder {
   rounding_offset: [F64; lanes] = [0.0; lanes],
   one: [F64; lanes] = [0.0; lanes],
   packing: Packing = Packing(),
+  pub readonly formats: ProofOnly<List<RotationFormat>>,
   pub readonly first: Size,
   pub readonly end: Size,
 }
-  claim @first <= @end <= @first + lanes
+  claim @first <= @end <= @first + lanes and @end <= @formats.size and group_size <= @formats.size
+  claim @packing.bits == bits_of(@formats[@first..@end])
+  claim are_placed(@packing.origins, @formats, @first, @end)
 
 // Returns the rows that cover a skeleton's joints in order, or none if it has too few.
 pub fn encoders_for(formats: [RotationFormat]) -> List<RowEncoder> {
@@ -84,10 +87,17 @@ fn RowEncoder.new(formats: [RotationFormat], first: Size) -> RowEncoder {
   require first < formats.size, group_size <= formats.size
 
   claim first < result.end <= formats.size and result.bits() == bits_of(formats[first..result.end])
-  claim result.first == first
+  claim result.first == first and result.formats == formats
 
-  var row = RowEncoder { first, end: first }
+  var row = RowEncoder { formats: proof_only(formats), first, end: first }
   for lane in 0..lanes {
+    invariant row.first == first and row.formats == formats
+    invariant first <= row.end <= min(first + lane, formats.size)
+    invariant every origin in row.packing.origins { origin.lane < lane }
+    invariant row.packing.bits == bits_of(formats[first..row.end])
+    invariant are_placed(row.packing.origins, formats, first, row.end)
+    invariant first < row.end or lane <= lane_of(first, first, formats.size)
+
     joint = joint_in(lane, first, formats.size)
     format = formats[joint]
     bits = format.component_bits
@@ -102,14 +112,30 @@ fn RowEncoder.new(formats: [RotationFormat], first: Size) -> RowEncoder {
     row.rounding_offset[lane] = F64(format.zero_code()) + 0.5
     row.one[lane] = F64(one)
     if joint == row.end and row.packing.has_room(format.bits()) {
-      row.packing.add(lane, 0, fraction_bits - index_bits, index_bits + bits)
-      row.packing.add(lane, 1, fraction_bits, bits)
-      row.packing.add(lane, 2, fraction_bits, bits)
+      spec before = row.packing.origins
+      add_field(edit row.packing, lane, format)
+      proof one_more_is_placed(before, row.packing.origins, formats, first, joint, lane)
       row.end += 1
     }
   }
 
   row
+}
+
+fn add_field(edit packing: Packing, lane: Lane, format: RotationFormat) {
+  require packing.has_room(format.bits())
+  proved require every origin in packing.origins { origin.lane < lane }
+
+  claim packing.bits == old packing.bits + format.bits()
+  claim every origin in packing.origins { origin.lane <= lane }
+  claim every i in 0..old packing.bits { packing.origins[i] == old packing.origins[i] }
+  claim has_field(packing.origins, old packing.bits, lane, format)
+
+  bits = format.component_bits
+  fraction_bits = estimate_bits - bits
+  packing.add(lane, 0, fraction_bits - index_bits, index_bits + bits)
+  packing.add(lane, 1, fraction_bits, bits)
+  packing.add(lane, 2, fraction_bits, bits)
 }
 
 pub fn RowEncoder.bits(self) -> RowBits { @packing.bits }

@@ -2,7 +2,7 @@
 
 part of row_encoder
 
-spec fn RowEncoder.joint(self, lane: Int, joints: [Quaternion]) -> Quaternion {
+spec fn RowEncoder.joint(self, lane: Lane, joints: [Quaternion]) -> Quaternion {
   joints.get(joint_in(lane, @first, joints.size)) else Quaternion.identity()
 }
 
@@ -38,4 +38,58 @@ proof fn RowEncoder.lanes_have_every_joint(self, joints: [Quaternion]) {
     k = lane_of(i, @first, joints.size)
     k < lanes and identical(@joint(k, joints), joints[i])
   }
+}
+
+// Where bit i of a lane's field is, among the lane's three codes in fixed point.
+spec fn origin_of(lane: Lane, format: RotationFormat, i: Int) -> Origin {
+  require 0 <= i < format.bits()
+
+  bits = format.component_bits
+  piece = if i < index_bits + bits { 0 } else if i < index_bits + 2 * bits { 1 } else { 2 }
+  Origin { lane, piece, bit: estimate_bits - bits + i - index_bits - piece * bits }
+}
+
+spec fn has_field(origins: [Origin], at: Int, lane: Lane, format: RotationFormat) -> Bool {
+  0 <= at
+    and at + format.bits() <= origins.size
+    and every i in 0..format.bits() { origins[at + i] == origin_of(lane, format, i) }
+}
+
+spec fn is_placed(origins: [Origin], formats: [RotationFormat], first: Size, joint: Int) -> Bool {
+  require first <= joint < formats.size <= 1 << 48
+
+  at = bits_of(formats[first..joint])
+  origins.get(at) is some(origin)
+    and joint_in(origin.lane, first, formats.size) == joint
+    and has_field(origins, at, origin.lane, formats[joint])
+}
+
+// Whether each joint's field follows the one before, and comes from a lane that has the joint.
+spec fn are_placed(origins: [Origin], formats: [RotationFormat], first: Size, end: Int) -> Bool {
+  end <= formats.size <= 1 << 48
+    and every joint in first..end { is_placed(origins, formats, first, joint) }
+}
+
+proof fn one_more_is_placed(
+  before: [Origin],
+  after: [Origin],
+  formats: [RotationFormat],
+  first: Size,
+  joint: Int,
+  lane: Lane,
+) {
+  require first <= joint < formats.size, are_placed(before, formats, first, joint)
+  require before.size == bits_of(formats[first..joint]),
+    joint_in(lane, first, formats.size) == joint
+  require has_field(after, before.size, lane, formats[joint]),
+    every i in 0..before.size { after[i] == before[i] }
+
+  claim are_placed(after, formats, first, joint + 1)
+
+  prove every earlier in first..joint { is_placed(after, formats, first, earlier) } by {
+    prove is_placed(before, formats, first, earlier)
+  }
+
+  prove after[before.size] == origin_of(lane, formats[joint], 0)
+  prove is_placed(after, formats, first, joint)
 }

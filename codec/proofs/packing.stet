@@ -7,10 +7,69 @@ spec fn half_bit(halves: Halves, i: Int) -> Bool {
   0 <= i < lanes * half_bits and has_bit32(halves[i / half_bits], i % half_bits)
 }
 
-spec fn Slots.take_nothing_from(self, bits: Int) -> Bool {
+spec fn Slots.takes(self, slot: Int, piece: Int, i: Int) -> Bool {
+  0 <= slot < max_slots and 0 <= piece < pieces and half_bit(@all[slot][piece].mask, i)
+}
+
+// Whether no slot takes a bit for place i.
+spec fn Slots.leave(self, i: Int) -> Bool {
   every slot in 0..max_slots {
+    every piece in 0..pieces { not @takes(slot, piece, i) }
+  }
+}
+
+spec fn Slots.take_nothing_from(self, bits: Int) -> Bool {
+  every i in bits..lanes * half_bits { @leave(i) }
+}
+
+// Whether a slot that's in use takes one from this kind of piece.
+spec fn Slots.have(self, i: Int, piece: Piece) -> Bool {
+  @takes(0, piece, i) or @takes(1, piece, i) or (@needs_last and @takes(2, piece, i))
+}
+
+// Whether no slot takes one from any other piece.
+spec fn Slots.only_have(self, i: Int, lane: Lane, piece: Piece) -> Bool {
+  every slot in 0..max_slots {
+    every other in 0..pieces {
+      if @takes(slot, other, i) {
+        other == piece and @all[slot][other].source[i / half_bits] == lane
+      }
+    }
+  }
+}
+
+spec fn Slots.take_only(self, i: Int, origin: Origin) -> Bool {
+  @have(i, origin.piece) and @only_have(i, origin.lane, origin.piece)
+}
+
+// Whether they take just what they did before for place i.
+spec fn Slots.agree(self, before: Slots, i: Int) -> Bool {
+  (@needs_last or not before.needs_last) and every slot in 0..max_slots {
     every piece in 0..pieces {
-      every i in bits..lanes * half_bits { not half_bit(@all[slot][piece].mask, i) }
+      @takes(slot, piece, i) == before.takes(slot, piece, i)
+        and if @takes(slot, piece, i) {
+          @all[slot][piece].source[i / half_bits] == before.all[slot][piece].source[i / half_bits]
+        }
+    }
+  }
+}
+
+// Whether rotating the origin's piece brings its bit to place i's in a half word.
+spec fn is_turned(rotations: [Halves; pieces], i: Int, origin: Origin) -> Bool {
+  turn = Int(rotations[origin.piece][origin.lane])
+  0 <= origin.bit < half_bits
+    and turn < half_bits
+    and (origin.bit + turn) % half_bits == i % half_bits
+}
+
+spec fn are_rotated(
+  rotated: [Halves; pieces],
+  fields: [Halves; pieces],
+  rotations: [Halves; pieces],
+) -> Bool {
+  every piece in 0..pieces {
+    every k in 0..lanes {
+      rotated[piece][k] == fields[piece][k].rotate_left(Int(rotations[piece][k]))
     }
   }
 }
@@ -109,4 +168,73 @@ proof fn mask_has_bits(shift: Int, width: Int) {
   claim every i in 0..half_bits {
     has_bit32(u32(mask >> half_bits), i) == (i + half_bits < shift + width)
   }
+}
+
+proof fn bit_of_rotation(word: u32, turn: Int, bit: Int) {
+  require 0 <= turn < half_bits, 0 <= bit < half_bits
+
+  claim has_bit32(word.rotate_left(turn), (bit + turn) % half_bits) == has_bit32(word, bit)
+}
+
+proof fn Slots.give_origin(self, rotated: [Halves; pieces], i: Int, origin: Origin) {
+  require 0 <= i < lanes * half_bits, @take_only(i, origin)
+
+  claim (gives(@all[0], rotated, i)
+      or gives(@all[1], rotated, i)
+      or @needs_last and gives(@all[2], rotated, i))
+    == has_bit32(rotated[origin.piece][origin.lane], i % half_bits)
+
+  prove every slot in 0..max_slots {
+    every piece in 0..pieces {
+      @all[slot][piece].gives(rotated[piece], i)
+        == (piece == origin.piece
+          and @takes(slot, piece, i)
+          and has_bit32(rotated[origin.piece][origin.lane], i % half_bits))
+    }
+  }
+
+  cases origin.piece
+}
+
+proof fn Packing.places_each_bit(
+  self,
+  fields: [Halves; pieces],
+  rotated: [Halves; pieces],
+  halves: Halves,
+  words: Row,
+) {
+  require are_rotated(rotated, fields, @rotations),
+    every k in 0..lanes { halves[k] == @slots.gathered(rotated, k) }
+  require every k in 0..row_words {
+    words[k] == u64(halves[2 * k]) | (u64(halves[2 * k + 1]) << half_bits)
+  }
+
+  claim is_clear_from(words, @bits)
+  claim every i, origin in @origins {
+    row_bit(words, i) == has_bit32(fields[origin.piece][origin.lane], origin.bit)
+  }
+
+  words_have_halves(words, halves)
+  prove every i in @bits..lanes * half_bits { not half_bit(halves, i) } by {
+    @slots.bit_of_gathered(rotated, i)
+  }
+
+  prove every i in 0..@bits {
+    origin = @origins[i]
+    half_bit(halves, i) == has_bit32(fields[origin.piece][origin.lane], origin.bit)
+  } by {
+    @slots.bit_of_gathered(rotated, i)
+    @slots.give_origin(rotated, i, @origins[i])
+    @turns_origin(fields, rotated, i)
+  }
+}
+
+proof fn Packing.turns_origin(self, fields: [Halves; pieces], rotated: [Halves; pieces], i: Int) {
+  require are_rotated(rotated, fields, @rotations), 0 <= i < @bits
+
+  spec (lane, piece, bit) = (@origins[i].lane, @origins[i].piece, @origins[i].bit)
+  claim has_bit32(rotated[piece][lane], i % half_bits) == has_bit32(fields[piece][lane], bit)
+
+  prove is_turned(@rotations, i, @origins[i])
+  bit_of_rotation(fields[piece][lane], Int(@rotations[piece][lane]), bit)
 }
