@@ -47,6 +47,10 @@ internal spec fn row_bit(words: Row, i: Int) -> Bool {
   0 <= i < row_words * word_bits and has_bit(words[i / word_bits], i % word_bits)
 }
 
+internal spec fn row_holds(words: Row, at: Int, field: u64, width: Width) -> Bool {
+  field < 1 << width and every i in 0..width { row_bit(words, at + i) == has_bit(field, i) }
+}
+
 internal spec fn is_clear_from(words: Row, bits: Int) -> Bool {
   every i in bits..row_words * word_bits { not row_bit(words, i) }
 }

@@ -108,7 +108,7 @@ pub spec fn RotationFormat.field(self, rotation: Quaternion) -> u64 {
   @joined(u64(largest_index(rotation)), @code(rotation, 1), @code(rotation, 2), @code(rotation, 3))
 }
 
-spec fn RotationFormat.joined(self, index: u64, a: u64, b: u64, c: u64) -> u64 {
+internal spec fn RotationFormat.joined(self, index: u64, a: u64, b: u64, c: u64) -> u64 {
   index
     | (a <<% index_bits)
     | (b <<% (index_bits + @component_bits))

@@ -79,3 +79,17 @@ test "nearly all rows of ordinary joints are settled by their estimates" {
   expect settled > 190
   expect expect_exact_or_doubted(11, List.filled(lanes, Quaternion.identity()))
 }
+
+// The proof of the margin assumes these two facts, in floats_are_standard.
+test "every F32 from 2^23 to 2^24 counts up in its low bits" {
+  set_time_limit(120s)
+  (first, end) = (F32(1 << 23).bits(), F32(1 << 24).bits())
+  expect every bits in first - 1..end + 1 { counts_in_low_bits(F32.from_bits(bits)) }
+}
+
+test "narrowing rounds both signs alike, even halfway between two F32s" (x: F64, bits: u32) {
+  halfway = (F64(F32.from_bits(bits)) + F64(F32.from_bits(bits +% 1))) / 2.0
+  for value in [x, halfway, halfway.nextafter(0.0), halfway.nextafter(2.0 * halfway)] {
+    expect narrows_like_its_negative(value)
+  }
+}

@@ -21,6 +21,7 @@ pub type Skeleton {
   claim @pose_bits == @stage.sum(range => range.bits) + bits_of(@joints)
   claim @encoders.is_empty() or bits_in(@encoders) == bits_of(@joints)
   claim @encoders.is_empty() or (group_size <= @joints.size and covers(@encoders, @joints.size))
+  claim every encoder in @encoders { encoder.formats == @joints }
 
 // The stage has the ranges of the root's x, y and z. Each joint has a precision of its own.
 pub fn Skeleton.new(stage: [Range; 3], joints: [RotationFormat]) -> Skeleton {
@@ -132,7 +133,7 @@ fn Skeleton.is_on_stage(self, pose: Pose) -> Bool {
 
 // Writes joints that have been checked, into room that has been reserved.
 simd fn put_rows(encoders: [RowEncoder], edit writer: BitWriter, joints: [Quaternion]) {
-  proved require group_size <= joints.size, every encoder in encoders { encoder.end <= joints.size }
+  proved require every encoder in encoders { encoder.formats.size == joints.size }
 
   claim writer.extends(old writer, bits_in(encoders))
 

@@ -124,3 +124,15 @@ proof fn RotationFormat.joins_from_the_top(self, index: u64, a: u64, b: u64, c: 
 
   cases bits
 }
+
+internal proof fn RotationFormat.field_fits(self, rotation: Quaternion) {
+  claim @field(rotation) < 1 << @bits()
+
+  unfold @field(rotation)
+  @joins_from_the_top(
+    u64(largest_index(rotation)),
+    @code(rotation, 1),
+    @code(rotation, 2),
+    @code(rotation, 3),
+  )
+}

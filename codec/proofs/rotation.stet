@@ -86,7 +86,7 @@ internal proof fn unit_parts(rotation: Quaternion) {
   ordered(p, q, r, s, length)
 }
 
-proof fn normalised(q: Quaternion) {
+internal proof fn normalised(q: Quaternion) {
   require q.is_moderate()
 
   claim q.x.abs() <= 2e20 and q.y.abs() <= 2e20 and q.z.abs() <= 2e20 and q.w.abs() <= 2e20
@@ -152,7 +152,7 @@ proof fn still_smaller(a: F64, b: F64, length: F64) {
   claim (a / length).abs() <= (b / length).abs() + 1e-15 by { cases a >= 0.0, b >= 0.0 }
 }
 
-proof fn copysign_negates(size: F64, sign: F64) {
+internal proof fn copysign_negates(size: F64, sign: F64) {
   require 1e-20 <= size <= 1e27, 1e-21 <= sign.abs() <= 2e20
 
   claim identical(size.copysign(sign), if sign < 0.0 { -size } else { size })
