@@ -1,13 +1,17 @@
 // Stores a puppet's pose as the x, y and z of its root, and then each joint's rotation. Every pose
 // of a skeleton takes the same number of bits.
 
-import ./bits { BitReader, BitWriter, ReadError, Row, WriteError, grow, is_clear_from }
+part proofs/skeleton
+
+import ./bits {
+  BitReader, BitWriter, ReadError, Row, Width, WriteError, grow, is_clear_from, row_bit, row_holds,
+}
 import ./groups { group_size }
 import ./quaternion { Quaternion }
 import ./range { Range }
-import ./rotation { RotationFormat, bits_of }
+import ./rotation { RotationFormat, bits_of, no_code }
 import ./row_decoder { RowDecoder, decoders_for }
-import ./row_encoder { RowEncoder, bits_in, covers, encoders_for }
+import ./row_encoder { RowEncoder, bits_in, covers, encoders_for, floats_are_standard }
 
 pub data Pose { position: [F64; 3], joints: List<Quaternion> }
 
@@ -25,6 +29,8 @@ pub type Skeleton {
 
 // The stage has the ranges of the root's x, y and z. Each joint has a precision of its own.
 pub fn Skeleton.new(stage: [Range; 3], joints: [RotationFormat]) -> Skeleton {
+  claim identical(result.stage, stage) and result.joints == joints
+
   root_bits = stage.sum(range => range.bits)
   pose_bits = root_bits + joints.sum(format => format.bits())
   (encoders, decoders) = (encoders_for(joints), decoders_for(joints, root_bits))
@@ -39,23 +45,72 @@ pub fn Skeleton.rest_pose(self) -> Pose {
   Pose { position, joints: List.filled(@joints.size, Quaternion.identity()) }
 }
 
+// Whether the writer has the pose at this position, as the fields that its ranges and formats would
+// write one at a time.
+pub spec fn Skeleton.is_written(self, writer: BitWriter, at: Int, pose: Pose) -> Bool {
+  require @is_on_stage(pose), pose.joints.size == @joints.size
+
+  holds_root(writer, at, @stage, root_of(@stage, pose), 3)
+    and holds_joints(
+      writer,
+      at + @stage.sum(range => range.bits),
+      @joints,
+      pose.joints,
+      @joints.size,
+    )
+}
+
+spec fn root_of(stage: [Range; 3], pose: Pose) -> [u64; 3] {
+  [
+    stage[0].encode(pose.position[0]),
+    stage[1].encode(pose.position[1]),
+    stage[2].encode(pose.position[2]),
+  ]
+}
+
+spec fn holds_root(
+  writer: BitWriter,
+  at: Int,
+  stage: [Range; 3],
+  root: [u64; 3],
+  count: Int,
+) -> Bool {
+  (count < 1 or writer.holds(at, root[0], stage[0].bits))
+    and (count < 2 or writer.holds(at + stage[0].bits, root[1], stage[1].bits))
+    and (count < 3 or writer.holds(at + stage[0].bits + stage[1].bits, root[2], stage[2].bits))
+}
+
+pub spec fn holds_joints(
+  writer: BitWriter,
+  at: Int,
+  formats: [RotationFormat],
+  joints: [Quaternion],
+  count: Int,
+) -> Bool {
+  count <= formats.size and count <= joints.size and every i in 0..count {
+    writer.holds(at + bits_of(formats[..i]), formats[i].field(joints[i]), formats[i].bits())
+  }
+}
+
 // Writes the whole pose or none of it, since part of one would put every later pose out of step.
 pub simd fn Skeleton.write(self, edit writer: BitWriter, pose: Pose) fails WriteError {
   require pose.joints.size == @joints.size
 
+  claim never panics except [no_code]
+  claim if every joint in pose.joints { joint.is_moderate() } { no_code never called }
   claim succeeds == (@is_on_stage(pose) and every joint in pose.joints { joint.is_rotation() })
   claim (fails :out_of_range) == not @is_on_stage(pose)
   claim never fails :too_wide(_)
   claim if fails { identical(writer, old writer) }
   claim if succeeds { writer.extends(old writer, @pose_bits) }
+  claim if succeeds and floats_are_standard() { @is_written(writer, old writer.bit_count, pose) }
   claim if (old writer).has_room(@pose_bits) { grow never called }
 
   if not @is_on_stage(pose) { fail :out_of_range }
   encoder = @encoders.first() else return @write_singly(edit writer, pose)
 
   // The root goes first, so that its divisions run while the joints are encoded.
-  [x, y, z] = pose.position
-  root = [@stage[0].encode(x), @stage[1].encode(y), @stage[2].encode(z)]
+  root = @encode_root(pose)
 
   // Encoding the first row checks its joints, and most puppets have no others.
   first_row = encoder.encode(pose.joints) else fail :not_a_rotation
@@ -73,25 +128,48 @@ inline fn Skeleton.put(
   joints: [Quaternion],
 ) {
   require not @encoders.is_empty()
-  proved require joints.size == @joints.size, is_clear_from(first_row, @encoders[0].bits())
-  proved require every axis, range in @stage { root[axis] < 1 << range.bits }
+  proved require joints.size == @joints.size, every joint in joints { joint.is_rotation() }
+  proved require writer.has_room(@pose_bits),
+    every axis, range in @stage { root[axis] < 1 << range.bits }
+  proved require is_row(@encoders[0], first_row, joints)
 
+  spec start = old writer.bit_count
   claim never allocates
-  claim writer.extends(old writer, @pose_bits)
+  claim never panics except [no_code]
+  claim if every joint in joints { joint.is_moderate() } { no_code never called }
+  claim writer.extends(old writer, @pose_bits) and holds_root(writer, start, @stage, root, 3)
+  claim if floats_are_standard() {
+    holds_joints(writer, start + @stage.sum(range => range.bits), @joints, joints, joints.size)
+  }
 
-  for axis, range in @stage {
-    invariant writer.extends(old writer, @stage[..axis].sum(each => each.bits))
+  put_root(edit writer, @stage, root)
+  spec before = writer
+  writer.put_row(first_row, @encoders[0].bits())
+  proof row_is_added(before, writer, before.bit_count, @encoders[0], first_row, joints)
+  if @encoders.size > 1 { put_rows(@encoders, edit writer, joints) }
+  proof root_stays(before, writer, start, @stage, root)
+}
+
+inline fn put_root(edit writer: BitWriter, stage: [Range; 3], root: [u64; 3]) {
+  proved require writer.has_room(stage.sum(range => range.bits))
+  proved require every axis, range in stage { root[axis] < 1 << range.bits }
+
+  claim never panics
+  claim writer.extends(old writer, stage.sum(range => range.bits))
+  claim holds_root(writer, old writer.bit_count, stage, root, 3)
+
+  for axis, range in stage {
+    invariant writer.extends(old writer, stage[..axis].sum(each => each.bits))
+    invariant holds_root(writer, old writer.bit_count, stage, root, axis)
 
     writer.put(root[axis], range.bits)
   }
-
-  writer.put_row(first_row, @encoders[0].bits())
-  if @encoders.size > 1 { put_rows(@encoders[1..], edit writer, joints) }
 }
 
 // Writes a pose that's on the stage, and has too few joints for a row.
 fn Skeleton.write_singly(self, edit writer: BitWriter, pose: Pose) fails WriteError {
   require pose.joints.size == @joints.size
+  proved require @is_on_stage(pose)
 
   if not are_rotations(pose.joints) { fail :not_a_rotation }
   writer.reserve(@pose_bits)
@@ -100,21 +178,38 @@ fn Skeleton.write_singly(self, edit writer: BitWriter, pose: Pose) fails WriteEr
 
 fn Skeleton.put_singly(self, edit writer: BitWriter, pose: Pose) {
   require pose.joints.size == @joints.size
+  proved require @is_on_stage(pose), writer.has_room(@pose_bits)
 
   claim never allocates
-  claim writer.extends(old writer, @pose_bits)
+  claim never panics except [no_code]
+  claim if every joint in pose.joints { joint.is_moderate() } { no_code never called }
+  claim writer.extends(old writer, @pose_bits) and @is_written(writer, old writer.bit_count, pose)
 
-  for axis, range in @stage {
-    invariant writer.extends(old writer, @stage[..axis].sum(each => each.bits))
-
-    writer.put(range.encode(pose.position[axis]), range.bits)
-  }
-
+  put_root(edit writer, @stage, @encode_root(pose))
+  spec before = writer
   for i, format in @joints {
-    invariant writer.extends(old writer, @pose_bits - bits_of(@joints[i..]))
+    invariant writer.extends(before, bits_of(@joints[..i]))
+    invariant holds_joints(writer, before.bit_count, @joints, pose.joints, i)
 
+    spec earlier = writer
+    prove bits_of(@joints[..i]) + format.bits() <= bits_of(@joints)
     writer.put(format.encode(pose.joints[i]), format.bits())
+    proof joints_stay(earlier, writer, before.bit_count, @joints, pose.joints, i)
   }
+
+  proof root_stays(before, writer, old writer.bit_count, @stage, root_of(@stage, pose))
+}
+
+inline fn Skeleton.encode_root(self, pose: Pose) -> [u64; 3] {
+  proved require @is_on_stage(pose)
+
+  claim never allocates
+  claim never panics
+  claim result == root_of(@stage, pose)
+  claim every axis, range in @stage { result[axis] < 1 << range.bits }
+
+  [x, y, z] = pose.position
+  [@stage[0].encode(x), @stage[1].encode(y), @stage[2].encode(z)]
 }
 
 fn are_rotations(joints: [Quaternion]) -> Bool {
@@ -131,17 +226,39 @@ fn Skeleton.is_on_stage(self, pose: Pose) -> Bool {
   @stage[0].has(x) and @stage[1].has(y) and @stage[2].has(z)
 }
 
-// Writes joints that have been checked, into room that has been reserved.
+// Writes the rows after the first. Their joints have been checked, and their room reserved.
 simd fn put_rows(encoders: [RowEncoder], edit writer: BitWriter, joints: [Quaternion]) {
-  proved require every encoder in encoders { encoder.formats.size == joints.size }
+  proved require covers(encoders, joints.size), every joint in joints { joint.is_rotation() }
+  proved require every encoder in encoders {
+    encoder.formats == encoders[0].formats and encoder.formats.size == joints.size
+  }
 
-  claim writer.extends(old writer, bits_in(encoders))
+  proved require writer.has_room(bits_in(encoders[1..]))
 
-  for i, encoder in encoders {
-    invariant writer.extends(old writer, bits_in(encoders[..i]))
+  spec formats = encoders[0].formats
+  spec start = old writer.bit_count - encoders[0].bits()
+  claim never panics except [no_code]
+  claim if every joint in joints { joint.is_moderate() } { no_code never called }
+  claim writer.extends(old writer, bits_in(encoders[1..]))
+  claim if floats_are_standard()
+      and holds_joints(old writer, start, formats, joints, encoders[0].end) {
+    holds_joints(writer, start, formats, joints, joints.size)
+  }
 
+  for i, encoder in encoders[1..] {
+    invariant writer.extends(old writer, bits_in(encoders[1..i + 1]))
+    invariant writer.bit_count == start + bits_of(formats[..encoders[i].end])
+    invariant if floats_are_standard()
+        and holds_joints(old writer, start, formats, joints, encoders[0].end) {
+      holds_joints(writer, start, formats, joints, encoders[i].end)
+    }
+
+    spec before = writer
+    prove bits_in(encoders[1..i + 1]) + encoder.bits() <= bits_in(encoders[1..])
+    prove encoder.first == encoders[i].end and encoder.formats == formats
     row = encoder.encode(joints) else panic("the joints have been checked")
     writer.put_row(row, encoder.bits())
+    proof row_is_added(before, writer, start, encoder, row, joints)
   }
 }
 
