@@ -302,7 +302,16 @@ pub type BitReader {
   claim matches(@accumulator, @bytes, @position, @held_end - @position)
 
 // The field that the next read of this width would return.
-pub spec fn BitReader.next(self, width: Width) -> u64 { field_at(@bytes, @position, width) }
+pub spec fn BitReader.next(self, width: Width) -> u64 { @field_ahead(0, width) }
+
+pub spec fn BitReader.field_ahead(self, ahead: Int, width: Width) -> u64 {
+  field_at(@bytes, @position + ahead, width)
+}
+
+// Whether the words are the bits from this far ahead on.
+internal spec fn BitReader.has_row(self, ahead: Int, words: Row) -> Bool {
+  every i in 0..row_words * word_bits { row_bit(words, i) == bit_at(@bytes, @position + ahead + i) }
+}
 
 // Whether it was made from bytes that the writer gave, as it is now.
 pub spec fn BitReader.replays(self, writer: BitWriter) -> Bool {
@@ -381,6 +390,8 @@ pub inline fn BitReader.read_signed(edit self, width: Width) -> Int fails ReadEr
 // Returns the row that starts this many bits ahead, or none if the bytes end first. It may go on
 // past the end mark.
 internal inline fn BitReader.peek_row(self, ahead: Size) -> Row? {
+  claim if result is some(words) { @has_row(ahead, words) }
+
   start = @position + ahead
   (first_byte, shift) = (start >> 3, start & 7)
   if first_byte >= @bytes.size - row_bytes { return none }
@@ -389,6 +400,11 @@ internal inline fn BitReader.peek_row(self, ahead: Size) -> Row? {
   for k in 0..row_words { low[k] = window.load_le64(k * word_bytes) }
   for k in 0..row_words { high[k] = window.load_le64(k * word_bytes + 1) }
   for k in 0..row_words { words[k] = (low[k] >> shift) | (high[k] <<% (8 - shift)) }
+  prove every k in 0..row_words { matches(words[k], @bytes, start + k * word_bits, word_bits) } by {
+    loaded_across(@bytes, first_byte, window, k, shift)
+  }
+
+  proof row_matches(words, @bytes, start)
   words
 }
 

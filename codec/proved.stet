@@ -5,6 +5,8 @@ import ./int_range { IntRange }
 import ./quaternion { Quaternion }
 import ./range { Range, are_moderate }
 import ./rotation { RotationFormat }
+import ./row_decoder { whole_numbers_are_exact }
+import ./row_encoder { floats_are_standard }
 import ./skeleton { Pose, Skeleton }
 
 pub type Integer = unsigned(u64, Width) | signed(Int, Width) | ranged(Int, IntRange)
@@ -32,7 +34,7 @@ pub fn integers_come_back(take writer: BitWriter, integers: [Integer]) -> Bool {
     invariant reader.replays(written) and reader.position == start + widths(integers[..i])
 
     prove is_written(written, reader.position, integer)
-    proof reader.finds(written, field_of(integer), width_of(integer))
+    proof reader.finds(written, 0, field_of(integer), width_of(integer))
     if not is_next(edit reader, integer) { return false }
   }
 
@@ -123,7 +125,7 @@ pub fn number_comes_back(take writer: BitWriter, range: Range, value: F64) -> F6
   prove reader.replays(written)
   move_to(edit reader, start)
   proof {
-    reader.finds(written, range.encode(value), range.bits)
+    reader.finds(written, 0, range.encode(value), range.bits)
     range.keeps_its_error(value)
     range.keeps_its_limits(value)
   }
@@ -148,11 +150,40 @@ pub fn rotation_comes_back(
   prove reader.replays(written)
   move_to(edit reader, start)
   proof {
-    reader.finds(written, format.field(rotation), format.bits())
+    reader.finds(written, 0, format.field(rotation), format.bits())
     format.keeps_its_error(rotation)
   }
 
   format.read(edit reader)
+}
+
+// Rules 2 and 3, for a pose. This returns what's read back.
+pub fn pose_comes_back(take writer: BitWriter, skeleton: Skeleton, pose: Pose) -> Pose {
+  require pose.joints.size == skeleton.joints.size
+  proved require floats_are_standard(), whole_numbers_are_exact()
+  proved require every joint in pose.joints { joint.is_moderate() }
+  proved require every axis, range in skeleton.stage {
+    are_moderate(range.low, range.high) and range.low <= pose.position[axis] <= range.high
+  }
+
+  claim succeeds
+    and result.joints.size == pose.joints.size
+    and (every axis, range in skeleton.stage {
+      (result.position[axis] - pose.position[axis]).abs() <= range.max_error()
+    })
+    and every i, format in skeleton.joints { format.is_close(pose.joints[i], result.joints[i]) }
+
+  start = writer.bit_count
+  skeleton.write(edit writer, pose)
+  spec written = writer
+  var reader = BitReader(writer.bytes()), back = skeleton.rest_pose()
+  prove reader.replays(written)
+  move_to(edit reader, start)
+  proof skeleton.finds(reader, written, pose)
+  spec before = reader
+  skeleton.read(edit reader, edit back)
+  proof skeleton.keeps_its_errors(before, pose, back)
+  back
 }
 
 // Rule 6. Reserving room for a take is the only time that the buffer grows, even if poses are

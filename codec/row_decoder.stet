@@ -1,10 +1,12 @@
 // Decodes up to eight joints side by side, one in each lane of a vector. The rotations are exactly
 // those that RotationFormat.decode gives.
 
+part proofs/row_decoder
+
 import ./bits { BitReader, Row, row_words, word_bits }
 import ./groups { group_size, group_start, joint_in }
 import ./quaternion { Quaternion }
-import ./rotation { RotationFormat, index_bits }
+import ./rotation { ComponentBits, RotationFormat, bits_of, index_bits }
 
 const lanes = row_words
 
@@ -35,22 +37,84 @@ pub type RowDecoder {
   inverse_low: Floats = [0.0; lanes],
 
   // The row's first joint, and how many bits into a pose its first lane's field is.
-  first: Size,
+  pub readonly first: Size,
   offset: Size,
+  pub readonly formats: ProofOnly<List<RotationFormat>>,
+  pub readonly root_bits: ProofOnly<Size>,
+}
+  claim group_size <= @formats.size <= 1 << 48
+  claim every k in 0..lanes { @suits(k) }
+
+// What the proof of a row's arithmetic assumes. The first three are facts of IEEE 754 that the
+// prover doesn't know, and slow/every_quotient.stet tries every case of the last.
+pub spec fn whole_numbers_are_exact() -> Bool {
+  opaque
+  (every code in 0..1 << 20 {
+    every zero in 0..1 << 20 { is_exact_when_biased(code, zero) }
+  })
+    and (every a in -(1 << 20)..1 << 20 {
+      every total in -(1 << 42)..1 << 42 { is_exact_less_square(total, a) }
+    })
+    and (every a in 0..1 << 42 {
+      every b in 0..1 << 42 { is_exact_difference(a, b) }
+    })
+    and every bits in 4..21 {
+      every missing in 0..1 << 40 { is_exact_quotient(bits, missing) }
+    }
+}
+
+// Whether the rotation is what the format decodes from its field, which is this far ahead.
+pub spec fn is_decoded(
+  reader: BitReader,
+  root_bits: Int,
+  formats: [RotationFormat],
+  i: Int,
+  joint: Quaternion,
+) -> Bool {
+  require 0 <= i < formats.size
+
+  formats[i].decode(reader.field_ahead(root_bits + bits_of(formats[..i]), formats[i].bits()))
+      is some(back)
+    and identical(joint, back)
 }
 
 // Returns the rows that cover a skeleton's joints in order, or none if it has too few. The joints
 // start this many bits into a pose.
 pub fn decoders_for(formats: [RotationFormat], offset: Size) -> List<RowDecoder> {
+  claim formats.size < group_size or result.size * lanes >= formats.size
+  claim every i, row in result {
+    row.formats == formats and row.root_bits == offset and row.first == i * lanes
+  }
+
   if formats.size < group_size { return [] }
   var offsets: List<Size> = [offset]
-  for i, format in formats { offsets.push(offsets[i] + format.bits()) }
+  for i, format in formats {
+    invariant offsets.size == i + 1
+      and every j in 0..i + 1 { offsets[j] == offset + bits_of(formats[..j]) }
+
+    offsets.push(offsets[i] + format.bits())
+  }
+
   List.filled_by(formats.size.ceil_div(lanes), row => RowDecoder(formats, offsets, row * lanes))
 }
 
 fn RowDecoder.new(formats: [RotationFormat], offsets: [Size], first: Size) -> RowDecoder {
-  var row = RowDecoder { first, offset: offsets[joint_in(0, first, formats.size)] }
+  proved require group_size <= formats.size, offsets.size == formats.size + 1
+  proved require every j in 0..offsets.size { offsets[j] == offsets[0] + bits_of(formats[..j]) }
+
+  claim result.formats == formats and result.root_bits == offsets[0] and result.first == first
+
+  var row = RowDecoder {
+    first,
+    offset: offsets[joint_in(0, first, formats.size)],
+    formats: proof_only(formats),
+    root_bits: proof_only(offsets[0]),
+  }
+
   for lane in 0..lanes {
+    invariant row.formats == formats and row.root_bits == offsets[0] and row.first == first
+    invariant every k in 0..lane { row.suits(k) }
+
     joint = joint_in(lane, first, formats.size)
     start = offsets[joint] - row.offset
     row.head_word[lane] = start / word_bits
@@ -77,15 +141,29 @@ fn RowDecoder.new(formats: [RotationFormat], offsets: [Size], first: Size) -> Ro
 // none of them, if a field is impossible or the bytes end too soon to load a whole row.
 pub inline fn RowDecoder.decode(self, reader: BitReader, edit joints: [Quaternion]) -> Bool {
   require joints.size >= group_size
+  proved require joints.size == @formats.size
+
+  claim if result and whole_numbers_are_exact() {
+    every i, joint in joints {
+      is_decoded(reader, @root_bits, @formats, i, joint)
+        or (not (@first <= i < @first + lanes) and identical(joint, (old joints)[i]))
+    }
+  }
 
   words = reader.peek_row(@offset) else return false
   components = @rebuild(@unpack(words)) else return false
+  proof if whole_numbers_are_exact() {
+    @lanes_are_decoded(reader, words, @unpack(words), components)
+  }
+
   @store(components, edit joints)
   true
 }
 
 // Each lane has other bits above its field.
 inline fn RowDecoder.unpack(self, words: Row) -> [u64; lanes] {
+  claim every k in 0..lanes { result[k] == @unpacked(k, words) }
+
   var fields = [u64(0); lanes]
   for k in 0..lanes {
     head = words[@head_word[k]] >> @head_shift[k]
@@ -96,31 +174,69 @@ inline fn RowDecoder.unpack(self, words: Row) -> [u64; lanes] {
 }
 
 inline fn RowDecoder.rebuild(self, fields: [u64; lanes]) -> Components? {
+  claim if result is some(components) {
+    every k in 0..lanes {
+      identical(@rebuild_lane(k, fields[k]), (components.lane(k), false))
+    }
+  }
+
   var x = [0.0; lanes], y = [0.0; lanes], z = [0.0; lanes], w = [0.0; lanes], is_impossible = false
   for k in 0..lanes {
-    // These are counted in steps, and are small enough for F64s to hold exactly.
-    (codes, bits) = (fields[k] >> index_bits, @component_bits[k])
-    a = biased(codes & @code_mask[k]) - @biased_zero[k]
-    b = biased((codes >> bits) & @code_mask[k]) - @biased_zero[k]
-    c = biased((codes >> bits >> bits) & @code_mask[k]) - @biased_zero[k]
-    missing = (-c).mul_add(c, (-b).mul_add(b, (-a).mul_add(a, @whole[k])))
-    is_impossible = is_impossible | (missing < 0.0) | (greater(greater(a, b), c) > @max_steps[k])
+    invariant is_impossible or every j in 0..k {
+      identical(
+        @rebuild_lane(j, fields[j]),
+        (Quaternion { x: x[j], y: y[j], z: z[j], w: w[j] }, false),
+      )
+    }
 
-    largest = quotient(missing, @inverse_high[k], @inverse_low[k]).sqrt()
-    (first, second, third) = (a * @step[k], b * @step[k], c * @step[k])
-
-    // Turn the four round by one place and then by two, to put the largest at its index.
-    (is_odd, is_late) = (fields[k] & 1 != 0, fields[k] & 2 != 0)
-    (p, q) = if is_odd { (third, largest) } else { (largest, first) }
-    (r, s) = if is_odd { (first, second) } else { (second, third) }
-    (x[k], y[k], z[k], w[k]) = if is_late { (r, s, p, q) } else { (p, q, r, s) }
+    (joint, is_bad) = @rebuild_lane(k, fields[k])
+    (x[k], y[k], z[k], w[k]) = (joint.x, joint.y, joint.z, joint.w)
+    is_impossible = is_impossible | is_bad
   }
 
   if is_impossible { none } else { Components { x, y, z, w } }
 }
 
+// Returns a lane's joint, and whether its field is impossible.
+inline fn RowDecoder.rebuild_lane(self, k: Word, field: u64) -> (Quaternion, Bool) {
+  // These are counted in steps, and are small enough for F64s to hold exactly.
+  (codes, bits) = (field >> index_bits, @component_bits[k])
+  a = biased(codes & @code_mask[k]) - @biased_zero[k]
+  b = biased((codes >> bits) & @code_mask[k]) - @biased_zero[k]
+  c = biased((codes >> bits >> bits) & @code_mask[k]) - @biased_zero[k]
+  missing = (-c).mul_add(c, (-b).mul_add(b, (-a).mul_add(a, @whole[k])))
+  is_impossible = (missing < 0.0) | (greater(greater(a, b), c) > @max_steps[k])
+
+  largest = quotient(missing, @inverse_high[k], @inverse_low[k]).sqrt()
+  (first, second, third) = (a * @step[k], b * @step[k], c * @step[k])
+
+  // Turn the four round by one place and then by two, to put the largest at its index.
+  (is_odd, is_late) = (field & 1 != 0, field & 2 != 0)
+  (p, q) = if is_odd { (third, largest) } else { (largest, first) }
+  (r, s) = if is_odd { (first, second) } else { (second, third) }
+  (x, y, z, w) = if is_late { (r, s, p, q) } else { (p, q, r, s) }
+  (Quaternion { x, y, z, w }, is_impossible)
+}
+
 // Going through `flat` is what lets the compiler transpose the lanes with shuffles.
 inline fn RowDecoder.store(self, components: Components, edit joints: [Quaternion]) {
+  proved require group_size <= joints.size
+
+  spec early = group_start(0, @first, old joints.size)
+  spec late = group_start(1, @first, old joints.size)
+  claim every i, joint in joints {
+    identical(
+      joint,
+      if late <= i < late + group_size {
+        components.lane(group_size + i - late)
+      } else if early <= i < early + group_size {
+        components.lane(i - early)
+      } else {
+        (old joints)[i]
+      },
+    )
+  }
+
   Components { x, y, z, w } = components
   var flat = [0.0; 4 * lanes]
   for k in 0..lanes {
@@ -137,7 +253,7 @@ inline fn RowDecoder.store(self, components: Components, edit joints: [Quaternio
 }
 
 // Returns two numbers that add up to 1 / divisor, to about 106 bits.
-fn inverse_of(divisor: F64) -> (F64, F64) {
+pub fn inverse_of(divisor: F64) -> (F64, F64) {
   high = 1.0 / divisor
   (high, (-divisor).mul_add(high, 1.0) / divisor)
 }
@@ -145,7 +261,7 @@ fn inverse_of(divisor: F64) -> (F64, F64) {
 // Gives just what dividing would, for integers under 2^40, and leaves the processor's one divider
 // to the square root. The sum is within 2^-103 of the true quotient, relative to its size, and a
 // quotient of such integers is never within 2^-94 of halfway between two F64s.
-inline fn quotient(dividend: F64, inverse_high: F64, inverse_low: F64) -> F64 {
+pub inline fn quotient(dividend: F64, inverse_high: F64, inverse_low: F64) -> F64 {
   dividend.mul_add(inverse_high, dividend * inverse_low)
 }
 

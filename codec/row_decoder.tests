@@ -37,3 +37,21 @@ test "multiplying by the inverse gives just what dividing would" (seed: u32) {
     }
   }
 }
+
+// The decoder's proof assumes these, in whole_numbers_are_exact. Zeros have to match in sign too.
+test "whole numbers are exact in F64s" (a: Small, b: Small, total: Large, other: Large) {
+  for small in [a, 0] {
+    for large in [total, small * small, 0] {
+      expect is_exact_less_square(large, small)
+      expect is_exact_difference(large.abs(), other.abs()) and is_exact_difference(large, large)
+    }
+
+    expect is_exact_when_biased(small.abs(), b.abs()) and is_exact_when_biased(b.abs(), b.abs())
+  }
+}
+
+test "every quotient of a coarse precision is exact" {
+  for bits in 4..=10 {
+    expect every missing in 0..1 << (2 * bits - 1) { is_exact_quotient(bits, missing) }
+  }
+}

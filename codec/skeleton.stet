@@ -5,12 +5,13 @@ part proofs/skeleton
 
 import ./bits {
   BitReader, BitWriter, ReadError, Row, Width, WriteError, grow, is_clear_from, row_bit, row_holds,
+  row_words,
 }
 import ./groups { group_size }
 import ./quaternion { Quaternion }
-import ./range { Range }
+import ./range { Range, are_moderate }
 import ./rotation { RotationFormat, bits_of, no_code }
-import ./row_decoder { RowDecoder, decoders_for }
+import ./row_decoder { RowDecoder, decoders_for, is_decoded, whole_numbers_are_exact }
 import ./row_encoder { RowEncoder, bits_in, covers, encoders_for, floats_are_standard }
 
 pub data Pose { position: [F64; 3], joints: List<Quaternion> }
@@ -26,6 +27,12 @@ pub type Skeleton {
   claim @encoders.is_empty() or bits_in(@encoders) == bits_of(@joints)
   claim @encoders.is_empty() or (group_size <= @joints.size and covers(@encoders, @joints.size))
   claim every encoder in @encoders { encoder.formats == @joints }
+  claim @joints.size < group_size or @decoders.size * row_words >= @joints.size
+  claim every i, decoder in @decoders {
+    decoder.formats == @joints
+      and decoder.root_bits == @stage.sum(range => range.bits)
+      and decoder.first == i * row_words
+  }
 
 // The stage has the ranges of the root's x, y and z. Each joint has a precision of its own.
 pub fn Skeleton.new(stage: [Range; 3], joints: [RotationFormat]) -> Skeleton {
@@ -262,6 +269,32 @@ simd fn put_rows(encoders: [RowEncoder], edit writer: BitWriter, joints: [Quater
   }
 }
 
+// Whether the root, and this many joints, are what their fields decode to.
+pub spec fn Skeleton.has_root(self, reader: BitReader, position: [F64; 3], count: Int) -> Bool {
+  every axis, range in @stage {
+    axis >= count
+      or identical(
+        position[axis],
+        range.decode(reader.field_ahead(@stage[..axis].sum(each => each.bits), range.bits)),
+      )
+  }
+}
+
+pub spec fn Skeleton.has_joints(self, reader: BitReader, joints: [Quaternion], count: Int) -> Bool {
+  count <= joints.size and count <= @joints.size and every i in 0..count {
+    is_decoded(reader, @stage.sum(range => range.bits), @joints, i, joints[i])
+  }
+}
+
+// Whether a whole pose is next, with no field that's impossible.
+pub spec fn Skeleton.is_next(self, reader: BitReader) -> Bool {
+  @pose_bits <= reader.bits_left() and every i, format in @joints {
+    format.decode(
+      reader.field_ahead(@stage.sum(range => range.bits) + bits_of(@joints[..i]), format.bits())
+    ) is not none
+  }
+}
+
 // Overwrites the pose with the next one. A failure leaves the reader where it was. It leaves the
 // pose alone too, unless it's impossible_value, which can come when part of the pose has been read.
 pub simd fn Skeleton.read(self, edit reader: BitReader, edit pose: Pose) fails ReadError {
@@ -271,18 +304,35 @@ pub simd fn Skeleton.read(self, edit reader: BitReader, edit pose: Pose) fails R
   claim never allocates
   claim if @pose_bits > (old reader).bits_left() { fails }
   claim if fails { identical(reader, old reader) }
-  claim if succeeds { reader.is_after(old reader, @pose_bits) }
+  claim if succeeds {
+    reader.is_after(old reader, @pose_bits) and @has_root(old reader, pose.position, 3)
+  }
+
+  claim if @is_next(old reader) { succeeds }
+  claim if succeeds and whole_numbers_are_exact() {
+    @has_joints(old reader, pose.joints, @joints.size)
+  }
+
+  claim if fails :past_end(_) { identical(pose, old pose) }
 
   if @pose_bits > reader.bits_left() { fail :past_end(reader.position) }
   if not @read_rows(reader, edit pose.joints) { return @read_singly(edit reader, edit pose) }
   var ahead = copy reader
-  for axis, range in @stage { pose.position[axis] = range.decode(ahead.read(range.bits)) }
+  @read_root(edit ahead, edit pose.position)
   reader.skip(@pose_bits)
 }
 
 inline fn Skeleton.read_rows(self, reader: BitReader, edit joints: [Quaternion]) -> Bool {
+  proved require joints.size == @joints.size
+
+  claim if result and whole_numbers_are_exact() { @has_joints(reader, joints, joints.size) }
+
   if joints.size < group_size { return false }
-  for decoder in @decoders {
+  for i, decoder in @decoders {
+    invariant if whole_numbers_are_exact() {
+      @has_joints(reader, joints, min(i * row_words, joints.size))
+    }
+
     if not decoder.decode(reader, edit joints) { return false }
   }
 
@@ -294,19 +344,39 @@ inline fn Skeleton.read_rows(self, reader: BitReader, edit joints: [Quaternion])
 fn Skeleton.read_singly(self, edit reader: BitReader, edit pose: Pose) fails ReadError {
   require pose.joints.size == @joints.size, @pose_bits <= reader.bits_left()
 
-  var ahead = copy reader
-  for axis, range in @stage {
-    invariant ahead.is_after(reader, @stage[..axis].sum(each => each.bits))
-
-    pose.position[axis] = range.decode(ahead.read(range.bits))
+  claim if fails { identical(reader, old reader) } else { reader.is_after(old reader, @pose_bits) }
+  claim never fails :past_end(_)
+  claim if @is_next(old reader) { succeeds }
+  claim if succeeds {
+    @has_root(old reader, pose.position, 3) and @has_joints(old reader, pose.joints, @joints.size)
   }
 
+  var ahead = copy reader
+  @read_root(edit ahead, edit pose.position)
   for i, format in @joints {
-    invariant ahead.is_after(reader, @pose_bits - bits_of(@joints[i..]))
+    invariant ahead.is_after(reader, @stage.sum(range => range.bits) + bits_of(@joints[..i]))
+    invariant @has_joints(reader, pose.joints, i)
 
+    prove bits_of(@joints[..i]) + format.bits() <= bits_of(@joints)
     pose.joints[i] = format.decode(ahead.read(format.bits()))
       else fail :impossible_value(ahead.position - format.bits())
   }
 
   reader = ahead
+}
+
+inline fn Skeleton.read_root(self, edit reader: BitReader, edit position: [F64; 3])
+    fails ReadError {
+  proved require @pose_bits <= reader.bits_left()
+
+  claim never panics
+  claim succeeds and reader.is_after(old reader, @stage.sum(range => range.bits))
+  claim @has_root(old reader, position, 3)
+
+  for axis, range in @stage {
+    invariant reader.is_after(old reader, @stage[..axis].sum(each => each.bits))
+    invariant @has_root(old reader, position, axis)
+
+    position[axis] = range.decode(reader.read(range.bits))
+  }
 }

@@ -240,15 +240,71 @@ proof fn stored_row(before: [u8], after: [u8], offset: Int, words: Row) {
 }
 
 // A reader that has come to a field gets what was written there.
-pub proof fn BitReader.finds(self, writer: BitWriter, field: u64, width: Width) {
-  require @replays(writer), writer.holds(@position, field, width)
+pub proof fn BitReader.finds(self, writer: BitWriter, ahead: Int, field: u64, width: Width) {
+  require @replays(writer), writer.holds(@position + ahead, field, width)
 
-  claim @next(width) == field
+  claim @field_ahead(ahead, width) == field
 
-  (bytes, at) = (@bytes, @position)
+  (bytes, at) = (@bytes, @position + ahead)
   prove every i in 0..word_bits { has_bit(field_at(bytes, at, width), i) == has_bit(field, i) } by {
     if i >= width { bit_above(field, width, i) }
   }
 
   same_bits_are_equal(field_at(bytes, at, width), field)
+}
+
+proof fn loaded_across(bytes: [u8], offset: Int, window: [u8], k: Int, shift: Int) {
+  require 0 <= offset,
+    offset + row_bytes + 1 <= bytes.size,
+    window == bytes[offset..offset + row_bytes + 1]
+  require 0 <= k < row_words, 0 <= shift < 8
+
+  spec (low, high) = (window.load_le64(k * word_bytes), window.load_le64(k * word_bytes + 1))
+  claim matches(
+    (low >> shift) | (high <<% (8 - shift)),
+    bytes,
+    8 * offset + shift + k * word_bits,
+    word_bits,
+  )
+
+  at = offset + k * word_bytes
+  loaded_word_has_bytes(window, k * word_bytes)
+  loaded_word_has_bytes(window, k * word_bytes + 1)
+  same_bytes_match(low, bytes, at)
+  same_bytes_match(high, bytes, at + 1)
+  shifted_right(low, bytes, 8 * at, word_bits, shift)
+  joined(low >> shift, high, bytes, at, shift)
+}
+
+proof fn row_matches(words: Row, bytes: [u8], at: Int) {
+  require every k in 0..row_words { matches(words[k], bytes, at + k * word_bits, word_bits) }
+
+  claim every i in 0..row_words * word_bits { row_bit(words, i) == bit_at(bytes, at + i) } by {
+    prove matches(words[i / 64], bytes, at + i / 64 * word_bits, word_bits)
+  }
+}
+
+// A field that starts in one of a row's words may end in the next. Its top bit is never needed.
+internal proof fn BitReader.field_in_row(
+  self,
+  ahead: Int,
+  words: Row,
+  word: Int,
+  shift: Int,
+  width: Width,
+) {
+  require @has_row(ahead, words), 0 <= word < row_words - 1, 0 <= shift < 64, width < 64
+
+  spec both = (words[word] >> shift) | (words[word + 1] <<% min(64 - shift, 63))
+  claim both & ((u64(1) << width) - 1) == @field_ahead(ahead + 64 * word + shift, width)
+
+  at = @position + ahead + 64 * word + shift
+  prove every i in 0..width { has_bit(both, i) == bit_at(@bytes, at + i) } by {
+    bit_of_or(words[word] >> shift, words[word + 1] <<% min(64 - shift, 63), i)
+    bit_of_right_shift(words[word], shift, i)
+    bit_of_left_shift(words[word + 1], min(64 - shift, 63), i)
+    prove row_bit(words, 64 * word + shift + i) == bit_at(@bytes, at + i)
+  }
+
+  masked(both, @bytes, at, width)
 }

@@ -262,7 +262,7 @@ fn has_every_grid(table: [Grid; max_bits + 1]) -> Bool {
   }
 }
 
-proof fn RotationFormat.grid_is_right(self) {
+internal proof fn RotationFormat.grid_is_right(self) {
   spec grid = grids[@component_bits]
   claim grid.zero_code == @zero_code() and grid.code_mask == (1 << @component_bits) - 1
   claim identical(grid.step, @step()) and identical(grid.whole, F64(@whole()))

@@ -85,3 +85,64 @@ proof fn row_is_added(
     }
   }
 }
+
+// Whether the reader has come to the fields of this pose.
+spec fn Skeleton.has_fields(self, reader: BitReader, pose: Pose) -> Bool {
+  pose.joints.size == @joints.size
+    and @is_on_stage(pose)
+    and (every axis, range in @stage {
+      reader.field_ahead(@stage[..axis].sum(each => each.bits), range.bits)
+        == range.encode(pose.position[axis])
+    })
+    and every i, format in @joints {
+      reader.field_ahead(@stage.sum(range => range.bits) + bits_of(@joints[..i]), format.bits())
+        == format.field(pose.joints[i])
+    }
+}
+
+pub proof fn Skeleton.finds(self, reader: BitReader, writer: BitWriter, pose: Pose) {
+  require pose.joints.size == @joints.size,
+    @is_on_stage(pose),
+    every joint in pose.joints { joint.is_moderate() }
+  require reader.replays(writer),
+    @is_written(writer, reader.position, pose),
+    @pose_bits <= reader.bits_left()
+
+  claim @has_fields(reader, pose) and @is_next(reader)
+
+  root = root_of(@stage, pose)
+  reader.finds(writer, 0, root[0], @stage[0].bits)
+  reader.finds(writer, @stage[0].bits, root[1], @stage[1].bits)
+  reader.finds(writer, @stage[0].bits + @stage[1].bits, root[2], @stage[2].bits)
+  root_bits = @stage.sum(range => range.bits)
+  prove every i in 0..@joints.size {
+    field = reader.field_ahead(root_bits + bits_of(@joints[..i]), @joints[i].bits())
+    field == @joints[i].field(pose.joints[i]) and @joints[i].decode(field) is not none
+  } by {
+    reader.finds(
+      writer,
+      root_bits + bits_of(@joints[..i]),
+      @joints[i].field(pose.joints[i]),
+      @joints[i].bits(),
+    )
+    @joints[i].keeps_its_error(pose.joints[i])
+  }
+}
+
+pub proof fn Skeleton.keeps_its_errors(self, reader: BitReader, pose: Pose, back: Pose) {
+  require @has_fields(reader, pose),
+    @has_root(reader, back.position, 3),
+    @has_joints(reader, back.joints, @joints.size)
+  require (every range in @stage { are_moderate(range.low, range.high) }),
+    every joint in pose.joints { joint.is_moderate() }
+
+  claim every axis in 0..3 {
+    (back.position[axis] - pose.position[axis]).abs() <= @stage[axis].max_error()
+  } by {
+    @stage[axis].keeps_its_error(pose.position[axis])
+  }
+
+  claim every i in 0..@joints.size { @joints[i].is_close(pose.joints[i], back.joints[i]) } by {
+    @joints[i].keeps_its_error(pose.joints[i])
+  }
+}
