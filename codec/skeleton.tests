@@ -290,3 +290,29 @@ test "reserved poses are recorded and replayed with no allocation" (seed: u32) {
 
   expect allocated == 0
 }
+
+// The proofs stop at lengths of 1e-20 and 1e20. In a tie a smaller component is at its limit, and
+// at the least lengths the squares lose digits.
+test "a rotation of an extreme length is written without a panic, and comes back close" (
+  seed: u32,
+) {
+  var rng = random.new(seed), writer = BitWriter()
+  for bits in 4..=20 {
+    format = RotationFormat.with_bits(bits)
+    skeleton = skeleton_with(List.filled(1 + rng.below(8), format))
+    var pose = skeleton.rest_pose(), back = skeleton.rest_pose()
+    for edit joint in pose.joints {
+      size = [1.06e-154, 1e-100, 1e-21, 1e20, 1e100, 3e153][rng.below(6)] * (1.0 + rng.float())
+      other = [0.0, size, 1e-162, size * rng.float()][rng.below(4)]
+      joint = Quaternion { x: -size, y: min(other, size), z: 0.0, w: size }
+    }
+
+    writer.clear()
+    skeleton.write(edit writer, pose)
+    format.write(edit writer, pose.joints[0])
+    var reader = BitReader(writer.bytes())
+    skeleton.read(edit reader, edit back)
+    expect plain.is_same(format.read(edit reader), back.joints[0])
+    for i, joint in pose.joints { expect back.joints[i].angle_to(joint) <= format.max_error() }
+  }
+}
