@@ -182,7 +182,6 @@ inline fn BitWriter.mark_end(edit self) {
 
   end_mark = u64(1) << (@bit_count % word_bits)
   @buffer.store_le64(word_offset(@bit_count), @accumulator | end_mark)
-  proof stored(old @buffer, @buffer, word_offset(@bit_count), @accumulator | end_mark)
   proof marked(@accumulator, @bit_count % word_bits)
 }
 
@@ -335,7 +334,6 @@ pub fn BitReader.new(bytes: [u8]) -> BitReader fails ReadError {
 
   last = bytes.find_last_where(byte => byte != 0) else fail :no_end_mark
   bit_count = last * 8 + u64(bytes[last]).bit_width() - 1
-  proof top_bit_is_last(bytes[last])
   BitReader { bytes, accumulator: 0, held_end: 0, position: 0, bit_count }
 }
 
@@ -351,19 +349,15 @@ pub inline fn BitReader.read(edit self, width: Width) -> u64 fails ReadError {
   end = @position + width
   var value = @accumulator
   if end <= @held_end {
-    proof shifted_right(@accumulator, @bytes, @position, @held_end - @position, width)
     @accumulator >>= width
   } else {
     if end > @bit_count { fail :past_end(@position) }
     (first_byte, shift) = (@position >> 3, @position & 7)
     value = load_word(@bytes, first_byte) >> shift
-    proof shifted_right(load_word(@bytes, first_byte), @bytes, 8 * first_byte, word_bits, shift)
     if width <= max_held {
-      proof shifted_right(value, @bytes, @position, max_held, width)
       @accumulator = value >> width
       @held_end = min(@position + max_held, @bit_count)
     } else {
-      proof joined(value, load_word(@bytes, first_byte + 1), @bytes, first_byte, shift)
       value |= load_word(@bytes, first_byte + 1) <<% (8 - shift)
       @held_end = end
     }
@@ -404,7 +398,6 @@ internal inline fn BitReader.peek_row(self, ahead: Size) -> Row? {
     loaded_across(@bytes, first_byte, window, k, shift)
   }
 
-  proof row_matches(words, @bytes, start)
   words
 }
 
@@ -423,14 +416,10 @@ inline fn load_word(bytes: [u8], offset: Size) -> u64 {
   claim matches(result, bytes, 8 * offset, word_bits)
 
   if offset <= bytes.size - word_bytes {
-    proof {
-      loaded_word_has_bytes(bytes, offset)
-      same_bytes_match(bytes.load_le64(offset), bytes, offset)
-    }
+    proof { same_bytes_match(bytes.load_le64(offset), bytes, offset) }
 
     bytes.load_le64(offset)
   } else {
-    proof same_bytes_match(bytes[offset..].load_le64_padded(), bytes, offset)
     bytes[offset..].load_le64_padded()
   }
 }

@@ -101,7 +101,6 @@ fn Slots.take_bits(edit self, half: Lane, lane: Lane, piece: Piece, mask: u32) {
     else panic("no field is narrow enough to need another slot")
   @all[slot][piece].source[half] = u32(lane)
   @all[slot][piece].mask[half] = mask
-  proof zero_has_no_bits()
   if slot == max_slots - 1 { @needs_last = true }
 }
 
@@ -120,6 +119,10 @@ pub inline fn Packing.pack(self, fields: [Halves; pieces]) -> Row {
 
   prove are_rotated(rotated, fields, @rotations)
   for slot in 0..max_slots - 1 { gather(@slots.all[slot], rotated, edit halves) }
+  prove every k in 0..lanes {
+    halves[k] == taken(@slots.all[0], rotated, k) | taken(@slots.all[1], rotated, k)
+  }
+
   if @slots.needs_last { gather(@slots.all[max_slots - 1], rotated, edit halves) }
   prove every k in 0..lanes { halves[k] == @slots.gathered(rotated, k) }
   for k in 0..row_words {

@@ -28,12 +28,10 @@ pub fn integers_come_back(take writer: BitWriter, integers: [Integer]) -> Bool {
 
   spec written = writer
   var reader = BitReader(writer.bytes())
-  prove reader.replays(written)
   move_to(edit reader, start)
   for i, integer in integers {
     invariant reader.replays(written) and reader.position == start + widths(integers[..i])
 
-    prove is_written(written, reader.position, integer)
     proof reader.finds(written, 0, field_of(integer), width_of(integer))
     if not is_next(edit reader, integer) { return false }
   }
@@ -46,12 +44,7 @@ fn move_to(edit reader: BitReader, position: Size) {
 
   claim succeeds and reader.is_after(old reader, position - old reader.position)
 
-  while reader.position < position {
-    invariant reader.is_after(old reader, reader.position - old reader.position)
-    invariant reader.position <= position
-
-    _ = reader.read(min(position - reader.position, 64))
-  }
+  while reader.position < position { _ = reader.read(min(position - reader.position, 64)) }
 }
 
 fn write(edit writer: BitWriter, integer: Integer) {
@@ -122,7 +115,6 @@ pub fn number_comes_back(take writer: BitWriter, range: Range, value: F64) -> F6
   range.write(edit writer, value)
   spec written = writer
   var reader = BitReader(writer.bytes())
-  prove reader.replays(written)
   move_to(edit reader, start)
   proof {
     reader.finds(written, 0, range.encode(value), range.bits)
@@ -147,7 +139,6 @@ pub fn rotation_comes_back(
   format.write(edit writer, rotation)
   spec written = writer
   var reader = BitReader(writer.bytes())
-  prove reader.replays(written)
   move_to(edit reader, start)
   proof {
     reader.finds(written, 0, format.field(rotation), format.bits())
@@ -177,7 +168,6 @@ pub fn pose_comes_back(take writer: BitWriter, skeleton: Skeleton, pose: Pose) -
   skeleton.write(edit writer, pose)
   spec written = writer
   var reader = BitReader(writer.bytes()), back = skeleton.rest_pose()
-  prove reader.replays(written)
   move_to(edit reader, start)
   proof skeleton.finds(reader, written, pose)
   spec before = reader

@@ -88,12 +88,7 @@ pub fn decoders_for(formats: [RotationFormat], offset: Size) -> List<RowDecoder>
 
   if formats.size < group_size { return [] }
   var offsets: List<Size> = [offset]
-  for i, format in formats {
-    invariant offsets.size == i + 1
-      and every j in 0..i + 1 { offsets[j] == offset + bits_of(formats[..j]) }
-
-    offsets.push(offsets[i] + format.bits())
-  }
+  for i, format in formats { offsets.push(offsets[i] + format.bits()) }
 
   List.filled_by(formats.size.ceil_div(lanes), row => RowDecoder(formats, offsets, row * lanes))
 }
@@ -112,9 +107,6 @@ fn RowDecoder.new(formats: [RotationFormat], offsets: [Size], first: Size) -> Ro
   }
 
   for lane in 0..lanes {
-    invariant row.formats == formats and row.root_bits == offsets[0] and row.first == first
-    invariant every k in 0..lane { row.suits(k) }
-
     joint = joint_in(lane, first, formats.size)
     start = offsets[joint] - row.offset
     row.head_word[lane] = start / word_bits

@@ -10,8 +10,8 @@ import ./groups { group_size, group_start, joint_in, lane_of }
 import ./packing { Halves, Lane, Origin, Packing, lanes }
 import ./quaternion { Quaternion }
 import ./rotation {
-  ComponentBits, RotationFormat, bits_of, copysign_negates, normalised, unit_parts, index_bits,
-  largest_first, largest_index, no_code,
+  ComponentBits, RotationFormat, bits_of, copysign_negates, index_bits, largest_first,
+  largest_index, no_code, normalised, unit_parts,
 }
 
 // An estimate is a code in fixed point, held in the low bits of an F32 between 2^23 and 2^24.
@@ -82,7 +82,6 @@ pub fn encoders_for(formats: [RotationFormat]) -> List<RowEncoder> {
   if formats.size < group_size { return rows }
   for joint in 0..formats.size {
     invariant joint <= done <= formats.size and bits_in(rows) == bits_of(formats[..done])
-    invariant every row in rows { row.formats == formats }
     invariant if rows.is_empty() { done == 0 } else { covers(rows, done) }
 
     if joint < done { continue }
@@ -103,11 +102,6 @@ fn RowEncoder.new(formats: [RotationFormat], first: Size) -> RowEncoder {
   var row = RowEncoder { formats: proof_only(formats), first, end: first }
   for lane in 0..lanes {
     invariant every k in 0..lane { row.suits(k, formats[joint_in(k, first, formats.size)]) }
-    invariant row.first == first and row.formats == formats
-    invariant first <= row.end <= min(first + lane, formats.size)
-    invariant every origin in row.packing.origins { origin.lane < lane }
-    invariant row.packing.bits == bits_of(formats[first..row.end])
-    invariant are_placed(row.packing.origins, formats, first, row.end)
     invariant first < row.end or lane <= lane_of(first, first, formats.size)
 
     joint = joint_in(lane, first, formats.size)
@@ -240,9 +234,6 @@ simd fn RowEncoder.encode_exactly(self, joints: [Quaternion]) -> Row? {
   for k in 0..lanes {
     invariant are_rotations == every j in 0..k { @joint(j, joints).is_rotation() }
     invariant are_in_range or any j in 0..k { not @joint(j, joints).is_moderate() }
-    invariant if are_in_range {
-      every j in 0..k { @has_codes(j, joints, firsts[j], seconds[j], thirds[j]) }
-    }
 
     rotation = Quaternion {
       x: flat[4 * k],
@@ -251,7 +242,7 @@ simd fn RowEncoder.encode_exactly(self, joints: [Quaternion]) -> Row? {
       w: flat[4 * k + 3],
     }
 
-    prove identical(rotation, @joint(k, joints)) by { cases k }
+    prove identical(rotation, @joint(k, joints))
     are_rotations = are_rotations & rotation.is_rotation()
     lane = @encode_lane(k, rotation)
     (firsts[k], seconds[k], thirds[k]) = (lane.first, lane.second, lane.third)

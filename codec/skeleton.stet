@@ -357,7 +357,6 @@ fn Skeleton.read_singly(self, edit reader: BitReader, edit pose: Pose) fails Rea
     invariant ahead.is_after(reader, @stage.sum(range => range.bits) + bits_of(@joints[..i]))
     invariant @has_joints(reader, pose.joints, i)
 
-    prove bits_of(@joints[..i]) + format.bits() <= bits_of(@joints)
     pose.joints[i] = format.decode(ahead.read(format.bits()))
       else fail :impossible_value(ahead.position - format.bits())
   }
@@ -375,7 +374,6 @@ inline fn Skeleton.read_root(self, edit reader: BitReader, edit position: [F64; 
 
   for axis, range in @stage {
     invariant reader.is_after(old reader, @stage[..axis].sum(each => each.bits))
-    invariant @has_root(old reader, position, axis)
 
     position[axis] = range.decode(reader.read(range.bits))
   }

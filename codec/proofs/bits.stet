@@ -13,75 +13,14 @@ proof fn same_bits_are_equal(a: u64, b: u64) {
   claim a == b by bits
 }
 
-proof fn bit_of_right_shift(word: u64, n: Int, i: Int) {
-  require 0 <= n < 64, 0 <= i
-
-  claim has_bit(word >> n, i) == has_bit(word, i + n)
-}
-
-proof fn bit_of_left_shift(word: u64, n: Int, i: Int) {
-  require 0 <= n < 64, i < 64
-
-  claim has_bit(word <<% n, i) == has_bit(word, i - n)
-}
-
-proof fn bit_of_or(a: u64, b: u64, i: Int) {
-  claim has_bit(a | b, i) == (has_bit(a, i) or has_bit(b, i))
-}
-
 proof fn bit_of_mask(word: u64, width: Width, i: Int) {
   claim has_bit(word & low_bits(width), i) == (i < width and has_bit(word, i))
-}
-
-proof fn bit_of_byte(word: u64, i: Int) {
-  require 0 <= i < 64
-
-  claim has_bit(byte_of(word, i / 8), i % 8) == has_bit(word, i)
-}
-
-proof fn top_bit_is_last(byte: u8) {
-  require byte != 0
-
-  spec top = u64(byte).bit_width() - 1
-  claim 0 <= top < 8 and has_bit(byte, top)
-  claim every i in 0..8 { i <= top or not has_bit(byte, i) }
 }
 
 proof fn same_bytes_match(word: u64, bytes: [u8], offset: Int) {
   require 0 <= offset, every k in 0..8 { byte_of(word, k) == byte_or_zero(bytes, offset + k) }
 
   claim matches(word, bytes, 8 * offset, word_bits)
-
-  prove every i in 0..64 { has_bit(word, i) == bit_at(bytes, 8 * offset + i) } by {
-    bit_of_byte(word, i)
-    prove byte_of(word, i / 8) == byte_or_zero(bytes, offset + i / 8)
-  }
-}
-
-proof fn shifted_right(word: u64, bytes: [u8], at: Int, count: Int, n: Int) {
-  require matches(word, bytes, at, count), 0 <= n < 64
-
-  claim matches(word >> n, bytes, at + n, count - n)
-
-  prove every i in 0..count - n { has_bit(word >> n, i) == bit_at(bytes, at + n + i) } by {
-    bit_of_right_shift(word, n, i)
-  }
-}
-
-// A word from the next byte on has the bits that shifting the first one lost.
-proof fn joined(low: u64, high: u64, bytes: [u8], offset: Int, shift: Int) {
-  require 0 <= shift < 8, matches(low, bytes, 8 * offset + shift, 64 - shift)
-  require low <= u64.max_value() >> shift, matches(high, bytes, 8 * (offset + 1), 64)
-
-  claim matches(low | (high <<% (8 - shift)), bytes, 8 * offset + shift, 64)
-
-  prove every i in 0..64 {
-    has_bit(low | (high <<% (8 - shift)), i) == bit_at(bytes, 8 * offset + shift + i)
-  } by {
-    bit_of_or(low, high <<% (8 - shift), i)
-    bit_of_left_shift(high, 8 - shift, i)
-    prove if i >= 64 - shift { not has_bit(low, i) }
-  }
 }
 
 proof fn masked(word: u64, bytes: [u8], at: Int, width: Width) {
@@ -94,14 +33,10 @@ proof fn masked(word: u64, bytes: [u8], at: Int, width: Width) {
   } by {
     bit_of_mask(word, width, i)
   }
-
-  same_bits_are_equal(word & low_bits(width), field_at(bytes, at, width))
 }
 
 internal proof fn field_fits(bytes: [u8], at: Int, width: Width) {
   claim field_at(bytes, at, width) < 1 << width
-
-  masked(field_at(bytes, at, width), bytes, at, width)
 }
 
 proof fn signed_field_is_low_bits(value: Int, width: Width) {
@@ -121,8 +56,6 @@ proof fn stored(before: [u8], after: [u8], offset: Int, word: u64) {
 
   claim every i in 0..8 * offset { bit_at(after, i) == bit_at(before, i) }
   claim every i in 8 * offset..8 * offset + 64 { bit_at(after, i) == has_bit(word, i - 8 * offset) }
-
-  prove every k in 0..8 { byte_of(word, k) == byte_or_zero(after, offset + k) } by { cases k }
 
   same_bytes_match(word, after, offset)
 }
@@ -157,14 +90,7 @@ proof fn gathered_bits(word: u64, used: Int, value: u64, width: Width) {
   prove every i in 0..64 {
     has_bit(full, i) == if i < used { has_bit(word, i) } else { has_bit(value, i - used) }
   } by {
-    bit_of_or(word, value <<% used, i)
-    bit_of_left_shift(value, used, i)
     if i >= used { bit_above(word, used, i) }
-  }
-
-  prove every i in 0..64 { has_bit(rest, i) == has_bit(value, i + 64 - used) } by {
-    bit_of_right_shift(value >> 1, 63 - used, i)
-    bit_of_right_shift(value, 1, i + 63 - used)
   }
 }
 
@@ -191,18 +117,10 @@ proof fn moved_bits(full: Row, gathered: u64, used: Int, words: Row, bits: RowBi
     row_bit(full, i) == if i < used { has_bit(gathered, i) } else { row_bit(words, i - used) }
   } by {
     k = i / 64
-    if k == 0 {
-      gathered_bits(gathered, used, words[0], 64)
-    } else {
-      gathered_bits(0, used, words[k - 1], 64)
-      gathered_bits((words[k - 1] >> 1) >> (63 - used), used, words[k], 64)
-    }
+    if k == 0 { gathered_bits(gathered, used, words[0], 64) }
   }
 
   last = (used + bits) / 64
-  prove every i in (used + bits) % 64..64 { not has_bit(full[last], i) } by {
-    prove not row_bit(full, 64 * last + i)
-  }
 
   fits_if_clear(full[last], (used + bits) % 64)
 }
@@ -211,10 +129,6 @@ proof fn fits_if_clear(word: u64, width: Width) {
   require every i in width..64 { not has_bit(word, i) }
 
   claim word < 1 << width
-
-  prove every i in 0..64 { has_bit(word & low_bits(width), i) == has_bit(word, i) } by {
-    bit_of_mask(word, width, i)
-  }
 
   same_bits_are_equal(word & low_bits(width), word)
 }
@@ -249,8 +163,6 @@ pub proof fn BitReader.finds(self, writer: BitWriter, ahead: Int, field: u64, wi
   prove every i in 0..word_bits { has_bit(field_at(bytes, at, width), i) == has_bit(field, i) } by {
     if i >= width { bit_above(field, width, i) }
   }
-
-  same_bits_are_equal(field_at(bytes, at, width), field)
 }
 
 proof fn loaded_across(bytes: [u8], offset: Int, window: [u8], k: Int, shift: Int) {
@@ -268,20 +180,9 @@ proof fn loaded_across(bytes: [u8], offset: Int, window: [u8], k: Int, shift: In
   )
 
   at = offset + k * word_bytes
-  loaded_word_has_bytes(window, k * word_bytes)
   loaded_word_has_bytes(window, k * word_bytes + 1)
   same_bytes_match(low, bytes, at)
   same_bytes_match(high, bytes, at + 1)
-  shifted_right(low, bytes, 8 * at, word_bits, shift)
-  joined(low >> shift, high, bytes, at, shift)
-}
-
-proof fn row_matches(words: Row, bytes: [u8], at: Int) {
-  require every k in 0..row_words { matches(words[k], bytes, at + k * word_bits, word_bits) }
-
-  claim every i in 0..row_words * word_bits { row_bit(words, i) == bit_at(bytes, at + i) } by {
-    prove matches(words[i / 64], bytes, at + i / 64 * word_bits, word_bits)
-  }
 }
 
 // A field that starts in one of a row's words may end in the next. Its top bit is never needed.
@@ -299,12 +200,6 @@ internal proof fn BitReader.field_in_row(
   claim both & ((u64(1) << width) - 1) == @field_ahead(ahead + 64 * word + shift, width)
 
   at = @position + ahead + 64 * word + shift
-  prove every i in 0..width { has_bit(both, i) == bit_at(@bytes, at + i) } by {
-    bit_of_or(words[word] >> shift, words[word + 1] <<% min(64 - shift, 63), i)
-    bit_of_right_shift(words[word], shift, i)
-    bit_of_left_shift(words[word + 1], min(64 - shift, 63), i)
-    prove row_bit(words, 64 * word + shift + i) == bit_at(@bytes, at + i)
-  }
 
   masked(both, @bytes, at, width)
 }

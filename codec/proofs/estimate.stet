@@ -18,7 +18,6 @@ proof fn RotationFormat.estimates_are_near(self, rotation: Quaternion) {
         == @code(rotation, k)
   }
 
-  @grid_is_for_estimates()
   prove rotation.is_moderate()
   @estimate_is_near(rotation, 1)
   @estimate_is_near(rotation, 2)
@@ -65,8 +64,6 @@ proof fn length_is_near(squared: F64, tolerance: F64) {
   require 0.0 <= tolerance <= 1e-4, (squared - 1.0).abs() <= tolerance
 
   claim (squared.sqrt() - 1.0).abs() <= 0.6 * tolerance + 1e-15
-
-  prove 0.999 <= squared <= 1.001
 }
 
 proof fn within_margin(part: F64, length: F64, zero: F64, tolerance: F64, is_negated: Bool) {
@@ -84,8 +81,6 @@ proof fn within_margin(part: F64, length: F64, zero: F64, tolerance: F64, is_neg
   prove 0.999 <= length <= 1.001
   prove part.abs() <= 0.708
   prove (zero * (length - 1.0)).abs() <= 3e-4
-  prove (size - zero * root_two).abs() <= 4.3e-4
-  prove (part * size - part * (zero * root_two)).abs() <= 3.1e-4
   cases is_negated
 }
 
@@ -95,23 +90,10 @@ proof fn sure_code_is_exact(estimate: F64, position: F64) {
 
   claim if sure_code(estimate) is some(code) { position.to_int() is some(exact) and code == exact }
 
-  prove 0.0 <= estimate <= 2e15
-
   fixed = estimate.to_int() else 0
   exact = position.to_int() else 0
-  prove 0 <= fixed <= 1 << 51 and F64(fixed) <= estimate <= F64(fixed) + 1.0
-  prove 0 <= exact <= 1 << 21 and F64(exact) <= position <= F64(exact) + 1.0
   prove exact * (1 << fraction_bits) <= fixed
   prove fixed < (exact + 1) * (1 << fraction_bits) + 2 * margin
-  sure_bits(u64(fixed), exact)
-}
-
-proof fn sure_bits(fixed: u64, exact: Int) {
-  require 0 <= exact <= 1 << 21,
-    exact * (1 << fraction_bits) <= fixed,
-    fixed < (exact + 1) * (1 << fraction_bits) + 2 * margin
-
-  claim fixed & sure_mask == 0 or fixed >> fraction_bits == exact
 }
 
 proof fn RotationFormat.joins_from_the_top(self, index: u64, a: u64, b: u64, c: u64) {
@@ -121,14 +103,11 @@ proof fn RotationFormat.joins_from_the_top(self, index: u64, a: u64, b: u64, c: 
 
   claim @joined(index, a, b, c) < 1 << @bits()
   claim @joined(index, a, b, c) == (((((c <<% bits) | b) <<% bits) | a) <<% index_bits) | index
-
-  cases bits
 }
 
 internal proof fn RotationFormat.field_fits(self, rotation: Quaternion) {
   claim @field(rotation) < 1 << @bits()
 
-  unfold @field(rotation)
   @joins_from_the_top(
     u64(largest_index(rotation)),
     @code(rotation, 1),

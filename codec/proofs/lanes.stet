@@ -85,11 +85,4 @@ proof fn one_more_is_placed(
     every i in 0..before.size { after[i] == before[i] }
 
   claim are_placed(after, formats, first, joint + 1)
-
-  prove every earlier in first..joint { is_placed(after, formats, first, earlier) } by {
-    prove is_placed(before, formats, first, earlier)
-  }
-
-  prove after[before.size] == origin_of(lane, formats[joint], 0)
-  prove is_placed(after, formats, first, joint)
 }

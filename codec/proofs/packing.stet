@@ -104,10 +104,6 @@ proof fn bit_of_or(a: u32, b: u32, i: Int) {
   claim has_bit32(a | b, i) == (has_bit32(a, i) or has_bit32(b, i))
 }
 
-proof fn bit_of_and(a: u32, b: u32, i: Int) {
-  claim has_bit32(a & b, i) == (has_bit32(a, i) and has_bit32(b, i))
-}
-
 proof fn bit_of_taken(slots: [Slot; pieces], rotated: [Halves; pieces], i: Int) {
   require 0 <= i < lanes * half_bits
 
@@ -117,8 +113,6 @@ proof fn bit_of_taken(slots: [Slot; pieces], rotated: [Halves; pieces], i: Int) 
   prove every piece in 0..pieces {
     has_bit32(slots[piece].taken(rotated[piece], half), bit)
       == slots[piece].gives(rotated[piece], i)
-  } by {
-    bit_of_and(rotated[piece][Int(slots[piece].source[half])], slots[piece].mask[half], bit)
   }
 
   (a, b) = (slots[0].taken(rotated[0], half), slots[1].taken(rotated[1], half))
@@ -183,17 +177,6 @@ proof fn Slots.give_origin(self, rotated: [Halves; pieces], i: Int, origin: Orig
       or gives(@all[1], rotated, i)
       or @needs_last and gives(@all[2], rotated, i))
     == has_bit32(rotated[origin.piece][origin.lane], i % half_bits)
-
-  prove every slot in 0..max_slots {
-    every piece in 0..pieces {
-      @all[slot][piece].gives(rotated[piece], i)
-        == (piece == origin.piece
-          and @takes(slot, piece, i)
-          and has_bit32(rotated[origin.piece][origin.lane], i % half_bits))
-    }
-  }
-
-  cases origin.piece
 }
 
 proof fn Packing.places_each_bit(
@@ -235,6 +218,5 @@ proof fn Packing.turns_origin(self, fields: [Halves; pieces], rotated: [Halves; 
   spec (lane, piece, bit) = (@origins[i].lane, @origins[i].piece, @origins[i].bit)
   claim has_bit32(rotated[piece][lane], i % half_bits) == has_bit32(fields[piece][lane], bit)
 
-  prove is_turned(@rotations, i, @origins[i])
   bit_of_rotation(fields[piece][lane], Int(@rotations[piece][lane]), bit)
 }

@@ -12,11 +12,7 @@ pub proof fn Range.keeps_its_error(self, value: F64) {
   @has_code(value)
   code = Int(@encode(value))
   largest = max(@low.abs(), @high.abs())
-  prove 1e-31 <= largest <= 1e40
-  prove 1.0 <= F64(@last_code) <= 3e14
   prove 1e-45 <= @step <= 3e40
-  steps = (value - @low) / @step + 0.5
-  prove F64(code) <= steps <= F64(code) + 1.0
   width_is_bounded(@low, @high, F64(@last_code), largest)
   if code < @last_code {
     @inner_code_is_inside(code)
@@ -72,7 +68,6 @@ proof fn Range.inner_code_is_inside(self, code: Int) {
 
   claim 0.0 <= F64(code) * @step <= @high - @low
 
-  prove 1.0 <= F64(@last_code) <= 2.9e14 and 0.0 <= F64(code) <= F64(@last_code) - 1.0
   prove 1e-45 <= @step <= 3e40
 }
 
@@ -82,7 +77,6 @@ pub proof fn Range.keeps_its_limits(self, value: F64) {
   claim if value == @low or value == @high { @decode(@encode(value)) == value }
 
   @has_code(value)
-  prove 1.0 <= F64(@last_code) <= 2.9e14
   prove 1e-45 <= @step <= 3e40
   if value == @low { prove @encode(value) == 0 }
   if value == @high { high_has_last_code(@low, @high, @last_code, value) }
@@ -95,7 +89,6 @@ proof fn high_has_last_code(low: F64, high: F64, last: Code, value: F64) {
 
   claim ((value - low) / step + 0.5).to_int() is some(code) and code >= last
 
-  prove 1.0 <= F64(last) <= 2.9e14
   prove 1e-30 <= high - low <= 3e40
   prove high - low <= value - low <= high - low
   prove 1e-45 <= step <= 3e40
@@ -109,7 +102,6 @@ pub proof fn moderate_range_is_made(low: F64, high: F64, bits: RangeBits) {
   claim Range.with_bits(low, high, bits) returns _
 
   last = F64((1 << bits) - 1)
-  prove 1.0 <= last <= 2.9e14
   prove 1e-45 <= (high - low) / last <= 3e40
   prove (high - low) / ((high - low) / last) + 0.5 <= last + 0.75
 }

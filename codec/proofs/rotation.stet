@@ -36,7 +36,6 @@ proof fn RotationFormat.code_is_close(self, rotation: Quaternion, k: Int) {
   (part, sign) =
     (rotation.part(largest_index(rotation) + k), rotation.part(largest_index(rotation)))
   zero = @zero_code()
-  prove 7 <= zero <= 524_287
   scaled(part, rotation.length(), F64(zero), sign)
   steps = part * (@steps_in_one() / rotation.length()).copysign(sign)
   stepped(steps, zero, unit_part(rotation, k))
@@ -71,7 +70,6 @@ internal proof fn unit_parts(rotation: Quaternion) {
   claim every k in 1..4 { (rotation.part(largest + k) / length).abs() <= max_smaller }
 
   normalised(rotation)
-  prove every i in 0..8 { rotation.part(i).abs() <= rotation.part(largest).abs() }
   (p, q, r, s) = (
     rotation.part(largest),
     rotation.part(largest + 1),
@@ -79,9 +77,7 @@ internal proof fn unit_parts(rotation: Quaternion) {
     rotation.part(largest + 3),
   )
   in_any_order(rotation.x / length, rotation.y / length, rotation.z / length, rotation.w / length)
-  prove (squares(p / length, q / length, r / length, s / length) - 1.0).abs() <= 3e-15 by {
-    cases largest
-  }
+  prove (squares(p / length, q / length, r / length, s / length) - 1.0).abs() <= 3e-15
 
   ordered(p, q, r, s, length)
 }
@@ -143,13 +139,13 @@ proof fn smaller_parts(w: F64, a: F64, b: F64, c: F64) {
 proof fn smaller_square(a: F64, w: F64) {
   require w.abs() <= 1.001, a.abs() <= w.abs() + 1e-15
 
-  claim a * a <= w * w + 3e-15 by { cases a >= 0.0, w >= 0.0 }
+  claim a * a <= w * w + 3e-15
 }
 
 proof fn still_smaller(a: F64, b: F64, length: F64) {
   require 9e-21 <= length <= 2e20, a.abs() <= b.abs() <= 2e20, (b / length).abs() <= 1.001
 
-  claim (a / length).abs() <= (b / length).abs() + 1e-15 by { cases a >= 0.0, b >= 0.0 }
+  claim (a / length).abs() <= (b / length).abs() + 1e-15
 }
 
 internal proof fn copysign_negates(size: F64, sign: F64) {
@@ -169,7 +165,6 @@ proof fn scaled(part: F64, length: F64, zero: F64, sign: F64) {
   spec unit = if sign < 0.0 { -(part / length) } else { part / length }
   claim steps.abs() <= zero + 0.25 and (steps * (1.0 / (zero * root_two)) - unit).abs() <= 2e-15
 
-  prove 1e-20 <= size <= 1e27
   copysign_negates(size, sign)
   scaled_either_way(part, length, zero, sign < 0.0)
 }
@@ -219,7 +214,6 @@ pub proof fn RotationFormat.keeps_its_error(self, rotation: Quaternion) {
   @errors_are_in_step()
   (a, b, c) = (@code(rotation, 1), @code(rotation, 2), @code(rotation, 3))
   index = largest_index(rotation)
-  unfold @field(rotation)
   zero = @zero_code()
   (w, x, y, z) =
     (unit_part(rotation, 0), unit_part(rotation, 1), unit_part(rotation, 2), unit_part(rotation, 3))
@@ -250,7 +244,6 @@ proof fn RotationFormat.decodes_as(self, index: Int, a: u64, b: u64, c: u64) {
 
   @comes_apart(u64(index), a, b, c)
   @grid_is_right()
-  cases index
 }
 
 // The build works this out, since the prover can't read a table's floats.
@@ -283,8 +276,6 @@ proof fn RotationFormat.comes_apart(self, index: u64, a: u64, b: u64, c: u64) {
   claim field & 3 == index and (field >> index_bits) & mask == a
   claim (field >> index_bits >> bits) & mask == b
     and (field >> index_bits >> bits >> bits) & mask == c
-
-  cases bits
 }
 
 spec fn are_in_step(smaller: F64, largest: F64) -> Bool {
@@ -295,8 +286,6 @@ spec fn are_in_step(smaller: F64, largest: F64) -> Bool {
 
 proof fn RotationFormat.errors_are_in_step(self) {
   claim are_in_step(@smaller_error(), @largest_error())
-
-  cases @component_bits
 }
 
 // Counting squares in steps gives what 1 leaves over from the squares of the three that are read.
@@ -390,9 +379,7 @@ proof fn square_moves(a: F64, p: F64, error: F64) {
 
   claim p.abs() <= 1.06 and (p * p - a * a).abs() <= 2.0 * (error * a.abs()) + error * error + 3e-15
 
-  prove p.abs() <= 1.06
   prove 0.0 <= (p - a) * (p - a) <= error * error + 1e-17
-  prove ((p - a) * a).abs() <= error * a.abs() + 1e-16
 }
 
 proof fn root_moves(w: F64, square: F64, error: F64) {
@@ -400,12 +387,6 @@ proof fn root_moves(w: F64, square: F64, error: F64) {
   require (square - w * w).abs() <= error - error * error - 3e-14
 
   claim (square.sqrt() - w).abs() <= error
-
-  root = square.sqrt()
-  prove w * error >= 0.5 * error - 2e-15
-  prove root * root < (w + error) * (w + error) - 4e-15
-  prove root * root > (w - error) * (w - error) + 4e-15
-  prove w - error + 1e-15 <= root <= w + error - 1e-15
 }
 
 // Two quaternions of length 1 that are this far apart differ by a rotation of this angle. That

@@ -65,7 +65,6 @@ proof fn RowDecoder.lanes_are_decoded(
   claim every k in 0..lanes {
     is_decoded(reader, @root_bits, @formats, @joint(k), components.lane(k))
   } by {
-    prove @suits(k)
     format = @formats[@joint(k)]
     reader.field_in_row(@offset, words, @head_word[k], @head_shift[k], format.bits())
     @lane_is_decoded(k, format, fields[k])
@@ -94,7 +93,6 @@ proof fn RowDecoder.lane_is_decoded(self, k: Word, format: RotationFormat, both:
     Int((codes >> bits >> bits) & mask) - zero,
   )
   missing_is_exact(format, a, b, c)
-  cases both & 3
 }
 
 proof fn ignores_high_bits(bits: ComponentBits, both: u64) {
@@ -103,8 +101,6 @@ proof fn ignores_high_bits(bits: ComponentBits, both: u64) {
   claim field & 3 == both & 3 and own & mask == all & mask
   claim (own >> bits) & mask == (all >> bits) & mask
     and (own >> bits >> bits) & mask == (all >> bits >> bits) & mask
-
-  cases bits
 }
 
 proof fn code_is_exact(code: u64, zero: Int) {
@@ -113,7 +109,6 @@ proof fn code_is_exact(code: u64, zero: Int) {
   claim identical(biased(code) - (two_to_52 + F64(zero)), F64(Int(code) - zero))
   claim (F64(Int(code) - zero) > F64(zero)) == (Int(code) - zero > zero)
 
-  unfold whole_numbers_are_exact()
   prove is_exact_when_biased(Int(code), zero)
 }
 
@@ -126,15 +121,9 @@ proof fn missing_is_exact(format: RotationFormat, a: Small, b: Small, c: Small) 
   claim identical(missing, whole - F64(a * a + b * b + c * c))
   claim missing < 0.0 or identical(quotient(missing, inverse.0, inverse.1), missing / whole)
 
-  unfold whole_numbers_are_exact()
   total = format.whole()
-  prove 0 <= total <= 1 << 39
-  prove 0 <= a * a <= 1 << 40 and 0 <= b * b <= 1 << 40 and 0 <= c * c <= 1 << 40
   prove is_exact_less_square(total, a)
-  prove is_exact_less_square(total - a * a, b)
   prove is_exact_less_square(total - a * a - b * b, c)
-  prove is_exact_difference(total, a * a + b * b + c * c)
   left = total - a * a - b * b - c * c
-  prove identical(missing, F64(left))
   if left >= 0 { prove is_exact_quotient(format.component_bits, left) } else { prove missing < 0.0 }
 }

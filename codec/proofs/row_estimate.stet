@@ -41,7 +41,6 @@ proof fn RowEncoder.estimates_are_fields(
   prove every k in 0..lanes {
     @has_codes(k, joints, codes.first[k], codes.second[k], codes.third[k])
   } by {
-    prove identical(components.lane(k), narrowed(@joint(k, joints)))
     @estimate_is_exact(k, @joint(k, joints), codes.first[k], codes.second[k], codes.third[k])
   }
 
@@ -57,9 +56,7 @@ proof fn RowEncoder.estimate_is_exact(self, k: Lane, rotation: Quaternion, a: u3
   claim are_codes(@format(k), rotation, a, b, c)
 
   format = @format(k)
-  prove @suits(k, format)
   squared_is_near(rotation)
-  unit_parts(rotation)
   tables_are_exact(format.component_bits)
   full = format.steps_in_one() * F64(one_of(format))
   if joint.is_unit() {
@@ -67,11 +64,13 @@ proof fn RowEncoder.estimate_is_exact(self, k: Lane, rotation: Quaternion, a: u3
     @sure_lane_is_exact(k, rotation, @scale[k])
   }
 
+  // Any length that's in reach can be divided out instead.
   divided_scale_is_near(full, joint.squared(), rotation.length_squared())
   @sure_lane_is_exact(k, rotation, @scale[k] / joint.squared().sqrt())
 }
 
-// `full` is a length of 1 in fixed point. A scale should make that of the rotation's length.
+// `full` is a length of 1 in fixed point. A scale times the rotation's length is within about 9.6u
+// of that.
 spec fn is_scale(size: F32, length: F64, full: F64) -> Bool {
   1e-4 <= size <= 1e17 and (F64(size) * length - full).abs() <= 3.39
 }
@@ -107,7 +106,7 @@ spec fn is_term(narrow: F32, exact: F64) -> Bool {
 proof fn square_is_near(x: F64) {
   require x.abs() <= 1e10
 
-  claim is_term(F32(x) * F32(x), x * x) by { cases x >= 0.0, F64(F32(x) * F32(x)) - x * x >= 0.0 }
+  claim is_term(F32(x) * F32(x), x * x)
 }
 
 proof fn sum_is_near(n: (F32, F32, F32, F32), e: (F64, F64, F64, F64)) {
@@ -132,21 +131,12 @@ proof fn unit_scale_is_near(full: F64, narrow: F32, exact: F64) {
     (narrow - 1.0).abs() <= unit_tolerance
 
   claim is_scale(F32(full), exact.sqrt(), full)
-
-  prove 0.99 <= narrow <= 1.01
-  prove 0.98 <= exact <= 1.02
-  prove (exact - 1.0).abs() <= 17.02 * u
-  prove (exact.sqrt() - 1.0).abs() <= 8.52 * u
 }
 
 proof fn divided_scale_is_near(full: F64, narrow: F32, exact: F64) {
   require 5e6 <= full <= 5_931_642.0, is_square(narrow, exact)
 
   claim is_scale(F32(full) / narrow.sqrt(), exact.sqrt(), full)
-
-  prove 0.999_999_68 * exact <= F64(narrow) <= 1.000_000_32 * exact by {
-    cases F64(narrow) - exact >= 0.0
-  }
 
   prove 8e-19 <= narrow <= 3e18
   prove 8e-10 <= narrow.sqrt() <= 2e9 and 8e-10 <= exact.sqrt() <= 2e9
@@ -165,9 +155,7 @@ fn has_exact_tables(bits: ComponentBits) -> Bool {
       == F64(1 << estimate_bits) + (F64(format.zero_code()) + 0.5) * F64(one) + F64(margin)
 }
 
-proof fn tables_are_exact(bits: ComponentBits) {
-  claim has_exact_tables(bits) by { cases bits }
-}
+proof fn tables_are_exact(bits: ComponentBits) { claim has_exact_tables(bits) }
 
 proof fn RowEncoder.sure_lane_is_exact(self, k: Lane, rotation: Quaternion, size: F32) {
   spec format = @format(k)
@@ -215,7 +203,6 @@ proof fn untied_largest_is_right(q: Quaternion, odd_bit: u32, late_bit: u32) {
   narrows_in_order(q.y, q.z)
   narrows_in_order(q.y, q.w)
   narrows_in_order(q.z, q.w)
-  cases largest
 }
 
 proof fn keeps_sign(x: F64) {
@@ -236,9 +223,9 @@ proof fn stays_smaller(a: F64, b: F64) {
 
   claim F32(a).abs() <= F32(b).abs()
 
-  unfold floats_are_standard()
+  // This is the one use of the assumption about narrowing.
   prove narrows_like_its_negative(b)
-  prove F32(-b) == -F32(b)
+
   if b < 0.0 { stays_between(b, a, -b) } else { stays_between(-b, a, b) }
 }
 
@@ -324,8 +311,6 @@ proof fn product_is_near(
 proof fn bias_is_inside(bits: ComponentBits) {
   spec (one, zero) = (1 << (estimate_bits - bits), (1 << (bits - 1)) - 1)
   claim (2 * zero + 2) * one == 1 << estimate_bits and 8 <= one
-
-  cases bits
 }
 
 proof fn sum_is_within_margin(product: F32, bias: F32, exact: F64, offset: F64, one: F64) {
@@ -337,9 +322,6 @@ proof fn sum_is_within_margin(product: F32, bias: F32, exact: F64, offset: F64, 
   require F64(bias) == 8_388_608.0 + offset * one + 4.0, 0.0 <= exact + offset <= 2.0 * offset
 
   claim (F64(product + bias) - 8_388_612.0 - (exact + offset) * one).abs() <= 3.95
-
-  prove (exact * one).abs() <= 4_194_305.0
-  prove 8e6 <= bias <= 12_582_917.0
 }
 
 proof fn sure_bits_give_code(format: RotationFormat, estimate: F32, position: F64) {
@@ -384,8 +366,6 @@ proof fn sure_bits(format: RotationFormat, fixed: u32, code: Int) {
     fixed & 0x7f_ffff < (code + 1) * one + 2 * margin
 
   claim fixed & u32(one - 2 * margin) == 0 or code_in(format, fixed) == code
-
-  cases format.component_bits
 }
 
 proof fn index_is_kept(format: RotationFormat, fixed: u32, index: Int) {
@@ -394,6 +374,4 @@ proof fn index_is_kept(format: RotationFormat, fixed: u32, index: Int) {
   spec (odd_bit, late_bit) = (u32(one_of(format) / 4), u32(one_of(format) / 2))
   spec first = (fixed & ~(late_bit | odd_bit)) | index_flags(index, odd_bit, late_bit)
   claim code_in(format, first) == code_in(format, fixed) and index_in(format, first) == index
-
-  cases format.component_bits
 }

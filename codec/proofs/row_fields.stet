@@ -52,7 +52,6 @@ proof fn code_is_whole(format: RotationFormat, rotation: Quaternion, k: Int) {
   }
 
   if rotation.is_moderate() { format.has_codes(rotation) }
-  prove 7 <= format.zero_code() <= 524_287
   offset_is_exact(format.component_bits)
   truncates(position, format.zero_code())
 }
@@ -92,8 +91,6 @@ proof fn shifts_into_place(format: RotationFormat, index: u64, a: u32, b: u32, c
 
   claim if b < 1 << bits { code_in(format, b <<% shift) == b }
   claim if c < 1 << bits { code_in(format, c <<% shift) == c }
-
-  cases bits
 }
 
 proof fn bit_of_field(format: RotationFormat, a: u32, b: u32, c: u32, i: Int) {
@@ -104,8 +101,6 @@ proof fn bit_of_field(format: RotationFormat, a: u32, b: u32, c: u32, i: Int) {
   spec origin = origin_of(0, format, i)
   claim has_bit(field, i)
     == has_bit32(if origin.piece == 0 { a } else if origin.piece == 1 { b } else { c }, origin.bit)
-
-  cases format.component_bits
 }
 
 proof fn RowEncoder.packs_fields(self, joints: [Quaternion], codes: [Halves; 3], words: Row) {
@@ -125,10 +120,8 @@ proof fn RowEncoder.packs_fields(self, joints: [Quaternion], codes: [Halves; 3],
       @formats[joint].bits(),
     )
   } by {
-    prove is_placed(@packing.origins, @formats, @first, joint)
     at = bits_of(@formats[@first..joint])
     lane = @packing.origins[at].lane
-    prove @has_codes(lane, joints, codes[0][lane], codes[1][lane], codes[2][lane])
     packs_field(@packing.origins, at, lane, @formats[joint], joints[joint], codes, words)
   }
 }
@@ -150,7 +143,6 @@ proof fn packs_field(
 
   claim row_holds(words, at, format.field(rotation), format.bits())
 
-  unfold format.field(rotation)
   format.field_fits(rotation)
   prove every i in 0..format.bits() {
     row_bit(words, at + i) == has_bit(format.field(rotation), i)

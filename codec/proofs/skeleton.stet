@@ -7,14 +7,6 @@ spec fn is_row(encoder: RowEncoder, words: Row, joints: [Quaternion]) -> Bool {
     and if floats_are_standard() { encoder.has_fields(words, joints) }
 }
 
-proof fn field_stays(before: BitWriter, after: BitWriter, at: Int, field: u64, width: Width) {
-  require before.bit_count <= after.bit_count,
-    after.extends(before, after.bit_count - before.bit_count)
-  require before.holds(at, field, width)
-
-  claim after.holds(at, field, width)
-}
-
 proof fn root_stays(
   before: BitWriter,
   after: BitWriter,
@@ -42,18 +34,6 @@ proof fn joints_stay(
   require holds_joints(before, at, formats, joints, count)
 
   claim holds_joints(after, at, formats, joints, count)
-
-  prove every i in 0..count {
-    after.holds(at + bits_of(formats[..i]), formats[i].field(joints[i]), formats[i].bits())
-  } by {
-    field_stays(
-      before,
-      after,
-      at + bits_of(formats[..i]),
-      formats[i].field(joints[i]),
-      formats[i].bits(),
-    )
-  }
 }
 
 // The joints start at `at`, and the row has just been put after those before its own.
@@ -74,14 +54,12 @@ proof fn row_is_added(
   claim if encoder.has_fields(words, joints) and holds_joints(before, at, formats, joints, first) {
     holds_joints(after, at, formats, joints, encoder.end)
   } by {
-    joints_stay(before, after, at, formats, joints, first)
     prove every i in first..encoder.end {
       after.holds(at + bits_of(formats[..i]), formats[i].field(joints[i]), formats[i].bits())
     } by {
       offset = bits_of(formats[first..i])
       prove bits_of(formats[..i]) == bits_of(formats[..first]) + offset
       prove 0 <= offset and offset + formats[i].bits() <= encoder.bits()
-      prove row_holds(words, offset, formats[i].field(joints[i]), formats[i].bits())
     }
   }
 }
