@@ -6,6 +6,7 @@ SPEC.md leaves these open. Each was decided as follows, and the owner may want o
 - **What happens to a number outside its range?** It's refused. Clamping would change a performance without telling anyone.
 - **Does a take describe itself?** No. The stream holds only the fields that were written, so the program that replays it has to use the same skeleton and precisions.
 - **May a Skeleton have private fields?** It now does, for its tables. A caller that takes one apart with `Skeleton { stage, joints, pose_bits }` has to add `..`, and nothing else in the interface changed. Without them, every pose would have to work the tables out again.
+- **Should `writer.bytes()` be editable?** It is, since it lends the writer's own buffer. A caller that changes those bytes and then goes on recording changes the take, and the rules below don't cover that.
 
 ## Rules that must always hold
 1. Every integer comes back exactly as I wrote it, wherever it falls in the stream, down to the last bit.

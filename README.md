@@ -80,18 +80,48 @@ On one core of a busy server that takes 3 s with AVX-512, and 5 s with AVX2. The
 A pose's joints are encoded sixteen at a time and decoded eight at a time, if it has four or more. A Skeleton works out a few KB of tables for that, so make one and keep it. Writing is quickest for joints of up to 12 bits a component, with quaternions of length 1. Finer joints take about three times as long, and a pose with a tie for a joint's largest component twice as long. The code is tuned for native builds, and JavaScript and Wasm have to emulate some of it. The bytes and the numbers are the same either way.
 
 ## What's proved
-- No bytes can crash a reader.
-- A plain field is refused exactly when it would go past the reader's end, and no other kind of read succeeds past it. That end is the last 1 bit in the bytes.
+codec/proved.stet has the round trips, which make the real calls. The proofs about rounding stop at *moderate* values: a range whose limits are within ±1e40 and at least 1e-30 apart, and a quaternion whose length is from 1e-20 to 1e20.
+
+**What comes back**
 - Any series of unsigned, signed and ranged integers comes back exactly, whatever was written before it. No later write of any kind changes an earlier bit.
-- A number comes back within `max_error()`, and a limit exactly, if the range's limits are within ±1e40 and at least 1e-30 apart. Writing an integer or a number never panics.
-- A rotation of length 1e-20 to 1e20 that's written by itself can't panic, and each of its components comes back within a bound. The angle that those bounds allow is `max_error()`.
-- A write that's refused leaves the writer as it was, and a read that's refused leaves the reader as it was.
-- An integer is refused exactly when it's too wide, and a number exactly when it's outside its range. Which quaternions are refused is only tested.
-- A pose is refused exactly when its root is off the stage, as `out_of_range`, or else when a joint's `is_rotation()` is false, as `not_a_rotation`.
-- Writing or reading a pose moves on by exactly `pose_bits`.
-- Reading allocates nothing. Once room is reserved, no write of a pose or any other field grows the buffer, and none of the helpers that it calls allocates. That a write's own few lines allocate nothing else is only tested.
+- A number in a moderate range comes back within `max_error()`, and a limit comes back exactly. `max_error()` is no more than the formula above, or than what was asked for.
+- Each component of a moderate rotation comes back within a bound, which is half a step for the three smaller ones. `max_error()` covers the angle that those bounds allow, by a formula of geometry that isn't itself proved.
+- A pose of moderate ranges and rotations comes back within the same errors.†
+- The fast code writes the fields that the package's plain arithmetic gives, and reads its numbers, to the last bit. For a single rotation that's proved outright, and for a pose it has the assumptions below.†
+
+**What's refused**
+- An integer is refused exactly when it doesn't fit its width or its range, and a number exactly when it's outside its range.
+- A quaternion is refused exactly when `is_rotation()` is false. Every moderate one is accepted, and one that's all zeros or isn't finite is refused.
+- A pose is refused exactly when its root is off the stage, as `out_of_range`, or else when a joint isn't a rotation, as `not_a_rotation`.
+- A stream ends at the last 1 bit in its bytes. A plain field is refused exactly when it would go past that, and no other kind of read succeeds past it.
+- A write that's refused leaves the writer as it was, and a read that's refused leaves the reader as it was. One that succeeds moves on by exactly its bits.
+
+**Crashes and memory**
+- No bytes can crash a reader. No integer or number can crash a write, and nor can a moderate rotation, or a pose that has the right number of them.
+- Reading allocates nothing. Once room is reserved, no write of a pose or any other field grows the buffer, and the helpers that encode and store it never allocate.
+
+† For a pose of four or more joints, these assume facts about floats that the prover doesn't know. The claims name them as `floats_are_standard` and `whole_numbers_are_exact`.
+
+| Assumed | Checked by |
+|-|-|
+| An F32 from 2^23 to 2^24 counts up in its low bits | A test of every one |
+| Narrowing to an F32 rounds both signs alike, and whole numbers under 2^53 are exact in F64s | IEEE 754 says so, and tests sample it |
+| The decoder's multiplying by an inverse gives just what dividing would | slow/every_quotient.stet, which tries all 730 billion cases in a few minutes |
+
+## What's checked at run time
+- As a `Range` is made, that its high limit has a code. That's proved to pass for a moderate one.
+- As a rotation is written, that its codes are in range. That's proved to pass for a moderate one.
+- As a `Skeleton` is made, that its tables fit. Skeletons of 0 to 36 joints are tested.
 
 ## What's only tested
-- Numbers in other ranges, and rotations, come back within their stated errors. Every precision is tried on its worst cases, and a million different poses are checked in test/.
-- The fast code gives the same bytes and numbers as the plain arithmetic in codec/plain.tests, to the last bit. Most rotations are encoded from an estimate, which is trusted only outside a margin for its error. That's tried at the margin's edge, on ties, on damaged fields and on skeletons of 0 to 36 joints.
-- Writing doesn't crash. Each write checks at run time that its buffer has room, and that its codes are in range unless they come from a trusted estimate.
+- The errors of ranges and rotations that aren't moderate, and just where `is_rotation()` stops.
+- That a number which is read is inside its range, a quaternion that's read has a length of 1, and the identity comes back exactly.
+- That a write's own few lines allocate nothing either, since `never allocates` can't have a condition. Tests count the bytes that are allocated for every kind of field.
+- That the plain arithmetic is what the package first shipped. It's compared with the frozen copy in codec/plain.tests, and the scripts in test/ have that version's digests.
+- That every build gives those bytes and numbers. The proofs are about the source, so test/every_build.sh runs the real builds:
+
+| Build | Tried |
+|-|-|
+| x86-64 Linux with AVX-512, with AVX2, and unoptimised with no vectors | Yes, all on one Intel Xeon |
+| JavaScript and Wasm | Yes, in node 22 |
+| arm64, AMD processors, optimised x86-64 without AVX2, macOS and Windows | No. It builds for arm64 Linux, but hasn't been run there |

@@ -20,7 +20,7 @@ const estimate_bits = 23
 // An estimate is off by less than this many of its last bit. With u = 2^-24, a component's relative
 // error is 3u from narrowing it and scaling it. Dividing by the length adds 4.5u, and taking the
 // length as 1 adds 8.5u in place of that. A component is under 2^22 in fixed point, so 11.5u of it
-// is under 3, and rounding the sum adds a half.
+// is under 3, and rounding the sum adds a half. proofs/row_estimate.stet proves it.
 const margin = 4
 const unit_tolerance: F32 = 12.0 / F32(1 << 24)
 
