@@ -28,7 +28,7 @@ proof fn is_rotation_if_in_reach(components: Components, k: Lane, joint: Quatern
 }
 
 proof fn RowEncoder.lanes_have_every_joint(self, joints: [Quaternion]) {
-  require group_size <= joints.size, @end <= joints.size
+  require group_size <= joints.size <= 1 << 48, @end <= joints.size
 
   claim if every k in 0..lanes { @joint(k, joints).is_rotation() } {
     every i in @first..@end { joints[i].is_rotation() }

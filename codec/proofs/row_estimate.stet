@@ -155,7 +155,16 @@ fn has_exact_tables(bits: ComponentBits) -> Bool {
       == F64(1 << estimate_bits) + (F64(format.zero_code()) + 0.5) * F64(one) + F64(margin)
 }
 
-proof fn tables_are_exact(bits: ComponentBits) { claim has_exact_tables(bits) }
+fn are_all_tables_exact(most: ComponentBits) -> Bool {
+  every bits in 4..most + 1 { has_exact_tables(bits) }
+}
+
+proof fn tables_are_exact(bits: ComponentBits) {
+  claim has_exact_tables(bits)
+
+  // The prover runs this call. Without it, the proof fails in a program that imports the package.
+  prove are_all_tables_exact(20)
+}
 
 proof fn RowEncoder.sure_lane_is_exact(self, k: Lane, rotation: Quaternion, size: F32) {
   spec format = @format(k)
@@ -340,13 +349,42 @@ proof fn sure_bits_give_code(format: RotationFormat, estimate: F32, position: F6
   prove 0 <= code * one and (code + 2) * one <= 1 << estimate_bits
   prove F64(code) <= position <= F64(code) + 1.0
   is_between(position, code, one)
+  low_bits_are_between(estimate, position * F64(one), code * one, (code + 1) * one)
+  sure_bits(format, fixed, code)
+}
+
+proof fn low_bits_are_between(estimate: F32, exact: F64, from: Int, to: Int) {
+  require floats_are_standard(), 0 <= from <= to <= (1 << 23) - 16
+  require F64(from) - 0.001 <= exact <= F64(to) + 0.001
+  require (F64(estimate) - 8_388_612.0 - exact).abs() <= 3.95
+
+  claim from <= fixed_point(estimate) & 0x7f_ffff < to + 2 * margin
+
+  prove 0.0 <= F64(from) and F64(to) <= 8_388_592.0
   prove 8_388_608.0 <= estimate < 16_777_216.0
+
+  counts_up(estimate)
+  is_between_integers(Int(fixed_point(estimate) & 0x7f_ffff), exact, from, to)
+}
+
+// This is the one use of the assumption about an F32's bits.
+proof fn counts_up(estimate: F32) {
+  require floats_are_standard(), 8_388_608.0 <= estimate < 16_777_216.0
+
+  claim F64(estimate) == F64((1 << 23) + Int(fixed_point(estimate) & 0x7f_ffff))
+
   unfold floats_are_standard()
   prove counts_in_low_bits(estimate)
-  prove fixed == estimate.bits()
-  low = Int(fixed & 0x7f_ffff)
-  prove code * one <= low and low < (code + 1) * one + 2 * margin
-  sure_bits(format, fixed, code)
+  prove fixed_point(estimate) == estimate.bits()
+}
+
+proof fn is_between_integers(low: Int, exact: F64, from: Int, to: Int) {
+  require 0 <= low < 1 << 23,
+    0 <= from <= to <= 1 << 23,
+    F64(from) - 0.001 <= exact <= F64(to) + 0.001
+  require (F64((1 << 23) + low) - 8_388_612.0 - exact).abs() <= 3.95
+
+  claim from <= low < to + 2 * margin
 }
 
 proof fn is_between(position: F64, code: Int, one: Int) {
