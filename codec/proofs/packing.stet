@@ -80,6 +80,7 @@ spec fn Slot.taken(self, rotated: Halves, half: Lane) -> u32 {
 }
 
 spec fn taken(slots: [Slot; pieces], rotated: [Halves; pieces], half: Lane) -> u32 {
+  opaque
   slots[0].taken(rotated[0], half)
     | slots[1].taken(rotated[1], half)
     | slots[2].taken(rotated[2], half)

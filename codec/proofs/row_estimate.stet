@@ -246,12 +246,9 @@ proof fn stays_between(low: F64, x: F64, high: F64) {
 
 // What a lane works out for component k, counting round from the largest.
 spec fn estimated(format: RotationFormat, rotation: Quaternion, k: Int, size: F32) -> u32 {
-  (largest, one) = (largest_index(rotation), one_of(format))
+  largest = largest_index(rotation)
   scale = if rotation.part(largest) < 0.0 { -size } else { size }
-  fixed_point(
-    F32(rotation.part(largest + k)) * scale
-      + F32((1 << estimate_bits) + format.zero_code() * one + one / 2 + margin)
-  )
+  fixed_point(F32(rotation.part(largest + k)) * scale + bias_of(format))
 }
 
 proof fn sure_code_is_exact(format: RotationFormat, rotation: Quaternion, k: Int, size: F32) {
@@ -263,26 +260,88 @@ proof fn sure_code_is_exact(format: RotationFormat, rotation: Quaternion, k: Int
   spec fixed = estimated(format, rotation, k, size)
   claim fixed & u32(one - 2 * margin) == 0 or code_in(format, fixed) == format.code(rotation, k)
 
-  unit_parts(rotation)
-  format.has_codes(rotation)
-  tables_are_exact(format.component_bits)
+  part_is_ready(format, rotation, k)
   (part, sign) =
     (rotation.part(largest_index(rotation) + k), rotation.part(largest_index(rotation)))
-  (length, steps) = (rotation.length(), format.steps_in_one())
-  prove 7.0 <= F64(format.zero_code()) <= 524_287.0 and 8.0 <= F64(one) <= 524_288.0
-  prove 9.0 <= steps <= 8e5 and 9e-10 <= length <= 2e9
-  copysign_negates(steps / length, sign)
-  bias = F32((1 << estimate_bits) + format.zero_code() * one + one / 2 + margin)
-  product = F32(part) * if sign < 0.0 { -size } else { size }
-  exact = part * if sign < 0.0 { -(steps / length) } else { steps / length }
-  product_is_near(part, length, steps, F64(one), size, sign < 0.0)
-  bias_is_inside(format.component_bits)
-  prove identical(exact + (F64(format.zero_code()) + 0.5), format.position(rotation, k))
-  prove 0.0 <= format.position(rotation, k) <= 2.0 * (F64(format.zero_code()) + 0.5)
-  sum_is_within_margin(product, bias, exact, F64(format.zero_code()) + 0.5, F64(one))
+  estimate_is_near(format, part, rotation.length(), size, sign < 0.0, format.position(rotation, k))
+  estimate = F32(part) * (if sign < 0.0 { -size } else { size }) + bias_of(format)
   if format.component_bits < 20 {
-    sure_bits_give_code(format, product + bias, format.position(rotation, k))
+    sure_bits_give_code(format, estimate, format.position(rotation, k))
   }
+}
+
+spec fn bias_of(format: RotationFormat) -> F32 {
+  F32((1 << estimate_bits) + format.zero_code() * one_of(format) + one_of(format) / 2 + margin)
+}
+
+// Whether the position is where the plain arithmetic puts a smaller component.
+spec fn is_position(
+  format: RotationFormat,
+  part: F64,
+  length: F64,
+  is_negated: Bool,
+  position: F64,
+) -> Bool {
+  (size, offset) = (format.steps_in_one() / length, F64(format.zero_code()) + 0.5)
+  part.abs() <= 2e20
+    and 9e-10 <= length <= 2e9
+    and (part / length).abs() <= 0.707_107
+    and identical(position, part * (if is_negated { -size } else { size }) + offset)
+    and 0.0 <= position <= 2.0 * offset
+}
+
+proof fn part_is_ready(format: RotationFormat, rotation: Quaternion, k: Int) {
+  require 9e-19 <= rotation.length_squared() <= 2e18, 1 <= k < 4
+
+  spec (largest, position) = (largest_index(rotation), format.position(rotation, k))
+  claim is_position(
+    format,
+    rotation.part(largest + k),
+    rotation.length(),
+    rotation.part(largest) < 0.0,
+    position,
+  )
+  claim 0.0 <= position <= 2e6 and position.to_int(0, 2 * format.zero_code()) is not none
+
+  unit_parts(rotation)
+  format.has_codes(rotation)
+  prove 7.0 <= F64(format.zero_code()) <= 524_287.0
+  prove 9.0 <= format.steps_in_one() <= 8e5 and 9e-10 <= rotation.length() <= 2e9
+  copysign_negates(format.steps_in_one() / rotation.length(), rotation.part(largest))
+}
+
+proof fn estimate_is_near(
+  format: RotationFormat,
+  part: F64,
+  length: F64,
+  size: F32,
+  is_negated: Bool,
+  position: F64,
+) {
+  spec (steps, one) = (format.steps_in_one(), F64(one_of(format)))
+
+  require is_position(format, part, length, is_negated, position),
+    is_scale(size, length, steps * one)
+
+  spec product = F32(part) * if is_negated { -size } else { size }
+  claim (F64(product + bias_of(format)) - 8_388_612.0 - position * one).abs() <= 3.95
+
+  tables_are_in_range(format)
+  product_is_near(part, length, steps, one, size, is_negated)
+  exact = part * if is_negated { -(steps / length) } else { steps / length }
+  sum_is_within_margin(product, bias_of(format), exact, F64(format.zero_code()) + 0.5, one)
+}
+
+proof fn tables_are_in_range(format: RotationFormat) {
+  spec (steps, one, offset) =
+    (format.steps_in_one(), F64(one_of(format)), F64(format.zero_code()) + 0.5)
+  claim 9.0 <= steps <= 8e5 and 8.0 <= one <= 524_288.0 and 5e6 <= steps * one <= 5_931_642.0
+  claim 7.0 <= offset <= 524_288.0 and offset * one <= 4_194_304.0
+  claim F64(bias_of(format)) == 8_388_608.0 + offset * one + 4.0
+
+  tables_are_exact(format.component_bits)
+  bias_is_inside(format.component_bits)
+  prove 7.0 <= F64(format.zero_code()) <= 524_287.0
 }
 
 proof fn product_is_near(
