@@ -2,7 +2,7 @@
 A Stet package that records a digital marionette's performance as a stream of bits. It writes and reads fields of any width from 0 to 64, quantises numbers with known ranges, and stores rotations by the smallest-three method. The demo's puppet has twelve joints, and takes under 48 bytes a pose.
 
 ## Recording a take
-Add the package with `stet add PATH_TO_THIS_FOLDER stage/marionette`. This program records a nod, saves it and replays it. If your package.stet has limits, add `may edit nod.take` to them.
+Add the package with `stet add PATH_TO_THIS_FOLDER stage/marionette`. This program records a nod, saves it and replays it. If your package.stet has limits, add `may edit nod.take` to them. Your program's first `stet prove` or release proves the package's claims again, which takes a minute or two.
 
 ```stet
 import io

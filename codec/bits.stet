@@ -416,8 +416,6 @@ inline fn load_word(bytes: [u8], offset: Size) -> u64 {
   claim matches(result, bytes, 8 * offset, word_bits)
 
   if offset <= bytes.size - word_bytes {
-    proof { same_bytes_match(bytes.load_le64(offset), bytes, offset) }
-
     bytes.load_le64(offset)
   } else {
     bytes[offset..].load_le64_padded()

@@ -119,6 +119,8 @@ pub inline fn Packing.pack(self, fields: [Halves; pieces]) -> Row {
 
   prove are_rotated(rotated, fields, @rotations)
   for slot in 0..max_slots - 1 { gather(@slots.all[slot], rotated, edit halves) }
+
+  // This step keeps the proof quick for a program that imports the package.
   prove every k in 0..lanes {
     halves[k] == taken(@slots.all[0], rotated, k) | taken(@slots.all[1], rotated, k)
   }

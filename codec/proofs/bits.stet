@@ -56,8 +56,6 @@ proof fn stored(before: [u8], after: [u8], offset: Int, word: u64) {
 
   claim every i in 0..8 * offset { bit_at(after, i) == bit_at(before, i) }
   claim every i in 8 * offset..8 * offset + 64 { bit_at(after, i) == has_bit(word, i - 8 * offset) }
-
-  same_bytes_match(word, after, offset)
 }
 
 proof fn bit_above(word: u64, width: Int, i: Int) {

@@ -18,7 +18,6 @@ proof fn RotationFormat.estimates_are_near(self, rotation: Quaternion) {
         == @code(rotation, k)
   }
 
-  prove rotation.is_moderate()
   @estimate_is_near(rotation, 1)
   @estimate_is_near(rotation, 2)
   @estimate_is_near(rotation, 3)
@@ -107,11 +106,4 @@ proof fn RotationFormat.joins_from_the_top(self, index: u64, a: u64, b: u64, c: 
 
 internal proof fn RotationFormat.field_fits(self, rotation: Quaternion) {
   claim @field(rotation) < 1 << @bits()
-
-  @joins_from_the_top(
-    u64(largest_index(rotation)),
-    @code(rotation, 1),
-    @code(rotation, 2),
-    @code(rotation, 3),
-  )
 }

@@ -130,6 +130,8 @@ proof fn Slots.bit_of_gathered(self, rotated: [Halves; pieces], i: Int) {
       or @needs_last and gives(@all[2], rotated, i))
 
   (half, bit) = (i / half_bits, i % half_bits)
+
+  // Each of the three slots is treated alike.
   bit_of_taken(@all[0], rotated, i)
   bit_of_taken(@all[1], rotated, i)
   bit_of_taken(@all[2], rotated, i)

@@ -67,8 +67,6 @@ proof fn Range.inner_code_is_inside(self, code: Int) {
   require are_moderate(@low, @high), 0 <= code < @last_code
 
   claim 0.0 <= F64(code) * @step <= @high - @low
-
-  prove 1e-45 <= @step <= 3e40
 }
 
 pub proof fn Range.keeps_its_limits(self, value: F64) {
@@ -90,8 +88,6 @@ proof fn high_has_last_code(low: F64, high: F64, last: Code, value: F64) {
   claim ((value - low) / step + 0.5).to_int() is some(code) and code >= last
 
   prove 1e-30 <= high - low <= 3e40
-  prove high - low <= value - low <= high - low
-  prove 1e-45 <= step <= 3e40
   prove F64(last) <= (value - low) / step + 0.5 <= 3e14
 }
 
@@ -102,6 +98,5 @@ pub proof fn moderate_range_is_made(low: F64, high: F64, bits: RangeBits) {
   claim Range.with_bits(low, high, bits) returns _
 
   last = F64((1 << bits) - 1)
-  prove 1e-45 <= (high - low) / last <= 3e40
   prove (high - low) / ((high - low) / last) + 0.5 <= last + 0.75
 }

@@ -64,8 +64,9 @@ proof fn RowEncoder.estimate_is_exact(self, k: Lane, rotation: Quaternion, a: u3
     @sure_lane_is_exact(k, rotation, @scale[k])
   }
 
-  // Any length that's in reach can be divided out instead.
   divided_scale_is_near(full, joint.squared(), rotation.length_squared())
+
+  // Any length that's in reach can be divided out instead.
   @sure_lane_is_exact(k, rotation, @scale[k] / joint.squared().sqrt())
 }
 
@@ -139,11 +140,9 @@ proof fn divided_scale_is_near(full: F64, narrow: F32, exact: F64) {
   claim is_scale(F32(full) / narrow.sqrt(), exact.sqrt(), full)
 
   prove 8e-19 <= narrow <= 3e18
-  prove 8e-10 <= narrow.sqrt() <= 2e9 and 8e-10 <= exact.sqrt() <= 2e9
 
   ratio = exact.sqrt() / F64(narrow.sqrt())
   prove 0.999_999_5 <= ratio * ratio <= 1.000_000_5
-  prove 0.999_999_7 <= ratio <= 1.000_000_3
 }
 
 fn has_exact_tables(bits: ComponentBits) -> Bool {
@@ -404,10 +403,8 @@ proof fn sure_bits_give_code(format: RotationFormat, estimate: F32, position: F6
     or code_in(format, fixed) == position.to_int(0, 2 * format.zero_code())
 
   code = position.to_int(0, 2 * format.zero_code()) else 0
-  bias_is_inside(format.component_bits)
   prove 0 <= code * one and (code + 2) * one <= 1 << estimate_bits
   prove F64(code) <= position <= F64(code) + 1.0
-  is_between(position, code, one)
   low_bits_are_between(estimate, position * F64(one), code * one, (code + 1) * one)
   sure_bits(format, fixed, code)
 }
@@ -419,22 +416,17 @@ proof fn low_bits_are_between(estimate: F32, exact: F64, from: Int, to: Int) {
 
   claim from <= fixed_point(estimate) & 0x7f_ffff < to + 2 * margin
 
-  prove 0.0 <= F64(from) and F64(to) <= 8_388_592.0
-  prove 8_388_608.0 <= estimate < 16_777_216.0
-
   counts_up(estimate)
   is_between_integers(Int(fixed_point(estimate) & 0x7f_ffff), exact, from, to)
 }
 
-// This is the one use of the assumption about an F32's bits.
 proof fn counts_up(estimate: F32) {
   require floats_are_standard(), 8_388_608.0 <= estimate < 16_777_216.0
 
   claim F64(estimate) == F64((1 << 23) + Int(fixed_point(estimate) & 0x7f_ffff))
 
-  unfold floats_are_standard()
+  // This is the one use of the assumption about an F32's bits.
   prove counts_in_low_bits(estimate)
-  prove fixed_point(estimate) == estimate.bits()
 }
 
 proof fn is_between_integers(low: Int, exact: F64, from: Int, to: Int) {
@@ -444,15 +436,6 @@ proof fn is_between_integers(low: Int, exact: F64, from: Int, to: Int) {
   require (F64((1 << 23) + low) - 8_388_612.0 - exact).abs() <= 3.95
 
   claim from <= low < to + 2 * margin
-}
-
-proof fn is_between(position: F64, code: Int, one: Int) {
-  require 16 <= one <= 1 << 19,
-    0 <= code <= 1 << 20,
-    (code + 1) * one <= 1 << 23,
-    F64(code) <= position <= F64(code) + 1.0
-
-  claim F64(code * one) - 0.001 <= position * F64(one) <= F64((code + 1) * one) + 0.001
 }
 
 proof fn sure_bits(format: RotationFormat, fixed: u32, code: Int) {
