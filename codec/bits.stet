@@ -94,11 +94,20 @@ pub spec fn BitWriter.bit(self, i: Int) -> Bool {
   if i < gathered_from { bit_at(@buffer, i) } else { has_bit(@accumulator, i - gathered_from) }
 }
 
-// Whether it has all of the earlier writer's bits, and then this many more. It has lost no memory.
+pub spec fn BitWriter.buffer_size(self) -> Size { @buffer.size }
+
+// Whether it has all of the earlier writer's bits, and has lost no memory.
+pub spec fn BitWriter.keeps(self, earlier: BitWriter) -> Bool {
+  @buffer.size >= earlier.buffer.size
+    and every i in 0..earlier.bit_count { @bit(i) == earlier.bit(i) }
+}
+
+// Whether it has this many bits after the earlier writer's. Its buffer has grown only if there was
+// no room for them.
 pub spec fn BitWriter.extends(self, earlier: BitWriter, bits: Int) -> Bool {
   @bit_count == earlier.bit_count + bits
-    and @buffer.size >= earlier.buffer.size
-    and every i in 0..earlier.bit_count { @bit(i) == earlier.bit(i) }
+    and @keeps(earlier)
+    and if earlier.has_room(bits) { @buffer.size == earlier.buffer.size }
 }
 
 // Whether the field has been written at this position.
@@ -128,7 +137,7 @@ pub fn BitWriter.new() -> BitWriter {
 // Makes room for this many more bits, so that writing them allocates nothing. Without it, the
 // buffer grows as a List does.
 pub inline fn BitWriter.reserve(edit self, bits: Size) {
-  claim @has_room(bits) and @extends(old self, 0)
+  claim @has_room(bits) and @bit_count == old @bit_count and @keeps(old self)
   claim if (old self).has_room(bits) { identical(self, old self) and grow never called }
 
   needed = word_offset(@bit_count + bits) + row_bytes
@@ -189,6 +198,7 @@ inline fn BitWriter.mark_end(edit self) {
 pub fn BitWriter.clear(edit self) {
   claim never allocates
   claim @bit_count == 0 and @has_room(old @bit_count)
+  claim @buffer_size() == (old self).buffer_size()
 
   @accumulator = 0
   @bit_count = 0

@@ -186,9 +186,10 @@ pub fn take_grows_once(edit writer: BitWriter, skeleton: Skeleton, poses: [Pose]
 fn record(edit writer: BitWriter, skeleton: Skeleton, poses: [Pose]) {
   proved require writer.has_room(poses.size * skeleton.pose_bits)
 
-  claim grow never called
+  claim grow never called and writer.buffer_size() == (old writer).buffer_size()
 
   for i, pose in poses {
+    invariant writer.buffer_size() == (old writer).buffer_size()
     invariant writer.has_room((poses.size - i) * skeleton.pose_bits)
 
     skeleton.write(edit writer, pose) catch _ {}
