@@ -85,7 +85,7 @@ codec/proved.stet has the round trips, which make the real calls. The proofs abo
 **What comes back**
 - Any series of unsigned, signed and ranged integers comes back exactly, whatever was written before it. No later write of any kind changes an earlier bit.
 - A number in a moderate range comes back within `max_error()`, and a limit comes back exactly. `max_error()` is no more than the formula above, or than what was asked for.
-- Each component of a moderate rotation comes back within a bound, which is half a step for the three smaller ones. `max_error()` covers the angle that those bounds allow, by a formula of geometry that isn't itself proved.
+- Each component of a moderate rotation comes back within a bound, which is half a step for the three smaller ones. `max_error()` covers the angle that those bounds allow, by a formula of geometry that isn't itself proved. It's no more than the table above, or than what was asked for.
 - A pose of moderate ranges and rotations comes back within the same errors.†
 - The fast code writes the fields that the package's plain arithmetic gives, and reads its numbers, to the last bit. For a single rotation that's proved outright, and for a pose it has the assumptions below.†
 

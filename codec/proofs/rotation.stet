@@ -407,3 +407,22 @@ const errors_are_stated: Bool = states_every_error()
 
 // A quaternion that `is_close` is within max_error() of the rotation, which says no more than that.
 claim errors_are_stated
+
+// The other claims measure an error by the format's own step, so they'd allow a coarser one. This
+// is README's table, of component bits, bits in all and degrees.
+const promised: List<(ComponentBits, Width, F64)> = [
+  (4, 14, 25.0),
+  (8, 26, 1.2),
+  (9, 29, 0.56),
+  (10, 32, 0.28),
+  (12, 38, 0.069),
+  (16, 50, 0.004_3),
+  (20, 62, 0.000_27),
+]
+
+const promises_are_kept: Bool = promised.all(((component_bits, bits, degrees)) => {
+  format = RotationFormat.with_bits(component_bits)
+  format.bits() == bits and format.max_error().to_degrees() <= degrees
+})
+
+claim promises_are_kept
