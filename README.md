@@ -54,7 +54,7 @@ A range's error is half a step, which is (high − low) / (2^bits − 1) / 2, pl
 
 A write fails with `too_wide`, `out_of_range` or `not_a_rotation`, and writes nothing. A read fails with `past_end` or `impossible_value`, and consumes nothing. `BitReader(bytes)` fails with `no_end_mark` if the bytes are empty or all zero. A pose with the wrong number of joints is a bug in the caller, and panics.
 
-The writer's buffer grows as a List does. To allocate nothing while recording, call `writer.reserve(poses * skeleton.pose_bits)` first, and `writer.clear()` between takes. The files in codec/ describe the format.
+The writer's buffer grows as a List does. To allocate nothing while recording, call `writer.reserve(poses * skeleton.pose_bits)` first, and `writer.clear()` between takes. `writer.bytes()` lends that buffer, so `copy` the bytes before you change them, as to encrypt them in place, or you'll change the take too. The files in codec/ describe the format.
 
 ## The demo
 demo/ has the puppet and its routine. This records a million poses and replays them:
@@ -77,7 +77,16 @@ bench/ records and replays twenty takes of a million frames, each a pose and six
 
 On one core of a busy server that takes 3 s with AVX-512, and 5 s with AVX2. The peak memory is one take's bytes, 57 MB, and little else. Using a new writer for each take adds about 0.4 s.
 
-A pose's joints are encoded sixteen at a time and decoded eight at a time, if it has four or more. A Skeleton works out a few KB of tables for that, so make one and keep it. Writing is quickest for joints of up to 12 bits a component, with quaternions of length 1. Finer joints take about three times as long, and a pose with a tie for a joint's largest component twice as long. The code is tuned for native builds, and JavaScript and Wasm have to emulate some of it. The bytes and the numbers are the same either way.
+A pose's joints are encoded sixteen at a time and decoded eight at a time, if it has four or more. A Skeleton works out a few KB of tables for that, so make one and keep it. Writing is quickest for joints of up to 12 bits a component, with quaternions of length 1. Finer joints take about three times as long, and a pose with a tie for a joint's largest component twice as long.
+
+The code is tuned for AVX2 and AVX-512, and other builds have to emulate some of it. The bytes and the numbers are the same either way. On the same server, the demo's million poses take about:
+
+| Build | Recording | Replaying |
+|-|-|-|
+| x86-64 with AVX-512 | 0.07 s | 0.05 s |
+| x86-64 without AVX2 | 0.4 s | 5 s |
+| Wasm | 0.6 s | 1 s |
+| JavaScript | 7 s | 7 s |
 
 ## What's proved
 codec/proved.stet has the round trips, which make the real calls. The proofs about rounding stop at *moderate* values: a range whose limits are within ±1e40 and at least 1e-30 apart, and a quaternion whose length is from 1e-20 to 1e20.
@@ -98,7 +107,7 @@ codec/proved.stet has the round trips, which make the real calls. The proofs abo
 
 **Crashes and memory**
 - No bytes can crash a reader. No integer or number can crash a write, and nor can a moderate rotation, or a pose that has the right number of them.
-- Reading allocates nothing. Once room is reserved, no write of a pose or any other field grows the buffer, and the helpers that encode and store it never allocate.
+- Reading allocates nothing. Once room is reserved, no write of a pose or any other field grows the buffer, and the helpers that encode and store it never allocate. `clear()` keeps that room. In JavaScript, the engine still makes garbage of its own for each pose.
 
 † For a pose of four or more joints, these assume facts about floats that the prover doesn't know. The claims name them as `floats_are_standard` and `whole_numbers_are_exact`.
 
@@ -124,4 +133,5 @@ codec/proved.stet has the round trips, which make the real calls. The proofs abo
 |-|-|
 | x86-64 Linux with AVX-512, with AVX2, and unoptimised with no vectors | Yes, all on one Intel Xeon |
 | JavaScript and Wasm | Yes, in node 22 |
-| arm64, AMD processors, optimised x86-64 without AVX2, macOS and Windows | No. It builds for arm64 Linux, but hasn't been run there |
+| Optimised x86-64 without AVX2 | By hand, on that Xeon with its features hidden. The script doesn't run it |
+| arm64, AMD processors, macOS and Windows | No. It builds for arm64 Linux, but hasn't been run there |
