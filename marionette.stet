@@ -1,11 +1,15 @@
-// Records a digital marionette's performance as a stream of bits.
+// Records a digital marionette's performance as a stream of bits, or as an archive that describes
+// and checks itself.
 
 pub module
 
 import ./codec/bits
+import ./codec/channel
+import ./codec/description
 import ./codec/int_range
 import ./codec/quaternion
 import ./codec/range
+import ./codec/recorder
 import ./codec/rotation
 import ./codec/skeleton
 
@@ -27,3 +31,12 @@ pub type AngleTooSmall = rotation.AngleTooSmall
 
 pub type Pose = skeleton.Pose
 pub type Skeleton = skeleton.Skeleton
+
+pub type Channel = channel.Channel
+pub type ChannelValue = channel.ChannelValue
+pub type FrameRate = description.FrameRate
+pub type BadFrameRate = description.BadFrameRate
+pub type Description = description.Description
+
+pub type Recorder = recorder.Recorder
+pub type AlreadyFinished = recorder.AlreadyFinished
