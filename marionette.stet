@@ -3,9 +3,11 @@
 
 pub module
 
+import ./codec/archive
 import ./codec/bits
 import ./codec/channel
 import ./codec/description
+import ./codec/header
 import ./codec/int_range
 import ./codec/quaternion
 import ./codec/range
@@ -40,3 +42,6 @@ pub type Description = description.Description
 
 pub type Recorder = recorder.Recorder
 pub type AlreadyFinished = recorder.AlreadyFinished
+pub type Archive = archive.Archive
+pub type OpenError = header.OpenError
+pub type FrameError = archive.FrameError

@@ -5,6 +5,7 @@
 // and the first block's check, so that a block can't pass for one in another place or another take.
 
 import ./bits { BitWriter }
+import ./chunk { Chunk, chunk_size, first_chunk }
 
 internal const block_frames = 64
 internal const label_bits = 64 + 32
@@ -17,3 +18,56 @@ internal fn start_block(edit writer: BitWriter, number: Size, first_check: u32) 
 }
 
 internal fn block_bits(frame_bits: Int, frames: Int) -> Int { label_bits + frames * frame_bits }
+
+// These are the bytes after the description, without any zeros at their end.
+internal type Blocks {
+  bytes: [u8],
+  frame_bits: Size,
+  seed: u32,
+
+  // If the first block is damaged, this is none, and the others can still be read.
+  pub readonly first_check: u32? = none,
+} where frame_bits > 0
+
+internal fn Blocks.new(bytes: [u8], frame_bits: Size, seed: u32) -> Blocks {
+  require frame_bits > 0
+
+  blocks = Blocks { bytes: bytes[..unpadded_size(bytes)], frame_bits, seed }
+  Blocks { ..blocks, first_check: blocks.intact(0)?.check() }
+}
+
+fn unpadded_size(bytes: [u8]) -> Size {
+  if bytes.find_last_where(byte => byte != 0) is some(last) { last + 1 } else { 0 }
+}
+
+// How many bytes a block of 64 frames takes.
+internal fn Blocks.stride(self) -> Int { chunk_size(block_bits(@frame_bits, block_frames)) }
+
+// Returns the block if it's in its place and all there, though its frames may be damaged.
+fn Blocks.find(self, number: Size) -> Chunk? {
+  if number > @bytes.size / @stride() { return none }
+  block = try first_chunk(@bytes[number * @stride()..])
+  if not (label_bits <= block.bit_count <= block_bits(@frame_bits, block_frames)) { return none }
+  if block.stream().load_le64(0) == u64(number) { block } else { none }
+}
+
+// Returns the block if its frames can be trusted.
+internal fn Blocks.intact(self, number: Size) -> Chunk? {
+  block = try @find(number)
+  is_foreign = number > 0 and @first_check is some(check) and block.stream().load_le32(8) != check
+  if block.is_intact(@seed) and not is_foreign { block } else { none }
+}
+
+internal fn Blocks.is_finished(self) -> Bool {
+  @intact(@bytes.size / @stride()) is some(last) and last.bytes.size == @bytes.size % @stride()
+}
+
+// This counts damaged frames too, since it only looks at the end.
+internal fn Blocks.frame_count(self) -> Size {
+  // If the last bytes aren't a block, they may be damage in the padding, long after the real end.
+  last = max(@bytes.size - 1, 0) / @stride()
+  end = if @find(last) is none { unpadded_size(@bytes[..last * @stride()]) } else { @bytes.size }
+  full = end / @stride()
+  rest = if @find(full) is some(block) { (block.bit_count - label_bits) / @frame_bits } else { 0 }
+  full * block_frames + rest
+}

@@ -1,12 +1,13 @@
 // The takes that the tests of archives share. "A" is the first 200 frames, finished.
 
 import ../demo/puppet
+import ./bits { BitReader, BitWriter }
 import ./channel { Channel, ChannelValue }
 import ./description { FrameRate }
 import ./int_range { IntRange }
 import ./range { Range }
 import ./recorder { Recorder }
-import ./skeleton { Pose }
+import ./skeleton { Pose, Skeleton }
 
 pub data Frame { pose: Pose, values: List<ChannelValue> }
 
@@ -41,3 +42,41 @@ pub fn finish_with(take recorder: Recorder, frames: [Frame]) -> List<u8> {
 }
 
 pub fn archive_of(count: Size) -> List<u8> { finish_with(new_recorder(), routine(count)) }
+
+// Its frames take 3 bits, and they're all zeros.
+pub fn tiny_archive(count: Size) -> List<u8> {
+  axis = Range.with_bits(0.0, 1.0, 1)
+  recorder = Recorder(Skeleton([axis, axis, axis], []), FrameRate(60, 1), [])
+  finish_with(recorder, List.filled(count, Frame {
+    pose: Pose { position: [0.0; 3], joints: [] },
+    values: [],
+  }))
+}
+
+// Returns the routine as a plain stream replays it.
+pub fn replayed(count: Size) -> List<Frame> {
+  (skeleton, opening) = (puppet.skeleton(), jaw())
+  var writer = BitWriter(), frames = routine(count)
+  for edit frame in frames {
+    [:integer(integer), :number(number)] = frame.values else panic("a frame has a scene and a jaw")
+    writer.clear()
+    skeleton.write(edit writer, frame.pose)
+    scene().write(edit writer, integer)
+    opening.write(edit writer, number)
+    var reader = BitReader(writer.bytes())
+    skeleton.read(edit reader, edit frame.pose)
+    frame.values = [:integer(scene().read(edit reader)), :number(opening.read(edit reader))]
+  }
+
+  frames
+}
+
+// Unlike `==`, this tells 0 from -0.
+pub fn Frame.bits(self) -> List<u64> {
+  numbers = copy @pose.position[..]
+    + @pose.joints.flat_map(joint => copy [joint.x, joint.y, joint.z, joint.w][..])
+  numbers.map(number => number.bits()) + @values.map(value => match value {
+    :integer(integer) => u64.wrap(integer)
+    :number(number) => number.bits()
+  })
+}

@@ -1,0 +1,87 @@
+// Opens an archive, and reads its frames in any order.
+
+import ./bits { BitReader, ReadError }
+import ./blocks { Blocks, block_bits, block_frames }
+import ./channel { ChannelValue }
+import ./chunk { Chunk }
+import ./description { Description }
+import ./header { Header, OpenError, read_header }
+import ./skeleton { Pose }
+
+// A case's number is the frame that was asked for.
+pub type FrameError = no_such_frame(Int) | damaged(Int)
+
+pub FrameError is Shown {
+  fn text(self) -> Text {
+    match self {
+      :no_such_frame(frame) => "the archive has no frame {frame}"
+      :damaged(frame) => "frame {frame} of the archive is damaged"
+    }
+  }
+}
+
+data CheckedBlock { number: Size, chunk: Chunk }
+
+// It borrows its bytes.
+pub type Archive {
+  pub readonly description: Description,
+  pub readonly frame_count: Size,
+  pub readonly is_finished: Bool,
+  blocks: Blocks,
+
+  // The block that was read last, so that replaying in order checks each one only once.
+  checked: CheckedBlock? = none,
+
+  // A frame is decoded here first, so that a failure can't leave the caller with part of one.
+  pose: Pose,
+  values: List<ChannelValue>,
+}
+
+// This checks only the description and the two ends. Damage elsewhere shows as frames are read.
+pub fn Archive.open(bytes: [u8]) -> Archive fails OpenError {
+  Header { description, size, check } = read_header(bytes)
+  blocks = Blocks(bytes[size..], description.frame_bits, check)
+  (pose, values) = (description.skeleton.rest_pose(), description.lowest_values())
+  Archive {
+    description,
+    frame_count: blocks.frame_count(),
+    is_finished: blocks.is_finished(),
+    blocks,
+    pose,
+    values,
+  }
+}
+
+// Overwrites the pose and the values with a frame, counting from 0. A failure leaves both alone.
+pub fn Archive.read(edit self, frame: Int, edit pose: Pose, edit values: [ChannelValue])
+    fails FrameError {
+  require pose.joints.size == @description.skeleton.joints.size
+  require values.size == @description.channels.size
+
+  @decode(frame)
+  pose.position = @pose.position
+  pose.joints.copy_from(@pose.joints)
+  values.copy_from(@values)
+}
+
+fn Archive.decode(edit self, frame: Int) fails FrameError {
+  if not (0 <= frame < @frame_count) { fail :no_such_frame(frame) }
+  block = @block(frame / block_frames) else fail :damaged(frame)
+  var reader = reader_at(block, block_bits(@description.frame_bits, frame % block_frames))
+    else fail :damaged(frame)
+  @description.read_frame(edit reader, edit @pose, edit @values) catch _ { fail :damaged(frame) }
+}
+
+fn Archive.block(edit self, number: Size) -> Chunk? {
+  if @checked is some(checked) and checked.number == number { return checked.chunk }
+  chunk = try @blocks.intact(number)
+  @checked = CheckedBlock { number, chunk }
+  chunk
+}
+
+fn reader_at(block: Chunk, position: Int) -> BitReader? {
+  var reader = BitReader(block.stream()) catch _ { return none }
+  if position > reader.bits_left() { return none }
+  reader.skip(position)
+  reader
+}
