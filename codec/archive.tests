@@ -1,3 +1,4 @@
+import crc
 import random
 import sim
 import ../demo/puppet
@@ -10,7 +11,10 @@ import ./recorder { Recorder }
 import ./rotation { RotationFormat }
 import ./samples
 import ./skeleton { Skeleton }
-import ./takes { Frame, archive_of, replayed, tiny_archive }
+import ./takes {
+  Frame, archive_of, block_size, finish_with, header_size, new_recorder, replayed, routine,
+  tiny_archive,
+}
 
 test "an archive describes itself, and is read in any order, with or without padding" {
   bytes = archive_of(200) + List.filled(each(0, 512, 10_000), u8(0))
@@ -54,7 +58,7 @@ test "frames of 3 bits are counted exactly" {
 
 test "bytes that aren't an archive are refused" {
   var writer = BitWriter()
-  for frame in takes.routine(3) { puppet.skeleton().write(edit writer, frame.pose) }
+  for frame in routine(3) { puppet.skeleton().write(edit writer, frame.pose) }
   expect Archive.open(writer.bytes()) fails :not_an_archive
   expect Archive.open([]) fails :not_an_archive
   expect Archive.open([0; 100]) fails :not_an_archive
@@ -112,4 +116,128 @@ test "replaying allocates nothing" {
   })
 
   expect allocated == 0
+}
+
+// Returns the frames that give errors. Every other has to be right, and there can be no more.
+fn lost_frames(edit archive: Archive, plain: [Frame]) -> List<Int> {
+  var lost = List<Int>(), frame = copy plain[0], held = 0
+  for n in 0..=max(plain.size, archive.frame_count) {
+    {
+      archive.read(n, edit frame.pose, edit frame.values)
+      held = n
+    } catch e {
+      expect e == if n < archive.frame_count { :damaged(n) } else { :no_such_frame(n) }
+      if n < plain.size { lost.push(n) }
+    }
+
+    expect held < plain.size and frame == plain[held]
+  }
+
+  lost
+}
+
+fn block_start(number: Int) -> Int { header_size + number * block_size }
+
+fn numbers(from: Int, to: Int) -> List<Int> { List.filled_by(to - from, i => from + i) }
+
+// test/every_byte.stet does this for all of the puppet's archive, which is too slow here.
+test "any change to one byte, even in the padding, costs only its own block" {
+  plain = List.filled(133, Frame { pose: Pose { position: [0.0; 3], joints: [] }, values: [] })
+  whole = tiny_archive(133)
+  (first_block, stride, change) = (112, 57, each(u8(1), 0x80, 0xff))
+  var bytes = whole + List.filled(150, u8(0))
+  for at in first_block..bytes.size {
+    bytes[at] ^= change
+    var archive = Archive.open(bytes)
+    first = (at - first_block) / stride * 64
+    expected = if at < whole.size { numbers(first, min(first + 64, 133)) } else { [] }
+    expect lost_frames(edit archive, plain) == expected and archive.frame_count <= 133
+    expect archive.is_finished == (first < 128)
+    bytes[at] ^= change
+  }
+}
+
+test "an archive that's cut is unfinished, and has its whole blocks, even if it's then padded" {
+  whole = tiny_archive(each(0, 5, 63, 64, 65, 191))
+  for size in 112..whole.size {
+    for padding in [0, 200] {
+      archive = Archive.open(concat([whole[..size], List.filled(padding, u8(0))]))
+      expect not archive.is_finished and archive.frame_count == (size - 112) / 57 * 64
+    }
+  }
+}
+
+test "the pieces that were collected open with their frames" {
+  var recorder = new_recorder()
+  for frame in routine(150) { recorder.write(frame.pose, frame.values) }
+  var archive = Archive.open(recorder.collect())
+  expect not archive.is_finished and archive.frame_count == 128
+  expect lost_frames(edit archive, replayed(128)).is_empty()
+}
+
+test "blocks that have changed places give errors" {
+  var bytes = archive_of(1000)
+  (a, b) = each((0, 1), (2, 9), (13, 14))
+  for i in 0..block_size { bytes.swap(block_start(a) + i, block_start(b) + i) }
+  var archive = Archive.open(bytes)
+  expect lost_frames(edit archive, replayed(1000))
+    == numbers(0, 1000).filter(n => n / 64 == a or n / 64 == b)
+}
+
+test "stretches that are zeroed, dropped, repeated or swapped never give a wrong frame" (
+  seed: u32,
+) {
+  (whole, plain) = (archive_of(200), replayed(200))
+  var rng = random.new(seed)
+
+  // Half of the ends are those of blocks.
+  ends = List
+    .filled_by(3, _ => {
+      if rng.below(2) == 0 {
+        min(block_start(rng.below(5)), whole.size)
+      } else {
+        header_size + rng.below(whole.size - header_size)
+      }
+    })
+    .sorted()
+
+  (before, first, second, after) =
+    (whole[..ends[0]], whole[ends[0]..ends[1]], whole[ends[1]..ends[2]], whole[ends[2]..])
+  accidents = [
+    concat([before, List.filled(first.size, u8(0)), second, after]),
+    concat([before, second, after]),
+    concat([before, first, first, second, after]),
+    concat([before, second, first, after]),
+  ]
+  for bytes in accidents {
+    var archive = Archive.open(bytes)
+    expect lost_frames(edit archive, plain).all(n => block_start(n / 64 + 1) > before.size)
+    expect not archive.is_finished or archive.frame_count == 200
+  }
+}
+
+test "a take that was being saved over another doesn't get the other's frames or its end" {
+  var bytes = finish_with(new_recorder(), routine(300).reversed())
+  size = block_start(2) + each(0, 100)
+  bytes[..size].copy_from(archive_of(200)[..size])
+  var archive = Archive.open(bytes)
+  expect not archive.is_finished and lost_frames(edit archive, replayed(128)).is_empty()
+}
+
+test "blocks can't be read with another description" {
+  channels: List<Channel> = [:integer(IntRange(2, 41)), :number(takes.jaw())]
+  var other = Recorder(puppet.skeleton(), FrameRate(30_000, 1001), channels)
+  bytes = concat([other.collect(), archive_of(200)[header_size..]])
+  var archive = Archive.open(bytes)
+  expect not archive.is_finished and lost_frames(edit archive, replayed(200)).size == 200
+}
+
+// Frame 1's last joint starts at bit 842 of the block's stream, and its scene at bit 868.
+test "an impossible value under a good check is damage, and leaves the caller's frame alone" {
+  var bytes = archive_of(3)
+  (from, to) = each((842, 868), (868, 874))
+  for bit in from..to { bytes[header_size + 20 + bit / 8] |= u8(1) << (bit % 8) }
+  bytes.store_le32(header_size, crc.crc32(bytes.load_le32(8), bytes[header_size + 4..]))
+  var archive = Archive.open(bytes)
+  expect lost_frames(edit archive, replayed(3)) == [1]
 }

@@ -64,10 +64,18 @@ internal fn Blocks.is_finished(self) -> Bool {
 
 // This counts damaged frames too, since it only looks at the end.
 internal fn Blocks.frame_count(self) -> Size {
-  // If the last bytes aren't a block, they may be damage in the padding, long after the real end.
-  last = max(@bytes.size - 1, 0) / @stride()
-  end = if @find(last) is none { unpadded_size(@bytes[..last * @stride()]) } else { @bytes.size }
-  full = end / @stride()
-  rest = if @find(full) is some(block) { (block.bit_count - label_bits) / @frame_bits } else { 0 }
-  full * block_frames + rest
+  if @frames_through(@last_number(@bytes.size)) is some(count) { return count }
+
+  // The last bytes aren't a block. They may be damage in the padding, long after the real end.
+  end = unpadded_size(@bytes[..@last_number(@bytes.size) * @stride()])
+  @frames_through(@last_number(end)) else (end / @stride() * block_frames)
+}
+
+// Returns the number of the block where this many bytes end.
+fn Blocks.last_number(self, size: Size) -> Size { max(size - 1, 0) / @stride() }
+
+// Counts the frames up to the end of a block, if that block can be found.
+fn Blocks.frames_through(self, number: Size) -> Size? {
+  block = try @find(number)
+  number * block_frames + (block.bit_count - label_bits) / @frame_bits
 }
