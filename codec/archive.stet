@@ -27,7 +27,8 @@ pub type Archive {
   pub readonly description: Description,
   pub readonly frame_count: Size,
   pub readonly is_finished: Bool,
-  blocks: Blocks,
+  internal readonly header_size: Size,
+  internal readonly blocks: Blocks,
 
   // The block that was read last, so that replaying in order checks each one only once.
   checked: CheckedBlock? = none,
@@ -46,6 +47,7 @@ pub fn Archive.open(bytes: [u8]) -> Archive fails OpenError {
     description,
     frame_count: blocks.frame_count(),
     is_finished: blocks.is_finished(),
+    header_size: size,
     blocks,
     pose,
     values,
@@ -64,12 +66,21 @@ pub fn Archive.read(edit self, frame: Int, edit pose: Pose, edit values: [Channe
   values.copy_from(@values)
 }
 
-fn Archive.decode(edit self, frame: Int) fails FrameError {
+// Fails just as `read` would.
+internal fn Archive.decode(edit self, frame: Int) fails FrameError {
   if not (0 <= frame < @frame_count) { fail :no_such_frame(frame) }
-  block = @block(frame / block_frames) else fail :damaged(frame)
-  var reader = reader_at(block, block_bits(@description.frame_bits, frame % block_frames))
-    else fail :damaged(frame)
+  var reader = @reader_at(frame) else fail :damaged(frame)
   @description.read_frame(edit reader, edit @pose, edit @values) catch _ { fail :damaged(frame) }
+}
+
+// Returns a reader at the start of the frame, or none if its block is damaged.
+internal fn Archive.reader_at(edit self, frame: Size) -> BitReader? {
+  block = try @block(frame / block_frames)
+  var reader = BitReader(block.stream()) catch _ { return none }
+  position = block_bits(@description.frame_bits, frame % block_frames)
+  if position > reader.bits_left() { return none }
+  reader.skip(position)
+  reader
 }
 
 fn Archive.block(edit self, number: Size) -> Chunk? {
@@ -77,11 +88,4 @@ fn Archive.block(edit self, number: Size) -> Chunk? {
   chunk = try @blocks.intact(number)
   @checked = CheckedBlock { number, chunk }
   chunk
-}
-
-fn reader_at(block: Chunk, position: Int) -> BitReader? {
-  var reader = BitReader(block.stream()) catch _ { return none }
-  if position > reader.bits_left() { return none }
-  reader.skip(position)
-  reader
 }

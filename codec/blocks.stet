@@ -23,7 +23,7 @@ internal fn block_bits(frame_bits: Int, frames: Int) -> Int { label_bits + frame
 internal type Blocks {
   bytes: [u8],
   frame_bits: Size,
-  seed: u32,
+  pub readonly seed: u32,
 
   // If the first block is damaged, this is none, and the others can still be read.
   pub readonly first_check: u32? = none,

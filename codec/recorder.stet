@@ -1,11 +1,12 @@
 // Records a take as an archive, whose bytes the caller collects in pieces.
 
-import ./bits { BitWriter, WriteError }
+import ./archive { Archive, FrameError }
+import ./bits { BitReader, BitWriter, ReadError, WriteError }
 import ./blocks { block_bits, block_frames, start_block }
 import ./channel { Channel, ChannelValue }
 import ./chunk { append_chunk, chunk_size }
 import ./description { Description, FrameRate }
-import ./header { append_header }
+import ./header { OpenError, append_header }
 import ./skeleton { Pose, Skeleton }
 
 pub data AlreadyFinished {}
@@ -39,6 +40,52 @@ pub fn Recorder.new(take skeleton: Skeleton, rate: FrameRate, channels: [Channel
   reserve_block(edit block, edit ready, description.frame_bits)
   start_block(edit block, 0, 0)
   Recorder { description, seed, block, ready }
+}
+
+// Returns a recorder that has all of the saved archive's frames, and how many of the saved bytes to
+// keep. Its pieces go after those. It fails with the first frame that's damaged, if there is one.
+//
+// A finished archive's last frames, up to 63, are in the next piece and not in the bytes to keep.
+// So don't cut the only copy until that piece has been saved.
+pub fn Recorder.carry_on(saved: [u8]) -> (Recorder, Size) fails OpenError | FrameError {
+  var archive = Archive.open(saved)
+  frame_count = archive.frame_count
+  for frame in 0..frame_count { archive.decode(frame) }
+
+  (full, held) = (frame_count / block_frames, frame_count % block_frames)
+  first_check = if full > 0 {
+    archive.blocks.first_check else fail FrameError.damaged(0)
+  } else {
+    0
+  }
+
+  var block = BitWriter(), ready = List<u8>()
+  reserve_block(edit block, edit ready, archive.description.frame_bits)
+  start_block(edit block, full, first_check)
+
+  // The bits are copied, since a rotation that's decoded and encoded again may get another field.
+  if held > 0 {
+    first = frame_count - held
+    reader = archive.reader_at(first) else fail FrameError.damaged(first)
+    copy_bits(reader, held * archive.description.frame_bits, edit block) catch _ {
+      fail FrameError.damaged(first)
+    }
+  }
+
+  recorder = Recorder {
+    description: archive.description,
+    frame_count,
+    seed: archive.blocks.seed,
+    first_check,
+    block,
+    ready,
+  }
+
+  (recorder, archive.header_size + full * archive.blocks.stride())
+}
+
+fn copy_bits(take reader: BitReader, bits: Size, edit writer: BitWriter) fails ReadError {
+  for _ in 0..bits { writer.append(reader.read(1), 1) }
 }
 
 fn reserve_block(edit block: BitWriter, edit ready: List<u8>, frame_bits: Size) {

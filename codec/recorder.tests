@@ -1,6 +1,6 @@
 import sim
 import ./quaternion { Quaternion }
-import ./takes { archive_of, block_size, header_size, new_recorder, routine }
+import ./takes { archive_of, block_size, finish_with, header_size, new_recorder, routine }
 
 test "refused frames leave no trace, whenever the bytes are collected" {
   var recorder = new_recorder(), bytes = List<u8>()
@@ -50,4 +50,47 @@ test "recording allocates nothing, once there's room for a piece" {
 
     if period <= 64 or round > 0 { expect allocated == 0 }
   }
+}
+
+test "a finished archive is carried on as if it had been recorded in one go" {
+  count = each(0, 1, 63, 64, 70, 128, 200)
+  saved = archive_of(count) + List.filled(each(0, 4000), u8(0))
+  (recorder, keep) = Recorder.carry_on(saved)
+  expect recorder.frame_count == count and keep == header_size + count / 64 * block_size
+  expect concat([saved[..keep], finish_with(recorder, routine(200)[count..])]) == archive_of(200)
+}
+
+// test/every_byte.stet tries every length.
+test "an archive that was cut is carried on to the same bytes" (size: u16) {
+  whole = archive_of(200)
+  saved = whole[..header_size + Int(size) % (whole.size - header_size)]
+  (recorder, keep) = Recorder.carry_on(saved)
+  lacking = copy routine(200)[recorder.frame_count..]
+  expect concat([saved[..keep], finish_with(recorder, lacking)]) == whole
+}
+
+// Each joint has a tie for its largest component, which rounding can break another way.
+test "carrying on doesn't encode the saved frames again" {
+  var frames = routine(3)
+  for edit frame in frames {
+    frame.pose.joints.fill(Quaternion { x: 0.5, y: 0.5, z: 0.5, w: 0.5 })
+  }
+
+  saved = finish_with(new_recorder(), frames)
+  (recorder, keep) = Recorder.carry_on(saved)
+  expect concat([saved[..keep], finish_with(recorder, [])]) == saved
+}
+
+test "carrying on is refused if the description or any frame is damaged" {
+  var saved = archive_of(200)
+  frame = each(10, 100, 191, 199)
+  saved[header_size + frame / 64 * block_size + 32 + frame % 64 * 393 / 8 + 1] ^= 1
+  {
+    _ = Recorder.carry_on(saved)
+    expect false
+  } catch FrameError(e) {
+    expect e == :damaged(frame / 64 * 64)
+  }
+
+  expect Recorder.carry_on(saved[..header_size - 1]) fails OpenError.bad_description
 }

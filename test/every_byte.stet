@@ -1,4 +1,5 @@
-// Changes each byte of an archive of the demo's puppet in turn, and cuts it at every length.
+// Changes each byte of an archive of the demo's puppet in turn. Cuts it at every length too, and
+// carries on from there.
 
 import marionette { Archive, Channel, ChannelValue, FrameRate, IntRange, Pose, Range, Recorder }
 import ../demo/puppet
@@ -27,6 +28,9 @@ fn main() {
     }
 
     try_cut(whole[..at], before)
+    if at >= header_size and carried_on(whole[..at], routine) != whole {
+      panic("carrying on from a cut at {at} gave other bytes")
+    }
   }
 }
 
@@ -40,6 +44,12 @@ fn finish_with(take recorder: Recorder, frames: [Frame]) -> List<u8> {
   for frame in frames { recorder.write(frame.pose, frame.values) }
   recorder.finish()
   copy recorder.collect()
+}
+
+fn carried_on(saved: [u8], routine: [Frame]) -> List<u8> {
+  (recorder, keep) = Recorder.carry_on(saved)
+  lacking = routine[recorder.frame_count..]
+  concat([saved[..keep], finish_with(recorder, lacking)])
 }
 
 fn try_change(whole: [u8], at: Size, byte: u8, before: [Frame]) {
