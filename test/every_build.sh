@@ -6,15 +6,15 @@ set -eu
 out=$(mktemp -d)
 trap 'rm -rf "$out"' EXIT
 
-for name in awkward_takes million_poses; do
+for name in awkward_takes million_poses sample_archive; do
   echo "$name, with this processor's widest vectors"
   stet build "test/$name.stet" -o "$out/widest"
-  "$out/widest"
+  "$out/widest" > /dev/null
 
   if [ "$(uname -m)" = x86_64 ]; then
     echo "$name, without AVX-512"
     stet build "test/$name.stet" --no-avx512 -o "$out/narrow"
-    "$out/narrow"
+    "$out/narrow" > /dev/null
   fi
 done
 
@@ -23,13 +23,14 @@ if ! command -v node > /dev/null; then
   exit 0
 fi
 
-echo "awkward_takes, as JavaScript"
-stet build test/awkward_takes.stet --js "$out/js"
-node "$out"/js/*.js
+for name in awkward_takes sample_archive; do
+  echo "$name, as JavaScript"
+  stet build "test/$name.stet" --js "$out/$name"
+  node "$out/$name"/*.js > /dev/null
 
-echo "awkward_takes, as Wasm"
-stet build test/awkward_takes.stet --target wasm32-wasip1 -o "$out/takes.wasm"
-node --no-warnings --input-type=module - "$out/takes.wasm" <<'END'
+  echo "$name, as Wasm"
+  stet build "test/$name.stet" --target wasm32-wasip1 -o "$out/takes.wasm"
+  node --no-warnings --input-type=module - "$out/takes.wasm" > /dev/null <<'END'
 import { readFileSync } from "node:fs"
 import { WASI } from "node:wasi"
 
@@ -37,3 +38,4 @@ const wasi = new WASI({ version: "preview1", returnOnExit: true })
 const { instance } = await WebAssembly.instantiate(readFileSync(process.argv[2]), wasi.getImportObject())
 process.exit(wasi.start(instance))
 END
+done
