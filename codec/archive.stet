@@ -1,6 +1,6 @@
 // Opens an archive, and reads its frames in any order.
 
-import ./bits { BitReader, ReadError }
+import ./bits { BitReader }
 import ./blocks { Blocks, block_bits, block_frames }
 import ./channel { ChannelValue }
 import ./chunk { Chunk }
@@ -37,6 +37,17 @@ pub type Archive {
   pose: Pose,
   values: List<ChannelValue>,
 }
+  claim @pose.joints.size == @description.skeleton.joints.size
+  claim @values.size == @description.channels.size
+  claim if @checked is some(checked) { @blocks.intact(checked.number) == checked.chunk }
+
+// Whether the frame's block is intact, and its fields there decode to this pose and these values.
+spec fn Archive.has(self, frame: Int, pose: Pose, values: [ChannelValue]) -> Bool {
+  0 <= frame < @frame_count
+    and @blocks.intact(frame / block_frames) is some(block)
+    and reader_in(block, block_bits(@description.frame_bits, frame % block_frames)) is some(reader)
+    and @description.is_read(reader, pose, values)
+}
 
 // This checks only the description and the two ends. Damage elsewhere shows as frames are read.
 pub fn Archive.open(bytes: [u8]) -> Archive fails OpenError {
@@ -60,6 +71,12 @@ pub fn Archive.read(edit self, frame: Int, edit pose: Pose, edit values: [Channe
   require pose.joints.size == @description.skeleton.joints.size
   require values.size == @description.channels.size
 
+  claim never panics
+  claim never allocates
+  claim if succeeds { (old self).has(frame, pose, values) }
+  claim if fails { identical(pose, old pose) and identical(values, old values) }
+  claim (fails :no_such_frame(_)) == not (0 <= frame < @frame_count)
+
   @decode(frame)
   pose.position = @pose.position
   pose.joints.copy_from(@pose.joints)
@@ -76,8 +93,16 @@ internal fn Archive.decode(edit self, frame: Int) fails FrameError {
 // Returns a reader at the start of the frame, or none if its block is damaged.
 internal fn Archive.reader_at(edit self, frame: Size) -> BitReader? {
   block = try @block(frame / block_frames)
+  reader_in(block, block_bits(@description.frame_bits, frame % block_frames))
+}
+
+fn reader_in(block: Chunk, position: Int) -> BitReader? {
+  require position >= 0
+
+  claim never panics
+  claim if result is some(reader) { reader.position == position }
+
   var reader = BitReader(block.stream()) catch _ { return none }
-  position = block_bits(@description.frame_bits, frame % block_frames)
   if position > reader.bits_left() { return none }
   reader.skip(position)
   reader

@@ -5,7 +5,7 @@
 // and the first block's check, so that a block can't pass for one in another place or another take.
 
 import ./bits { BitWriter }
-import ./chunk { Chunk, chunk_size, first_chunk }
+import ./chunk { Chunk, chunk_size, first_chunk, is_sound }
 
 internal const block_frames = 64
 internal const label_bits = 64 + 32
@@ -32,6 +32,8 @@ internal type Blocks {
 internal fn Blocks.new(bytes: [u8], frame_bits: Size, seed: u32) -> Blocks {
   require frame_bits > 0
 
+  claim never panics
+
   blocks = Blocks { bytes: bytes[..unpadded_size(bytes)], frame_bits, seed }
   Blocks { ..blocks, first_check: blocks.intact(0)?.check() }
 }
@@ -45,25 +47,45 @@ internal fn Blocks.stride(self) -> Int { chunk_size(block_bits(@frame_bits, bloc
 
 // Returns the block if it's in its place and all there, though its frames may be damaged.
 fn Blocks.find(self, number: Size) -> Chunk? {
+  claim never panics
+
   if number > @bytes.size / @stride() { return none }
   block = try first_chunk(@bytes[number * @stride()..])
   if not (label_bits <= block.bit_count <= block_bits(@frame_bits, block_frames)) { return none }
   if block.stream().load_le64(0) == u64(number) { block } else { none }
 }
 
+// Whether the block is in the place for this number, says that it belongs there, and is sound.
+internal spec fn Blocks.has(self, number: Size, block: Chunk) -> Bool {
+  start = number * @stride()
+  start + block.bytes.size <= @bytes.size
+    and block.bytes == @bytes[start..start + block.bytes.size]
+    and is_sound(block.bytes, @seed)
+    and label_bits <= block.bit_count
+    and block.stream().load_le64(0) == number
+    and if number > 0 and @first_check is some(check) { block.stream().load_le32(8) == check }
+}
+
 // Returns the block if its frames can be trusted.
 internal fn Blocks.intact(self, number: Size) -> Chunk? {
+  claim never panics
+  claim if result is some(block) { @has(number, block) }
+
   block = try @find(number)
   is_foreign = number > 0 and @first_check is some(check) and block.stream().load_le32(8) != check
   if block.is_intact(@seed) and not is_foreign { block } else { none }
 }
 
 internal fn Blocks.is_finished(self) -> Bool {
+  claim never panics
+
   @intact(@bytes.size / @stride()) is some(last) and last.bytes.size == @bytes.size % @stride()
 }
 
 // This counts damaged frames too, since it only looks at the end.
 internal fn Blocks.frame_count(self) -> Size {
+  claim never panics
+
   if @frames_through(@last_number(@bytes.size)) is some(count) { return count }
 
   // The last bytes aren't a block. They may be damage in the padding, long after the real end.

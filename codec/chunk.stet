@@ -1,6 +1,8 @@
 // Wraps a plain stream with its length and a check, so that damage to it shows. An archive is made
 // of such chunks, as ARCHIVE.md describes.
 
+part proofs/chunk
+
 import crc
 import ./bits { BitWriter }
 
@@ -15,11 +17,31 @@ const stream_at = 20
 // Its bytes are all there, but they may be damaged.
 internal type Chunk { pub readonly bytes: [u8], pub readonly bit_count: Size }
   where bytes.size == chunk_size(bit_count)
+  claim @bytes.load_le64(length_at) == @bit_count
+    and @bytes.load_le64(length_at) == ~@bytes.load_le64(inverse_at)
 
 internal fn chunk_size(bit_count: Int) -> Int { stream_at + bit_count / 8 + 1 }
 
+// Whether the bytes are just one chunk, whose length and check are right.
+internal spec fn is_sound(bytes: [u8], seed: u32) -> Bool {
+  stream_at < bytes.size
+    and bytes.load_le64(length_at) == ~bytes.load_le64(inverse_at)
+    and bytes.size == stream_at + bytes.load_le64(length_at) / 8 + 1
+    and bytes.load_le32(0) == crc.crc32_of(seed, bytes[length_at..])
+}
+
+internal spec fn is_chunk_of(bytes: [u8], seed: u32, writer: BitWriter) -> Bool {
+  is_sound(bytes, seed)
+    and bytes.load_le64(length_at) == writer.bit_count
+    and writer.is_saved_as(bytes[stream_at..])
+}
+
 // Appends the writer's stream as a chunk, and returns its check.
 internal fn append_chunk(edit out: List<u8>, seed: u32, edit writer: BitWriter) -> u32 {
+  claim out.size == old out.size + chunk_size(writer.bit_count) and out[..old out.size] == old out
+  claim is_chunk_of(out[old out.size..], seed, old writer) and result == out.load_le32(old out.size)
+  claim writer.extends(old writer, 0)
+
   start = out.size
   out.put_le32(0)
   out.put_le64(u64(writer.bit_count))
@@ -32,6 +54,11 @@ internal fn append_chunk(edit out: List<u8>, seed: u32, edit writer: BitWriter) 
 
 // Returns none if the chunk's length is damaged, or the bytes end before it does.
 internal fn first_chunk(bytes: [u8]) -> Chunk? {
+  claim never panics
+  claim if result is some(chunk) {
+    chunk.bytes.size <= bytes.size and chunk.bytes == bytes[..chunk.bytes.size]
+  }
+
   if bytes.size <= stream_at { return none }
   length = bytes.load_le64(length_at)
   if length != ~bytes.load_le64(inverse_at) or length / 8 >= u64(bytes.size - stream_at) {

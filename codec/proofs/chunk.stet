@@ -1,0 +1,43 @@
+// Proves that a chunk is accepted as it was written, and never with one byte changed.
+
+part of chunk
+
+internal proof fn sound_chunk_is_accepted(bytes: [u8], size: Size, seed: u32) {
+  require size <= bytes.size <= 1 << 48, is_sound(bytes[..size], seed)
+
+  claim first_chunk(bytes) is some(chunk) and chunk.bytes == bytes[..size] and chunk.is_intact(seed)
+}
+
+// Whether the bytes differ just at this one place, as far as both go.
+internal spec fn differ_only_at(bytes: [u8], changed: [u8], at: Int) -> Bool {
+  every i in 0..min(bytes.size, changed.size) { (bytes[i] != changed[i]) == (i == at) }
+}
+
+// The changed chunk may be cut short too, or be followed by anything.
+internal proof fn changed_chunk_is_refused(sound: [u8], changed: [u8], at: Size, seed: u32) {
+  require is_sound(sound, seed), at < sound.size
+  require changed.size <= 1 << 48, differ_only_at(sound, changed, at)
+
+  claim not (first_chunk(changed) is some(chunk) and chunk.is_intact(seed))
+
+  if first_chunk(changed) is some(chunk) {
+    same_words(sound, changed, length_at)
+    same_words(sound, changed, inverse_at)
+    prove not (length_at <= at < stream_at)
+    prove chunk.bytes.size == sound.size
+    if at < length_at {
+      prove chunk.bytes[length_at..] == sound[length_at..]
+      prove chunk.check() != sound.load_le32(0)
+    } else {
+      prove chunk.bytes[length_at..] == sound[length_at..].with_item_at(at - length_at, changed[at])
+      prove chunk.check() == sound.load_le32(0)
+      crc.crc32_shows_change(seed, sound[length_at..], at - length_at, changed[at])
+    }
+  }
+}
+
+proof fn same_words(a: [u8], b: [u8], at: Size) {
+  require at + 8 <= a.size, at + 8 <= b.size
+
+  claim (a.load_le64(at) == b.load_le64(at)) == every i in at..at + 8 { a[i] == b[i] }
+}
