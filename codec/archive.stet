@@ -37,6 +37,7 @@ pub type Archive {
   pose: Pose,
   values: List<ChannelValue>,
 }
+  claim @frame_count == @blocks.frame_count() and @is_finished == @blocks.is_finished()
   claim @pose.joints.size == @description.skeleton.joints.size
   claim @values.size == @description.channels.size
   claim if @checked is some(checked) { @blocks.intact(checked.number) == checked.chunk }
@@ -51,6 +52,14 @@ spec fn Archive.has(self, frame: Int, pose: Pose, values: [ChannelValue]) -> Boo
 
 // This checks only the description and the two ends. Damage elsewhere shows as frames are read.
 pub fn Archive.open(bytes: [u8]) -> Archive fails OpenError {
+  claim if succeeds {
+    result.header_size <= bytes.size
+      and identical(
+        result.blocks,
+        Blocks(bytes[result.header_size..], result.description.frame_bits, result.blocks.seed),
+      )
+  }
+
   Header { description, size, check } = read_header(bytes)
   blocks = Blocks(bytes[size..], description.frame_bits, check)
   (pose, values) = (description.skeleton.rest_pose(), description.lowest_values())

@@ -4,14 +4,27 @@
 // A block is a chunk whose stream has a label and then the frames. The label has the block's number
 // and the first block's check, so that a block can't pass for one in another place or another take.
 
-import ./bits { BitWriter }
-import ./chunk { Chunk, chunk_size, first_chunk, is_sound }
+part proofs/blocks
+
+import ./bits { BitWriter, grow }
+import ./chunk {
+  Chunk, changed_chunk_is_refused, chunk_size, cut_chunk_is_refused, differ_only_at, first_chunk,
+  has_length, is_sound,
+}
 
 internal const block_frames = 64
 internal const label_bits = 64 + 32
 
+internal spec fn has_label(writer: BitWriter, number: Size, first_check: u32) -> Bool {
+  writer.holds(0, u64(number), 64) and writer.holds(64, first_check, 32)
+}
+
 // The first block can't hold its own check, and has 0 there.
 internal fn start_block(edit writer: BitWriter, number: Size, first_check: u32) {
+  claim writer.bit_count == label_bits and has_label(writer, number, first_check)
+  claim writer.buffer_size() >= (old writer).buffer_size()
+  claim if old writer.bit_count >= label_bits { grow never called }
+
   writer.clear()
   writer.append(u64(number), 64)
   writer.append(first_check, 32)
@@ -33,6 +46,8 @@ internal fn Blocks.new(bytes: [u8], frame_bits: Size, seed: u32) -> Blocks {
   require frame_bits > 0
 
   claim never panics
+  claim result.bytes == bytes[..unpadded_size(bytes)]
+  claim result.frame_bits == frame_bits and result.seed == seed
 
   blocks = Blocks { bytes: bytes[..unpadded_size(bytes)], frame_bits, seed }
   Blocks { ..blocks, first_check: blocks.intact(0)?.check() }

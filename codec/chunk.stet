@@ -30,9 +30,13 @@ internal spec fn is_sound(bytes: [u8], seed: u32) -> Bool {
     and bytes.load_le32(0) == crc.crc32_of(seed, bytes[length_at..])
 }
 
+internal spec fn has_length(bytes: [u8], bit_count: Int) -> Bool {
+  stream_at < bytes.size and bytes.load_le64(length_at) == bit_count
+}
+
 internal spec fn is_chunk_of(bytes: [u8], seed: u32, writer: BitWriter) -> Bool {
   is_sound(bytes, seed)
-    and bytes.load_le64(length_at) == writer.bit_count
+    and has_length(bytes, writer.bit_count)
     and writer.is_saved_as(bytes[stream_at..])
 }
 

@@ -1,10 +1,10 @@
 // Records a take as an archive, whose bytes the caller collects in pieces.
 
 import ./archive { Archive, FrameError }
-import ./bits { BitReader, BitWriter, ReadError, WriteError }
-import ./blocks { block_bits, block_frames, start_block }
+import ./bits { BitReader, BitWriter, ReadError, WriteError, grow }
+import ./blocks { block_bits, block_frames, has_label, label_bits, start_block }
 import ./channel { Channel, ChannelValue }
-import ./chunk { append_chunk, chunk_size }
+import ./chunk { append_chunk, chunk_size, is_chunk_of }
 import ./description { Description, FrameRate }
 import ./header { OpenError, append_header }
 import ./skeleton { Pose, Skeleton }
@@ -26,11 +26,23 @@ pub type Recorder {
 
   // This has the frames that are held back.
   block: BitWriter,
+  outbox: Outbox,
+}
+  claim @block.bit_count == block_bits(@description.frame_bits, @frame_count % block_frames)
+  claim @block.has_room(block_bits(@description.frame_bits, block_frames) - @block.bit_count)
+  claim has_label(@block, @frame_count / block_frames, @first_check)
 
-  // The first `collected` of these have been lent to the caller, and go when the next block comes.
-  ready: List<u8>,
-  collected: Size = 0,
-} where collected <= ready.size
+// The bytes that have been collected are lent to the caller, and go when the next block comes.
+type Outbox { bytes: List<u8>, collected: Size = 0 } where collected <= bytes.size
+
+// What `collect` would give.
+pub spec fn Recorder.ready(self) -> [u8] { @outbox.bytes[@outbox.collected..] }
+
+// Whether just this block has become ready since the earlier recorder.
+spec fn Recorder.adds(self, earlier: Recorder, block: BitWriter) -> Bool {
+  earlier.ready().is_prefix_of(@ready())
+    and is_chunk_of(@ready()[earlier.ready().size..], @seed, block)
+}
 
 // The description is ready to collect at once.
 pub fn Recorder.new(take skeleton: Skeleton, rate: FrameRate, channels: [Channel]) -> Recorder {
@@ -39,7 +51,7 @@ pub fn Recorder.new(take skeleton: Skeleton, rate: FrameRate, channels: [Channel
   seed = append_header(edit ready, description)
   reserve_block(edit block, edit ready, description.frame_bits)
   start_block(edit block, 0, 0)
-  Recorder { description, seed, block, ready }
+  Recorder { description, seed, block, outbox: Outbox { bytes: ready } }
 }
 
 // Returns a recorder that has all of the saved archive's frames, and how many of the saved bytes to
@@ -78,14 +90,29 @@ pub fn Recorder.carry_on(saved: [u8]) -> (Recorder, Size) fails OpenError | Fram
     seed: archive.blocks.seed,
     first_check,
     block,
-    ready,
+    outbox: Outbox { bytes: ready },
   }
 
   (recorder, archive.header_size + full * archive.blocks.stride())
 }
 
 fn copy_bits(take reader: BitReader, bits: Size, edit writer: BitWriter) fails ReadError {
-  for _ in 0..bits { writer.append(reader.read(1), 1) }
+  spec start = old writer.bit_count
+  claim if succeeds { writer.extends(old writer, bits) }
+  claim if succeeds {
+    every i in 0..bits {
+      writer.bit(start + i) == has_bit((old reader).field_ahead(i, 1), 0)
+    }
+  }
+
+  for done in 0..bits {
+    invariant writer.extends(old writer, done) and reader.is_after(old reader, done)
+    invariant every i in 0..done {
+      writer.bit(start + i) == has_bit((old reader).field_ahead(i, 1), 0)
+    }
+
+    writer.append(reader.read(1), 1)
+  }
 }
 
 fn reserve_block(edit block: BitWriter, edit ready: List<u8>, frame_bits: Size) {
@@ -100,11 +127,28 @@ pub fn Recorder.write(edit self, pose: Pose, values: [ChannelValue])
   require pose.joints.size == @description.skeleton.joints.size
   require values.size == @description.channels.size
 
+  claim succeeds == (not old @is_finished and @description.accepts(pose, values))
+  claim if fails { identical(self, old self) } else { @frame_count == old @frame_count + 1 }
+  claim grow never called
+
+  // The frame follows those that were held back, and they all become ready with the 64th.
+  claim if succeeds {
+    any block: BitWriter {
+      block.extends(old @block, @description.frame_bits)
+        and @description.is_written(block, old @block.bit_count, pose, values)
+        and if @frame_count % block_frames == 0 {
+          @adds(old self, block)
+        } else {
+          identical(@block, block) and @ready() == (old self).ready()
+        }
+    }
+  }
+
   if @is_finished { fail AlreadyFinished {} }
   @description.write_frame(edit @block, pose, values)
   @frame_count += 1
   if @frame_count % block_frames == 0 {
-    check = @end_block()
+    check = @outbox.add(@seed, edit @block)
     if @frame_count == block_frames { @first_check = check }
     start_block(edit @block, @frame_count / block_frames, @first_check)
   }
@@ -112,20 +156,23 @@ pub fn Recorder.write(edit self, pose: Pose, values: [ChannelValue])
 
 // Makes the rest of the archive ready to collect. Finishing again does nothing.
 pub fn Recorder.finish(edit self) {
+  claim @is_finished and @frame_count == old @frame_count
+  claim if old @is_finished { identical(self, old self) } else { @adds(old self, old @block) }
+
   if @is_finished { return }
-  _ = @end_block()
+  _ = @outbox.add(@seed, edit @block)
   @is_finished = true
 }
 
-fn Recorder.end_block(edit self) -> u32 {
-  @ready.remove_range(0, replace(edit @collected, 0))
-  append_chunk(edit @ready, @seed, edit @block)
+fn Outbox.add(edit self, seed: u32, edit block: BitWriter) -> u32 {
+  @bytes.remove_range(0, replace(edit @collected, 0))
+  append_chunk(edit @bytes, seed, edit block)
 }
 
 // Lends the next piece of the archive, which is all that has become ready since the last call, and
 // may be empty. It's never given again.
 pub fn Recorder.collect(edit self) -> edit [u8] {
-  start = @collected
-  @collected = @ready.size
-  @ready[start..]
+  start = @outbox.collected
+  @outbox.collected = @outbox.bytes.size
+  @outbox.bytes[start..]
 }

@@ -1,4 +1,5 @@
-// Proves that a chunk is accepted as it was written, and never with one byte changed.
+// Proves that a chunk is accepted as it was written, and never when it's cut or has one byte
+// changed.
 
 part of chunk
 
@@ -6,6 +7,13 @@ internal proof fn sound_chunk_is_accepted(bytes: [u8], size: Size, seed: u32) {
   require size <= bytes.size <= 1 << 48, is_sound(bytes[..size], seed)
 
   claim first_chunk(bytes) is some(chunk) and chunk.bytes == bytes[..size] and chunk.is_intact(seed)
+}
+
+internal proof fn cut_chunk_is_refused(whole: [u8], bit_count: Int, cut: [u8]) {
+  require has_length(whole, bit_count), cut.is_prefix_of(whole)
+  require cut.size < chunk_size(bit_count), cut.size <= 1 << 48
+
+  claim first_chunk(cut) is none
 }
 
 // Whether the bytes differ just at this one place, as far as both go.
