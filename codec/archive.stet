@@ -6,6 +6,9 @@ import ./channel { ChannelValue }
 import ./chunk { Chunk }
 import ./description { Description }
 import ./header { Header, OpenError, read_header }
+import ./packing
+import ./range { Range }
+import ./row_decoder
 import ./skeleton { Pose }
 
 // A case's number is the frame that was asked for.
@@ -45,13 +48,20 @@ pub type Archive {
 // Whether the frame's block is intact, and its fields there decode to this pose and these values.
 spec fn Archive.has(self, frame: Int, pose: Pose, values: [ChannelValue]) -> Bool {
   0 <= frame < @frame_count
-    and @blocks.intact(frame / block_frames) is some(block)
-    and reader_in(block, block_bits(@description.frame_bits, frame % block_frames)) is some(reader)
+    and @start_of(frame) is some(reader)
     and @description.is_read(reader, pose, values)
+}
+
+// What `reader_at` gives, without its cache.
+internal spec fn Archive.start_of(self, frame: Size) -> BitReader? {
+  block = try @blocks.intact(frame / block_frames)
+  reader_in(block, block_bits(@description.frame_bits, frame % block_frames))
 }
 
 // This checks only the description and the two ends. Damage elsewhere shows as frames are read.
 pub fn Archive.open(bytes: [u8]) -> Archive fails OpenError {
+  // These have the checks that any Range or Skeleton gets as it's made.
+  claim never panics except [Range.with_bits, row_decoder.decoders_for, packing.Slots.take_bits]
   claim if succeeds {
     result.header_size <= bytes.size
       and identical(
@@ -92,8 +102,20 @@ pub fn Archive.read(edit self, frame: Int, edit pose: Pose, edit values: [Channe
   values.copy_from(@values)
 }
 
-// Fails just as `read` would.
-internal fn Archive.decode(edit self, frame: Int) fails FrameError {
+// Fails with the first frame that can't be read.
+internal fn Archive.check_frames(edit self) fails FrameError {
+  claim if succeeds { @blocks.are_intact(@frame_count / block_frames) }
+
+  for frame in 0..@frame_count {
+    invariant @blocks.are_intact(frame / block_frames)
+
+    @decode(frame)
+  }
+}
+
+fn Archive.decode(edit self, frame: Int) fails FrameError {
+  claim if succeeds { @blocks.intact(frame / block_frames) is not none }
+
   if not (0 <= frame < @frame_count) { fail :no_such_frame(frame) }
   var reader = @reader_at(frame) else fail :damaged(frame)
   @description.read_frame(edit reader, edit @pose, edit @values) catch _ { fail :damaged(frame) }
@@ -101,6 +123,8 @@ internal fn Archive.decode(edit self, frame: Int) fails FrameError {
 
 // Returns a reader at the start of the frame, or none if its block is damaged.
 internal fn Archive.reader_at(edit self, frame: Size) -> BitReader? {
+  claim identical(result, (old self).start_of(frame))
+
   block = try @block(frame / block_frames)
   reader_in(block, block_bits(@description.frame_bits, frame % block_frames))
 }

@@ -91,6 +91,10 @@ internal fn Blocks.intact(self, number: Size) -> Chunk? {
   if block.is_intact(@seed) and not is_foreign { block } else { none }
 }
 
+internal spec fn Blocks.are_intact(self, count: Size) -> Bool {
+  every number in 0..count { @intact(number) is not none }
+}
+
 internal fn Blocks.is_finished(self) -> Bool {
   claim never panics
 

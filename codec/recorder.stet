@@ -54,15 +54,41 @@ pub fn Recorder.new(take skeleton: Skeleton, rate: FrameRate, channels: [Channel
   Recorder { description, seed, block, outbox: Outbox { bytes: ready } }
 }
 
+// Rule 10. The bytes to keep are the header and every full block, which are all intact, and the
+// recorder holds each bit of the other frames.
+spec fn Recorder.follows(self, archive: Archive, keep: Size) -> Bool {
+  (full, held) = (archive.frame_count / block_frames, archive.frame_count % block_frames)
+  identical(@description, archive.description)
+    and @seed == archive.blocks.seed
+    and (if full > 0 { archive.blocks.first_check == @first_check } else { @first_check == 0 })
+    and @frame_count == archive.frame_count
+    and not @is_finished
+    and @ready().is_empty()
+    and keep == archive.header_size + full * archive.blocks.stride()
+    and archive.blocks.are_intact(full)
+    and if held > 0 {
+      archive.start_of(full * block_frames) is some(reader)
+        and is_copied(reader, @block, label_bits, held * @description.frame_bits)
+    }
+}
+
+spec fn is_copied(reader: BitReader, writer: BitWriter, at: Int, bits: Int) -> Bool {
+  every i in 0..bits { writer.bit(at + i) == has_bit(reader.field_ahead(i, 1), 0) }
+}
+
 // Returns a recorder that has all of the saved archive's frames, and how many of the saved bytes to
 // keep. Its pieces go after those. It fails with the first frame that's damaged, if there is one.
 //
 // A finished archive's last frames, up to 63, are in the next piece and not in the bytes to keep.
 // So don't cut the only copy until that piece has been saved.
 pub fn Recorder.carry_on(saved: [u8]) -> (Recorder, Size) fails OpenError | FrameError {
+  claim if succeeds {
+    Archive.open(saved) returns opened and result.0.follows(opened, result.1)
+  }
+
   var archive = Archive.open(saved)
   frame_count = archive.frame_count
-  for frame in 0..frame_count { archive.decode(frame) }
+  archive.check_frames()
 
   (full, held) = (frame_count / block_frames, frame_count % block_frames)
   first_check = if full > 0 {
@@ -97,19 +123,13 @@ pub fn Recorder.carry_on(saved: [u8]) -> (Recorder, Size) fails OpenError | Fram
 }
 
 fn copy_bits(take reader: BitReader, bits: Size, edit writer: BitWriter) fails ReadError {
-  spec start = old writer.bit_count
-  claim if succeeds { writer.extends(old writer, bits) }
   claim if succeeds {
-    every i in 0..bits {
-      writer.bit(start + i) == has_bit((old reader).field_ahead(i, 1), 0)
-    }
+    writer.extends(old writer, bits) and is_copied(old reader, writer, old writer.bit_count, bits)
   }
 
   for done in 0..bits {
     invariant writer.extends(old writer, done) and reader.is_after(old reader, done)
-    invariant every i in 0..done {
-      writer.bit(start + i) == has_bit((old reader).field_ahead(i, 1), 0)
-    }
+    invariant is_copied(old reader, writer, old writer.bit_count, done)
 
     writer.append(reader.read(1), 1)
   }

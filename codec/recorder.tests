@@ -94,3 +94,10 @@ test "carrying on is refused if the description or any frame is damaged" {
 
   expect Recorder.carry_on(saved[..header_size - 1]) fails OpenError.bad_description
 }
+
+test "carrying on is refused if a block in the middle is intact but short" {
+  var saved = archive_of(200)
+  shorter = archive_of(70)
+  saved[..shorter.size].copy_from(shorter)
+  expect Recorder.carry_on(saved) fails FrameError.damaged(70)
+}
