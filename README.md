@@ -1,6 +1,8 @@
 # marionette
 A Stet package that records a digital marionette's performance as a stream of bits. It writes and reads fields of any width from 0 to 64, quantises numbers with known ranges, and stores rotations by the smallest-three method. The demo's puppet has twelve joints, and takes under 48 bytes a pose.
 
+A take can be a plain stream, which holds only its fields, or an [archive](#keeping-a-take-in-an-archive), which describes and checks itself. Use an archive for any take that you mean to keep.
+
 ## Recording a take
 Add the package with `stet add PATH_TO_THIS_FOLDER stage/marionette`. This program records a nod, saves it and replays it. If your package.stet has limits, add `may edit nod.take` to them. Your program's first `stet prove` or release proves the package's claims again, which takes a minute or two.
 
@@ -32,7 +34,76 @@ fn main() {
 }
 ```
 
-A stream holds only its fields, with no description and no checksum. So read it with the formats that wrote it, in the same order.
+A stream holds only its fields, with no description and no checksum. So read it with the formats that wrote it, in the same order. With other formats, or with a flipped bit, it gives wrong numbers and usually no error.
+
+## Keeping a take in an archive
+An archive has a skeleton, a frame rate and any number of channels, and each frame is a pose and a value for each channel. This program saves a take as it's recorded, carries on from it, and reads one frame. If your package.stet has limits, add `may edit show.take` to them.
+
+```stet
+import io
+import stage/marionette {
+  Archive, Channel, FrameRate, IntRange, Range, Recorder, RotationFormat, Skeleton,
+}
+
+fn main() {
+  record("show.take")
+  add_a_frame("show.take")
+
+  // Opening needs only the bytes, and frames can be read in any order.
+  bytes = io.read("show.take")
+  var archive = Archive.open(bytes)
+  if not archive.is_finished { Log.line("this take may have lost its end") }
+  var pose = archive.description.skeleton.rest_pose(), values = archive.description.lowest_values()
+  archive.read(archive.frame_count - 1, edit pose, edit values)
+  if values[0] is :integer(scene) { Console.print("scene {scene}") }  // scene 40
+}
+
+fn record(path: Path) {
+  axis = Range(-2.0, 2.0, max_error: 0.001)
+  skeleton = Skeleton([axis, axis, axis], [RotationFormat(max_error: 0.01)])
+  scene = Channel.integer(IntRange(1, 40))
+  jaw = Channel.number(Range(0.0, 0.6, max_error: 0.002))
+  var recorder = Recorder(skeleton, FrameRate(30_000, 1001), [scene, jaw])
+
+  io.save_new(path, recorder.collect())
+  var file = io.open_appender(path), pose = skeleton.rest_pose()
+  for frame in 0..200 {
+    pose.position[0] = F64(frame) / 100.0
+    recorder.write(pose, [:integer(1), :number(0.25)])
+    file.add(recorder.collect())  // This is empty until 64 frames are ready.
+  }
+
+  recorder.finish()
+  file.add(recorder.collect())
+  file.sync()
+}
+
+fn add_a_frame(path: Path) {
+  saved = io.read(path)
+  var (recorder, keep) = Recorder.carry_on(saved)
+  recorder.write(recorder.description.skeleton.rest_pose(), [:integer(40), :number(0.6)])
+  recorder.finish()
+
+  // This replaces the file in one step, so a crash can't lose the frames that it had.
+  io.save(path, concat([saved[..keep], recorder.collect()]))
+}
+```
+
+**When you carry on, don't cut your only copy first.** A finished archive's last frames, up to 63, aren't in the bytes to keep. They come back in the first piece that isn't empty. So leave the file alone until you have that piece, replace it in one step as above, and append any later pieces.
+
+| Call | Fails with |
+|-|-|
+| `FrameRate(frames, seconds)` | `BadFrameRate` unless both are positive |
+| `recorder.write(pose, values)` | `out_of_range`, which covers a value of the wrong kind, `not_a_rotation` or `AlreadyFinished`. It stores nothing |
+| `Archive.open(bytes)` | `not_an_archive`, or `bad_description` if that's damaged or incomplete |
+| `archive.read(frame, edit pose, edit values)` | `no_such_frame` or `damaged`. It leaves the pose and the values alone |
+| `Recorder.carry_on(saved)` | What opening does, or `damaged` with the first such frame |
+
+The wrong number of joints or values is a bug in the caller, and panics.
+
+Frames are checked in blocks of 64, which each take 33 bytes more than their frames. One changed byte costs just its block. Other damage may cost more, and gets past a check about once in four billion times. Damage at the end may leave the archive shorter or unfinished. Nothing stops forgery, and NOTES.md says when a block from another take can pass for this one's. [ARCHIVE.md](ARCHIVE.md) has the exact layout.
+
+`collect()` lends its piece, and the recorder then reuses that memory. It starts with room for one block, and allocates only when a piece is larger than any before.
 
 ## Fields
 Each format has `write(edit writer, value)` and a `read`. They can be mixed in one stream with plain fields.
@@ -79,6 +150,8 @@ On one core of a busy server that takes 3 s with AVX-512, and 5 s with AVX2. The
 
 A pose's joints are encoded sixteen at a time and decoded eight at a time, if it has four or more. A Skeleton works out a few KB of tables for that, so make one and keep it. Writing is quickest for joints of up to 12 bits a component, with quaternions of length 1. Finer joints take about three times as long, and a pose with a tie for a joint's largest component twice as long.
 
+bench/archives.stet times the demo's million poses as an archive, which takes 47.9 MB. Recording them and replaying them in order each take from 1.2 to a little over 2 times as long as with a plain stream. Opening the archive takes about a microsecond, and so does reading a frame from anywhere in it.
+
 The code is tuned for AVX2 and AVX-512, and other builds have to emulate some of it. The bytes and the numbers are the same either way. On the same server, the demo's million poses take about:
 
 | Build | Recording | Replaying |
@@ -109,6 +182,15 @@ codec/proved.stet has the round trips, which make the real calls. The proofs abo
 - No bytes can crash a reader. No integer or number can crash a write, and nor can a moderate rotation, or a pose that has the right number of them.
 - Reading allocates nothing. Once room is reserved, no write of a pose or any other field grows the buffer, and the helpers that encode and store it never allocate. `clear()` keeps that room. In JavaScript, the engine still makes garbage of its own for each pose.
 
+**Archives**
+- A frame is refused exactly when the recorder is finished, a plain stream would refuse its pose, or a value isn't of its channel's kind and within its limits. That leaves the recorder as it was.
+- A frame is stored as the fields that a plain stream would have,† after those that are held back. The 64th, or finishing, makes them ready as one block with the right length and check.
+- A read that succeeds gives what the fields at that frame's place decode to,† from a block with a good check and the right number. One that fails leaves the pose and the values alone, and it's `no_such_frame` exactly when the number is outside the count.
+- With one byte of the blocks changed, a block that passed its checks is either refused or just as it was.
+- Once the description has been read, a finished archive's blocks never pass for finished if they're cut, even with zeros after the cut. That doesn't depend on a checksum.
+- If carrying on succeeds, the bytes to keep reach to the end of the last full block, those blocks all have good checks, and the recorder has every bit of the remaining frames, and the same count and description.
+- Reading a frame can't crash, and allocates nothing. No bytes can crash opening, apart from the run-time checks below on the `Range`s and the `Skeleton` that it makes.
+
 † For a pose of four or more joints, these assume facts about floats that the prover doesn't know. The claims name them as `floats_are_standard` and `whole_numbers_are_exact`.
 
 | Assumed | Checked by |
@@ -127,6 +209,8 @@ codec/proved.stet has the round trips, which make the real calls. The proofs abo
 - That a number which is read is inside its range, a quaternion that's read has a length of 1, and the identity comes back exactly.
 - That a write's own few lines allocate nothing either, since `never allocates` can't have a condition. Tests count the bytes that are allocated for every kind of field.
 - That the plain arithmetic is what the package first shipped. It's compared with the frozen copy in codec/plain.tests, and the scripts in test/ have that version's digests.
+- That an archive works from end to end, since the proofs above are of its separate steps. That covers the description coming back exactly or being refused, the pieces that `collect` gives, the count of frames, that undamaged frames can be read and carried on from, and that carrying on gives the same bytes as one recording.
+- What other damage does to an archive, that recording one allocates nothing per frame and holds little memory, and that a reader written from ARCHIVE.md gets the same numbers. Its times are only measured by hand.
 - That every build gives those bytes and numbers. The proofs are about the source, so test/every_build.sh runs the real builds:
 
 | Build | Tried |

@@ -1,7 +1,7 @@
 #!/bin/sh
 # A program that imports the package proves its claims again, without the saved proofs in proofs/.
-# So a proof that only just passes here can stop that program's release. This builds README's example
-# as such a program. Run it from the project's top after any change to a proof.
+# So a proof that only just passes here can stop that program's release. This proves and runs each of
+# README's examples as such a program. Run it from the project's top after any change to a proof.
 set -eu
 
 package=$(pwd)
@@ -11,7 +11,11 @@ trap 'rm -rf "$program"' EXIT
 cd "$program"
 stet new . tool empty
 rm -f src/*.tests
-sed -n '/^```stet$/,/^```$/{/^```/!p;}' "$package/README.md" > src/main.stet
 stet add "$package" stage/marionette
-stet needs src/main.stet --fix
-stet prove --fresh
+for example in 1 2; do
+  awk -v wanted="$example" '/^```/ { inside = $0 == "```stet" && ++seen == wanted; next } inside' \
+    "$package/README.md" > src/main.stet
+  stet needs src/main.stet --fix
+  stet run src/main.stet
+  stet prove --fresh
+done
