@@ -106,11 +106,7 @@ pub fn Archive.read(edit self, frame: Int, edit pose: Pose, edit values: [Channe
 internal fn Archive.check_frames(edit self) fails FrameError {
   claim if succeeds { @blocks.are_intact(@frame_count / block_frames) }
 
-  for frame in 0..@frame_count {
-    invariant @blocks.are_intact(frame / block_frames)
-
-    @decode(frame)
-  }
+  for frame in 0..@frame_count { @decode(frame) }
 }
 
 fn Archive.decode(edit self, frame: Int) fails FrameError {

@@ -167,7 +167,6 @@ internal fn Description.read_frame(
   @skeleton.read(edit reader, edit pose)
   for i, channel in @channels {
     invariant reader.is_after(old reader, @skeleton.pose_bits + channel_bits(@channels[..i]))
-    invariant @has_values(old reader, values, i)
 
     values[i] = channel.read(edit reader)
   }

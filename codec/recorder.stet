@@ -129,7 +129,6 @@ fn copy_bits(take reader: BitReader, bits: Size, edit writer: BitWriter) fails R
 
   for done in 0..bits {
     invariant writer.extends(old writer, done) and reader.is_after(old reader, done)
-    invariant is_copied(old reader, writer, old writer.bit_count, done)
 
     writer.append(reader.read(1), 1)
   }

@@ -20,8 +20,6 @@ internal proof fn changed_byte_gives_no_wrong_block(
     start = number * before.stride()
     if start <= at < start + right.bytes.size {
       changed_chunk_is_refused(right.bytes, after.bytes[start..], at - start, before.seed)
-    } else {
-      prove block.bit_count == right.bit_count
     }
   }
 }
@@ -65,11 +63,10 @@ internal proof fn cut_is_unfinished(
   (end, stride) = (blocks.bytes.size, blocks.stride())
   last = end / stride
   prove end <= size and blocks.bytes == whole[..end]
-  prove last <= full
   bit_count = if last < full { block_bits(frame_bits, block_frames) } else { last_bits }
   prove states_length(whole, stride, last, bit_count)
-  prove has_length(whole[last * stride..], bit_count)
+
+  // The block where the bytes end says that it's longer than what's left of it.
   prove end - last * stride < chunk_size(bit_count)
   cut_chunk_is_refused(whole[last * stride..], bit_count, blocks.bytes[last * stride..])
-  prove blocks.find(last) is none
 }

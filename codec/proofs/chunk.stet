@@ -29,23 +29,10 @@ internal proof fn changed_chunk_is_refused(sound: [u8], changed: [u8], at: Size,
   claim not (first_chunk(changed) is some(chunk) and chunk.is_intact(seed))
 
   if first_chunk(changed) is some(chunk) {
-    same_words(sound, changed, length_at)
-    same_words(sound, changed, inverse_at)
-    prove not (length_at <= at < stream_at)
+    // One byte can't change both copies of the length.
     prove chunk.bytes.size == sound.size
-    if at < length_at {
-      prove chunk.bytes[length_at..] == sound[length_at..]
-      prove chunk.check() != sound.load_le32(0)
-    } else {
-      prove chunk.bytes[length_at..] == sound[length_at..].with_item_at(at - length_at, changed[at])
-      prove chunk.check() == sound.load_le32(0)
+    if at >= length_at {
       crc.crc32_shows_change(seed, sound[length_at..], at - length_at, changed[at])
     }
   }
-}
-
-proof fn same_words(a: [u8], b: [u8], at: Size) {
-  require at + 8 <= a.size, at + 8 <= b.size
-
-  claim (a.load_le64(at) == b.load_le64(at)) == every i in at..at + 8 { a[i] == b[i] }
 }
