@@ -1,10 +1,9 @@
 # Notes
 
 ## Open questions
-These are about archives. Each was decided as follows, and the owner may want otherwise.
-- **Does rule 10 cover a crash while carrying on from a finished archive?** Only if the caller replaces the file in one step, as README's example does. The last frames, up to 63, aren't in the bytes to keep, and come back in the next piece. A caller that cuts the file in place, and crashes before it has saved that piece, loses them. To keep them readable, with the same bytes as one recording, every frame would need a check of its own, which doesn't fit in 48 bytes.
-- **Should each take have an id?** It has none, since its bytes depend only on its description and its frames. It's known by its description and its first 64 frames instead. So a whole block from another take with the same description, at the same place in the file, breaks rule 8 if the two takes start with the same 64 frames, or if the first block is itself damaged or replaced. An id from the caller would close that gap.
-- **May opening take longer for more padding?** It does, since it has to look through the zeros to find the end. The number of frames makes no difference.
+These are about trimming, whose ticket doesn't mention them. Each was decided as follows, and the owner may want otherwise.
+- **May trimming finish an unfinished archive?** It doesn't, since a take that has lost its end would then pass for finished, against rule 9. The result is unfinished too. An unfinished recording has only whole blocks, so trimming is refused as `unfinished` unless it keeps a multiple of 64 frames. A caller who accepts the loss can carry on and finish first.
+- **What if a frame is damaged?** Trimming is refused with the first kept frame that can't be read, since new checks would hide the damage, against rule 8. Frames that are dropped aren't read.
 
 ## Rules that must always hold
 1. Every integer comes back exactly as I wrote it, wherever it falls in the stream, down to the last bit.
@@ -17,8 +16,14 @@ These are about archives. Each was decided as follows, and the owner may want ot
 8. An archive gives me the frame that I recorded under that number, or an error, and never a wrong frame.
 9. An archive that has lost its end never passes for finished.
 10. Carrying on never loses or changes a frame that could be read before.
+11. Every frame that I keep replays with exactly the numbers that it had before, however often I trim.
+12. Trimming never changes the bytes that I give it.
 
 Rules 1 to 7 cover both plain streams and archives. They don't cover a caller that changes the bytes which `writer.bytes()` lends, and rule 6 doesn't cover the garbage that a JavaScript engine makes.
+
+The owner has accepted two limits:
+- **Rule 8 and two takes in one file.** A take has no id. So a whole block from another take with the same description, at the same place in the file, can pass if the two start with the same 64 frames, or if the first block is itself damaged or replaced. The remedy has to keep working: an integer channel whose limits are both the take's own number costs 17 bytes, and exposes the mix.
+- **Rule 10 and a crash.** Whoever carries on from a finished archive has to replace the file in one step. Its last frames, up to 63, aren't in the bytes to keep, so a caller that cuts the file in place, and crashes before it has saved the next piece, loses them.
 
 ## Other rules
 - A plain stream ends at the last 1 bit in its bytes, so zero bytes after it are ignored. One that's cut short reads as a shorter stream, and gives only bits that were written.
@@ -32,3 +37,5 @@ Rules 1 to 7 cover both plain streams and archives. They don't cover a caller th
 - Anything but zeros after a finished archive makes it unfinished. Its frames can still be read.
 - A stretch that's dropped from an archive, or added to it, costs every frame after it. Frames are counted from the archive's size, so added bytes can count as damaged frames that were never recorded.
 - Carrying on reads every saved frame, so it takes longer for a longer archive. If damage has left the archive shorter, it carries on from the frames that are counted.
+- Opening takes longer for more padding, since it looks through the zeros to find the end. The number of frames makes no difference.
+- Trimming counts from the archive's `frame_count`, which includes damaged frames. If it has several reasons to refuse, it gives the first of these: opening, the counts, a damaged frame, `unfinished`.
