@@ -101,7 +101,13 @@ fn add_a_frame(path: Path) {
 
 The wrong number of joints or values is a bug in the caller, and panics.
 
-Frames are checked in blocks of 64, which each take 33 bytes more than their frames. One changed byte costs just its block. Other damage may cost more, and gets past a check about once in four billion times. Damage at the end may leave the archive shorter or unfinished. Nothing stops forgery, and NOTES.md says when a block from another take can pass for this one's. [ARCHIVE.md](ARCHIVE.md) has the exact layout.
+Frames are checked in blocks of 64, which each take 33 bytes more than their frames. One changed byte costs just its block. Other damage may cost more, and gets past a check about once in four billion times. Damage at the end may leave the archive shorter or unfinished. Nothing stops forgery. Zeros after an archive do no harm, but opening takes longer the more there are. [ARCHIVE.md](ARCHIVE.md) has the exact layout.
+
+**Two takes' bytes in one file can pass for one take,** as when saving one over another is interrupted. A take has no id, so a whole block of the other's, at the same place in the file, is read with no error if the takes have the same description and either:
+- they start with the same 64 frames, as they may if the puppet hangs idle, or
+- the file's first block is damaged, or is itself the other take's.
+
+To prevent that, give each take a number of its own, and add `Channel.integer(IntRange(number, number))` to its channels, with `:integer(number)` as that channel's value in each frame. It costs 17 bytes in all, and the other take's frames then read as `damaged`.
 
 `collect()` lends its piece, and the recorder then reuses that memory. It starts with room for one block, and allocates only when a piece is larger than any before.
 
@@ -210,7 +216,7 @@ codec/proved.stet has the round trips, which make the real calls. The proofs abo
 - That a write's own few lines allocate nothing either, since `never allocates` can't have a condition. Tests count the bytes that are allocated for every kind of field.
 - That the plain arithmetic is what the package first shipped. It's compared with the frozen copy in codec/plain.tests, and the scripts in test/ have that version's digests.
 - That an archive works from end to end, since the proofs above are of its separate steps. That covers the description coming back exactly or being refused, the pieces that `collect` gives, the count of frames, that undamaged frames can be read and carried on from, and that carrying on gives the same bytes as one recording.
-- What other damage does to an archive, that recording one allocates nothing per frame and holds little memory, and that a reader written from ARCHIVE.md gets the same numbers. Its times are only measured by hand.
+- What other damage does to an archive, that a take's number exposes a mixed take, that recording an archive allocates nothing per frame and holds little memory, and that a reader written from ARCHIVE.md gets the same numbers. Its times are only measured by hand.
 - That every build gives those bytes and numbers. The proofs are about the source, so test/every_build.sh runs the real builds:
 
 | Build | Tried |

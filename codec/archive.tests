@@ -12,8 +12,8 @@ import ./rotation { RotationFormat }
 import ./samples
 import ./skeleton { Skeleton }
 import ./takes {
-  Frame, archive_of, block_size, finish_with, header_size, new_recorder, replayed, routine,
-  tiny_archive,
+  Frame, archive_of, block_size, finish_with, frames_of, header_size, new_recorder, replayed,
+  routine, tiny_archive,
 }
 
 test "an archive describes itself, and is read in any order, with or without padding" {
@@ -222,6 +222,48 @@ test "a take that was being saved over another doesn't get the other's frames or
   bytes[..size].copy_from(archive_of(200)[..size])
   var archive = Archive.open(bytes)
   expect not archive.is_finished and lost_frames(edit archive, replayed(128)).is_empty()
+}
+
+// The puppet hangs idle for 64 frames, and then stands at x for 100. The take's number is optional.
+fn idle_take(x: F64, number: Int?) -> List<u8> {
+  var channels = List<Channel>()
+  if number is some(n) { channels.push(:integer(IntRange(n, n))) }
+  recorder = Recorder(puppet.skeleton(), FrameRate(60, 1), channels)
+  idle = Frame { pose: puppet.skeleton().rest_pose(), values: recorder.description.lowest_values() }
+  var frames = List.filled(164, idle)
+  for edit frame in frames[64..] { frame.pose.position[0] = x }
+  finish_with(recorder, frames)
+}
+
+// Returns the start of one idle take and the rest of another, in each way that README warns of: the
+// first blocks are alike, the first is replaced, or it's damaged.
+fn mixes(ours: [u8], theirs: [u8]) -> List<List<u8>> {
+  archive = Archive.open(ours)
+  (first, second) = (archive.header_size, archive.header_size + archive.blocks.stride())
+  alike = concat([ours[..second], theirs[second..]])
+  var damaged = copy alike
+  damaged[first] ^= 1
+  [alike, concat([ours[..first], theirs[first..]]), damaged]
+}
+
+test "two takes with no numbers can pass for one" {
+  theirs = idle_take(2.0, none)
+  for bytes in mixes(idle_take(-2.0, none), theirs) {
+    var archive = Archive.open(bytes), frame = copy frames_of(theirs)[0]
+    archive.read(100, edit frame.pose, edit frame.values)
+    expect archive.is_finished and frame.pose.position[0] == 2.0
+  }
+}
+
+test "a channel that holds the take's number costs 17 bytes, and exposes a mixed take" {
+  (number, other) = each((1, 2), (0, 1 << 31), (20_270_106, 20_270_107))
+  ours = idle_take(-2.0, number)
+  expect ours.size == idle_take(-2.0, none).size + 17
+  for way, bytes in mixes(ours, idle_take(2.0, other)) {
+    var archive = Archive.open(bytes)
+    expect not archive.is_finished
+    expect lost_frames(edit archive, frames_of(ours)) == numbers([64, 0, 0][way], 164)
+  }
 }
 
 test "blocks can't be read with another description" {

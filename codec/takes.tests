@@ -1,6 +1,7 @@
 // The takes that the tests of archives share. "A" is the first 200 frames, finished.
 
 import ../demo/puppet
+import ./archive { Archive }
 import ./bits { BitReader, BitWriter }
 import ./channel { Channel, ChannelValue }
 import ./description { FrameRate }
@@ -51,6 +52,17 @@ pub fn tiny_archive(count: Size) -> List<u8> {
     pose: Pose { position: [0.0; 3], joints: [] },
     values: [],
   }))
+}
+
+pub fn frames_of(bytes: [u8]) -> List<Frame> {
+  var archive = Archive.open(bytes), frames = List<Frame>()
+  var pose = archive.description.skeleton.rest_pose(), values = archive.description.lowest_values()
+  for n in 0..archive.frame_count {
+    archive.read(n, edit pose, edit values)
+    frames.push(Frame { pose, values })
+  }
+
+  frames
 }
 
 // Returns the routine as a plain stream replays it.
