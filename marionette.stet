@@ -14,6 +14,7 @@ import ./codec/range
 import ./codec/recorder
 import ./codec/rotation
 import ./codec/skeleton
+import ./codec/trimming
 
 pub type BitWriter = bits.BitWriter
 pub type BitReader = bits.BitReader
@@ -45,3 +46,14 @@ pub type AlreadyFinished = recorder.AlreadyFinished
 pub type Archive = archive.Archive
 pub type OpenError = header.OpenError
 pub type FrameError = archive.FrameError
+pub type TrimError = trimming.TrimError
+
+// Returns a new archive without this many frames at each end. Only the frames that are kept are
+// read, and it fails with the first of those that's damaged, by its number in the saved archive.
+//
+// The new archive is finished only if the saved one is. Otherwise it can hold only whole blocks, so
+// that fails with `unfinished` unless a multiple of 64 frames is kept.
+pub fn trim(saved: [u8], from_start: Int, from_end: Int) -> List<u8>
+    fails OpenError | TrimError | FrameError {
+  trimming.trim(saved, from_start, from_end)
+}

@@ -109,6 +109,12 @@ internal fn Archive.check_frames(edit self) fails FrameError {
   for frame in 0..@frame_count { @decode(frame) }
 }
 
+// Returns a reader at the start of the frame, if `read` would give that frame.
+internal fn Archive.checked_reader_at(edit self, frame: Size) -> BitReader fails FrameError {
+  @decode(frame)
+  @reader_at(frame) else fail :damaged(frame)
+}
+
 fn Archive.decode(edit self, frame: Int) fails FrameError {
   claim if succeeds { @blocks.intact(frame / block_frames) is not none }
 

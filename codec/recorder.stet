@@ -167,9 +167,19 @@ pub fn Recorder.write(edit self, pose: Pose, values: [ChannelValue])
   @description.write_frame(edit @block, pose, values)
   @frame_count += 1
   if @frame_count % block_frames == 0 {
-    check = @outbox.add(@seed, edit @block)
-    if @frame_count == block_frames { @first_check = check }
-    start_block(edit @block, @frame_count / block_frames, @first_check)
+    @outbox.add_full(@seed, edit @block, @frame_count / block_frames, edit @first_check)
+  }
+}
+
+// Stores the reader's next frame bit for bit, since a rotation that's decoded and encoded again may
+// get another field.
+internal fn Recorder.copy_frame(edit self, reader: BitReader) {
+  require not @is_finished, @description.frame_bits <= reader.bits_left()
+
+  copy_bits(reader, @description.frame_bits, edit @block) catch _ { panic("the frame is there") }
+  @frame_count += 1
+  if @frame_count % block_frames == 0 {
+    @outbox.add_full(@seed, edit @block, @frame_count / block_frames, edit @first_check)
   }
 }
 
@@ -186,6 +196,13 @@ pub fn Recorder.finish(edit self) {
 fn Outbox.add(edit self, seed: u32, edit block: BitWriter) -> u32 {
   @bytes.remove_range(0, replace(edit @collected, 0))
   append_chunk(edit @bytes, seed, edit block)
+}
+
+// Adds a full block, and starts the one with the next number in its place.
+fn Outbox.add_full(edit self, seed: u32, edit block: BitWriter, next: Size, edit first_check: u32) {
+  check = @add(seed, edit block)
+  if next == 1 { first_check = check }
+  start_block(edit block, next, first_check)
 }
 
 // Lends the next piece of the archive, which is all that has become ready since the last call, and

@@ -1,0 +1,205 @@
+import crc
+import random
+import ./channel { Channel }
+import ./description { FrameRate }
+import ./int_range { IntRange }
+import ./quaternion { Quaternion }
+import ./range { Range, RangeBits }
+import ./rotation { RotationFormat }
+import ./samples
+import ./skeleton { Pose, Skeleton }
+import ./takes {
+  Frame, archive_of, block_size, finish_with, frames_of, header_size, new_recorder, routine,
+}
+
+fn numbers_in(bytes: [u8]) -> List<List<u64>> { frames_of(bytes).map(frame => frame.bits()) }
+
+test "a trimmed archive is as if only the kept frames had been recorded" {
+  saved = archive_of(200)
+  bytes = trim(saved, 10, 30)
+  expect bytes.size == 8118 and bytes == finish_with(new_recorder(), routine(200)[10..170])
+  expect saved == archive_of(200)
+  expect numbers_in(bytes) == numbers_in(saved)[10..170]
+
+  var archive = Archive.open(bytes), frame = copy frames_of(bytes)[0]
+  expect archive.is_finished and archive.frame_count == 160
+  expect bytes[..header_size] == saved[..header_size]
+  expect frame.values[0] == :integer(11)
+  archive.read(159, edit frame.pose, edit frame.values)
+  expect frame.values == [:integer(10), :number(0.6)]
+  expect archive.read(160, edit frame.pose, edit frame.values) fails :no_such_frame(160)
+}
+
+test "dropping nothing gives the same archive, without any padding" {
+  expect trim(archive_of(200) + List.filled(each(0, 512), u8(0)), 0, 0) == archive_of(200)
+}
+
+test "whole blocks can be kept, or a single frame" {
+  (from_start, from_end, count, size, scene) = each((64, 8, 128, 6546, 25), (199, 0, 1, 241, 40))
+  bytes = trim(archive_of(200), from_start, from_end)
+  frames = frames_of(bytes)
+  expect bytes.size == size and frames.size == count and frames[0].values[0] == :integer(scene)
+}
+
+test "every frame can be dropped" {
+  from_start = each(200, 0, 120)
+  bytes = trim(archive_of(200), from_start, 200 - from_start)
+  expect bytes.size == 192 and bytes == archive_of(0)
+  archive = Archive.open(bytes)
+  expect archive.frame_count == 0 and bytes[..header_size] == archive_of(200)[..header_size]
+}
+
+test "bad counts are refused, and can be told from bytes that don't open" {
+  (saved, most, least) = (archive_of(200), Int.max_value(), Int.min_value())
+  counts = [(-1, 0), (0, -1), (201, 0), (0, 201), (120, 81), (most, most), (least, least)]
+  for (from_start, from_end) in counts {
+    expect trim(saved, from_start, from_end) fails TrimError.bad_counts
+  }
+
+  for count in [0, -1] {
+    expect trim([0; 100], count, 0) fails OpenError.not_an_archive
+    expect trim(saved[..50], count, 0) fails OpenError.bad_description
+  }
+}
+
+test "a trimmed archive can be trimmed again, or carried on" {
+  saved = archive_of(200)
+  twice = trim(trim(saved, 10, 30), 5, 7)
+  expect twice.size == 7528 and twice == trim(saved, 15, 37)
+
+  start = trim(saved, 0, 130)
+  (recorder, keep) = Recorder.carry_on(start)
+  expect concat([start[..keep], finish_with(recorder, routine(200)[70..])]) == saved
+}
+
+// The x, y and z of frame n are bits 0, 1 and 2 of n.
+fn counting_archive(from: Size, to: Size) -> List<u8> {
+  axis = Range.with_bits(0.0, 1.0, 1)
+  var recorder = Recorder(Skeleton([axis, axis, axis], []), FrameRate(60, 1), [])
+  for n in from..to {
+    recorder.write(Pose { position: [F64(n % 2), F64(n / 2 % 2), F64(n / 4 % 2)], joints: [] }, [])
+  }
+
+  finish_with(recorder, [])
+}
+
+test "frames of 3 bits are trimmed across the end of a block" {
+  bytes = trim(counting_archive(0, 70), 61, 4)
+  expect bytes.size == 146
+  expect frames_of(bytes).map(frame => frame.pose.position)
+    == [[1.0, 0.0, 1.0], [0.0, 1.0, 1.0], [1.0, 1.0, 1.0], [0.0, 0.0, 0.0], [1.0, 0.0, 0.0]]
+}
+
+test "a clip can start at any frame, and end on either side of a block's end" {
+  saved = counting_archive(0, 200)
+  for from in 0..=70 {
+    for count in [0, 1, 63, 64, 65, 128, 129] {
+      expect trim(saved, from, 200 - from - count) == counting_archive(from, from + count)
+    }
+  }
+}
+
+// Each joint has a tie for its largest component, which rounding can break another way.
+test "trimming doesn't encode the frames again" {
+  var frames = routine(5)
+  for edit frame in frames {
+    frame.pose.joints.fill(Quaternion { x: 0.5, y: 0.5, z: 0.5, w: 0.5 })
+  }
+
+  saved = finish_with(new_recorder(), frames)
+  expect numbers_in(finish_with(new_recorder(), frames_of(saved))) != numbers_in(saved)
+  expect numbers_in(trim(trim(saved, 1, 0), 0, 1)) == numbers_in(saved)[1..4]
+}
+
+test "any rig keeps its numbers, however often it's trimmed" (
+  joints: List<RotationFormat>,
+  bits: RangeBits,
+  count: u8,
+  seed: u32,
+) {
+  axis = Range.with_bits(-1.0, 2.0, bits)
+  channels: List<Channel> = [:integer(IntRange(Int.min_value(), Int.max_value())), :number(axis)]
+  empty = Recorder(Skeleton([axis, axis, axis], joints), FrameRate(60, 2), channels)
+  var rng = random.new(seed), frames = List<Frame>(), pose = empty.description.skeleton.rest_pose()
+  for _ in 0..count {
+    for edit x in pose.position { x = samples.number(-1.0, 2.0, bits, edit rng) }
+    for i, format in joints {
+      pose.joints[i] = samples.rotation(format.component_bits, edit rng)
+    }
+
+    frames.push(Frame { pose, values: [:integer(-rng.below(1 << 60)), :number(pose.position[0])] })
+  }
+
+  var bytes = finish_with(empty, frames), from = 0, to = frames.size
+  numbers = numbers_in(bytes)
+  for _ in 0..3 {
+    (from_start, from_end) = (rng.below((to - from) / 2 + 1), rng.below((to - from) / 2 + 1))
+    bytes = trim(bytes, from_start, from_end)
+    from += from_start
+    to -= from_end
+    expect numbers_in(bytes) == numbers[from..to] and bytes == finish_with(empty, frames[from..to])
+  }
+}
+
+test "damage is refused exactly when a damaged frame would be kept" {
+  var saved = archive_of(200)
+  (block, frames) = (each(0, 1, 2), routine(200))
+  saved[header_size + block * block_size + 100] ^= 1
+  for (from, to) in [(0, 200), (0, 64), (10, 65), (63, 128), (64, 129), (70, 70), (192, 200)] {
+    first = max(from, block * 64)
+    if first < min(to, block * 64 + 64) {
+      expect first_damaged(saved, from, 200 - to) == first
+    } else {
+      expect trim(saved, from, 200 - to) == finish_with(new_recorder(), frames[from..to])
+    }
+  }
+}
+
+fn first_damaged(saved: [u8], from_start: Int, from_end: Int) -> Int? {
+  _ = trim(saved, from_start, from_end) catch FrameError.damaged(frame) { return frame }
+  none
+}
+
+test "an archive that has lost its end is never trimmed into a finished one" {
+  whole = archive_of(200)
+  cut = concat([whole[..whole.size - each(1, 100, 426)], List.filled(each(0, 512), u8(0))])
+  for (from, to) in [(0, 192), (10, 138), (128, 192), (192, 192)] {
+    var recorder = new_recorder()
+    for frame in routine(to)[from..] { recorder.write(frame.pose, frame.values) }
+    bytes = trim(cut, from, 192 - to)
+    expect bytes == recorder.collect() and not Archive.open(bytes).is_finished
+    expect numbers_in(bytes) == numbers_in(whole)[from..to]
+  }
+
+  for (from_start, from_end) in [(1, 0), (0, 1), (10, 30), (191, 0)] {
+    expect trim(cut, from_start, from_end) fails TrimError.unfinished
+  }
+
+  expect trim(cut, 193, 0) fails TrimError.bad_counts
+}
+
+test "a damaged last block can be trimmed off, and the rest then finished" {
+  var saved = archive_of(200)
+  saved[saved.size - 10] ^= 1
+  expect first_damaged(saved, 0, 0) == 192
+
+  rest = trim(saved, 0, 8)
+  expect not Archive.open(rest).is_finished
+  (recorder, keep) = Recorder.carry_on(rest)
+  expect concat([rest[..keep], finish_with(recorder, [])]) == archive_of(192)
+}
+
+// Frame 1's scene is bits 868 to 873 of the block's stream.
+test "an impossible value under a good check is refused only if it's kept" {
+  var saved = archive_of(3)
+  for bit in 868..874 { saved[header_size + 20 + bit / 8] |= u8(1) << (bit % 8) }
+  saved.store_le32(header_size, crc.crc32(saved.load_le32(8), saved[header_size + 4..]))
+  expect first_damaged(saved, 0, 0) == 1 and trim(saved, 0, 2) == archive_of(1)
+}
+
+test "frames that a short block in the middle lacks aren't made up" {
+  var saved = archive_of(200)
+  shorter = archive_of(70)
+  saved[..shorter.size].copy_from(shorter)
+  expect first_damaged(saved, 5, 5) == 70
+}
