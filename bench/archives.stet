@@ -2,7 +2,8 @@
 // best of several.
 
 import marionette {
-  Archive, BitReader, BitWriter, ChannelValue, FrameRate, Pose, Recorder, Skeleton,
+  Archive, BitReader, BitWriter, ChannelValue, Description, FrameRate, Pose, Recorder, Skeleton,
+  trim,
 }
 import ../demo/puppet
 
@@ -51,6 +52,29 @@ fn main() {
   }
 
   time("carry on from it", () => { _ = Recorder.carry_on(bytes) })
+
+  time("trim it by 601 and 300", () => { _ = trim(bytes, 601, 300) })
+  time("replay those frames and record them again", () => { _ = record_again(bytes, 601, 300) })
+
+  short = trim(bytes, 0, count - 1000)
+  time("keep its last 600 frames", () => { _ = trim(bytes, count - 600, 0) })
+  time("keep the last 600 of 1,000", () => { _ = trim(short, 400, 0) })
+  time("replay those frames and record them again", () => { _ = record_again(short, 400, 0) })
+}
+
+// Trimming should take no longer than this. It returns the new archive's size.
+fn record_again(saved: [u8], from_start: Size, from_end: Size) -> Size {
+  var archive = Archive.open(saved)
+  Description { skeleton, rate, channels, .. } = archive.description
+  var recorder = Recorder(skeleton, rate, channels)
+  var pose = skeleton.rest_pose(), values = archive.description.lowest_values()
+  for frame in from_start..archive.frame_count - from_end {
+    archive.read(frame, edit pose, edit values)
+    recorder.write(pose, values)
+  }
+
+  recorder.finish()
+  recorder.collect().size
 }
 
 fn record(skeleton: Skeleton, routine: [Pose], period: Int, edit bytes: List<u8>) {

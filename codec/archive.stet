@@ -1,7 +1,7 @@
 // Opens an archive, and reads its frames in any order.
 
 import ./bits { BitReader }
-import ./blocks { Blocks, block_bits, block_frames }
+import ./blocks { Blocks, block_bits, block_frames, left_in_block }
 import ./channel { ChannelValue }
 import ./chunk { Chunk }
 import ./description { Description }
@@ -109,10 +109,13 @@ internal fn Archive.check_frames(edit self) fails FrameError {
   for frame in 0..@frame_count { @decode(frame) }
 }
 
-// Returns a reader at the start of the frame, if `read` would give that frame.
-internal fn Archive.checked_reader_at(edit self, frame: Size) -> BitReader fails FrameError {
-  @decode(frame)
-  @reader_at(frame) else fail :damaged(frame)
+// Returns a reader at the start of some frames of one block, if `read` would give each of them.
+internal fn Archive.checked_frames(edit self, first: Size, count: Size) -> BitReader
+    fails FrameError {
+  require 0 < count <= left_in_block(first)
+
+  for frame in first..first + count { @decode(frame) }
+  @reader_at(first) else fail :damaged(first)
 }
 
 fn Archive.decode(edit self, frame: Int) fails FrameError {

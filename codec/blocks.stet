@@ -32,6 +32,9 @@ internal fn start_block(edit writer: BitWriter, number: Size, first_check: u32) 
 
 internal fn block_bits(frame_bits: Int, frames: Int) -> Int { label_bits + frames * frame_bits }
 
+// How many frames a block has room for, from this one on.
+internal fn left_in_block(frame: Size) -> Size { block_frames - frame % block_frames }
+
 // These are the bytes after the description, without any zeros at their end.
 internal type Blocks {
   bytes: [u8],

@@ -1,8 +1,8 @@
 // Records a take as an archive, whose bytes the caller collects in pieces.
 
 import ./archive { Archive, FrameError }
-import ./bits { BitReader, BitWriter, ReadError, WriteError, grow }
-import ./blocks { block_bits, block_frames, has_label, label_bits, start_block }
+import ./bits { BitReader, BitWriter, ReadError, WriteError, grow, word_bits }
+import ./blocks { block_bits, block_frames, has_label, label_bits, left_in_block, start_block }
 import ./channel { Channel, ChannelValue }
 import ./chunk { append_chunk, chunk_size, is_chunk_of }
 import ./description { Description, FrameRate }
@@ -127,11 +127,8 @@ fn copy_bits(take reader: BitReader, bits: Size, edit writer: BitWriter) fails R
     writer.extends(old writer, bits) and is_copied(old reader, writer, old writer.bit_count, bits)
   }
 
-  for done in 0..bits {
-    invariant writer.extends(old writer, done) and reader.is_after(old reader, done)
-
-    writer.append(reader.read(1), 1)
-  }
+  for _ in 0..bits / word_bits { writer.append(reader.read(word_bits), word_bits) }
+  writer.append(reader.read(bits % word_bits), bits % word_bits)
 }
 
 fn reserve_block(edit block: BitWriter, edit ready: List<u8>, frame_bits: Size) {
@@ -171,13 +168,15 @@ pub fn Recorder.write(edit self, pose: Pose, values: [ChannelValue])
   }
 }
 
-// Stores the reader's next frame bit for bit, since a rotation that's decoded and encoded again may
-// get another field.
-internal fn Recorder.copy_frame(edit self, reader: BitReader) {
-  require not @is_finished, @description.frame_bits <= reader.bits_left()
+// Stores the reader's next frames bit for bit, since a rotation that's decoded and encoded again
+// may get another field. They have to fit in the block that's being filled.
+internal fn Recorder.copy_frames(edit self, reader: BitReader, count: Size) {
+  require not @is_finished, 0 < count <= left_in_block(@frame_count)
+  require count * @description.frame_bits <= reader.bits_left()
 
-  copy_bits(reader, @description.frame_bits, edit @block) catch _ { panic("the frame is there") }
-  @frame_count += 1
+  bits = count * @description.frame_bits
+  copy_bits(reader, bits, edit @block) catch _ { panic("the reader has the frames") }
+  @frame_count += count
   if @frame_count % block_frames == 0 {
     @outbox.add_full(@seed, edit @block, @frame_count / block_frames, edit @first_check)
   }
@@ -211,4 +210,12 @@ pub fn Recorder.collect(edit self) -> edit [u8] {
   start = @outbox.collected
   @outbox.collected = @outbox.bytes.size
   @outbox.bytes[start..]
+}
+
+// Returns what `collect` would, without copying it.
+internal fn Recorder.into_bytes(take self) -> List<u8> {
+  Outbox { bytes, collected } = take @outbox
+  var ready = bytes
+  ready.remove_range(0, collected)
+  ready
 }

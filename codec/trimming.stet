@@ -1,7 +1,7 @@
 // Drops frames from the ends of an archive, by recording the others into a new one.
 
 import ./archive { Archive, FrameError }
-import ./blocks { block_frames }
+import ./blocks { block_frames, left_in_block }
 import ./description { Description }
 import ./header { OpenError }
 import ./recorder { Recorder }
@@ -27,8 +27,12 @@ pub fn trim(saved: [u8], from_start: Int, from_end: Int) -> List<u8>
 
   Description { skeleton, rate, channels, .. } = archive.description
   var recorder = Recorder(skeleton, rate, channels)
-  for frame in from_start..archive.frame_count - from_end {
-    recorder.copy_frame(archive.checked_reader_at(frame))
+  kept = archive.frame_count - from_start - from_end
+  while recorder.frame_count < kept {
+    // Each run of frames stops where a block ends, in either archive.
+    (from, to) = (from_start + recorder.frame_count, recorder.frame_count)
+    count = min(kept - to, min(left_in_block(from), left_in_block(to)))
+    recorder.copy_frames(archive.checked_frames(from, count), count)
   }
 
   // Rule 9. Finishing an archive that has lost its end would let it pass for whole.
@@ -38,5 +42,5 @@ pub fn trim(saved: [u8], from_start: Int, from_end: Int) -> List<u8>
     fail TrimError.unfinished
   }
 
-  copy recorder.collect()
+  recorder.into_bytes()
 }
