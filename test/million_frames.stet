@@ -1,7 +1,7 @@
 // Archives a million different poses of the demo's puppet, and checks the memory, the size and the
-// numbers.
+// numbers. Then trims them.
 
-import marionette { Archive, ChannelValue, FrameRate, Recorder }
+import marionette { Archive, ChannelValue, FrameRate, Recorder, trim }
 import unix
 import ../demo/puppet
 
@@ -12,11 +12,11 @@ const numbers_digest: u64 = 0x293c_70d7_4a27_9d02
 
 fn main() {
   before = peak_memory()
-  record(_ => {})
+  record(0, count, _ => {})
   if peak_memory() - before >= 1_000_000 { panic("the recorder held a megabyte") }
 
   var bytes = List<u8>()
-  record(piece => bytes.extend(piece))
+  record(0, count, piece => bytes.extend(piece))
   if bytes.size >= 48 * count { panic("a frame takes four dozen bytes") }
 
   var archive = Archive.open(bytes), digest: u64 = 0
@@ -31,12 +31,24 @@ fn main() {
   }
 
   if digest != numbers_digest { panic("the archive replays with other numbers") }
+  check_trimming(bytes)
 }
 
-fn record(save: fn([u8])) {
+fn check_trimming(bytes: [u8]) {
+  trimmed = trim(bytes, 601, 300)
+  if trimmed.size != 47_847_602 or Archive.open(trimmed).frame_count != 999_099 {
+    panic("the trimmed archive has the wrong size")
+  }
+
+  var afresh = List<u8>()
+  record(601, count - 300, piece => afresh.extend(piece))
+  if trimmed != afresh { panic("trimming and recording afresh give different bytes") }
+}
+
+fn record(from: Size, to: Size, save: fn([u8])) {
   var recorder = Recorder(puppet.skeleton(), FrameRate(60, 1), [])
   var pose = recorder.description.skeleton.rest_pose()
-  for frame in 0..count {
+  for frame in from..to {
     puppet.perform(frame, edit pose)
     recorder.write(pose, [])
     if (frame + 1) % 1000 == 0 { save(recorder.collect()) }

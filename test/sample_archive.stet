@@ -4,14 +4,17 @@
 import codec
 import crc
 import marionette {
-  Archive, Channel, FrameRate, IntRange, Quaternion, Range, Recorder, RotationFormat, Skeleton,
+  Archive, Channel, ChannelValue, FrameRate, IntRange, Quaternion, Range, Recorder, RotationFormat,
+  Skeleton, trim,
 }
 import random
 
 const first_digest: u64 = 0x7ef5_9396_ac63_7807
 
 fn main() {
-  bytes = record()
+  bytes = record(0, 133)
+  if trim(bytes, 3, 1) != record(3, 132) { panic("trimming gives other bytes than recording") }
+
   var archive = Archive.open(bytes), lines: List<Text> = [codec.hex(bytes)]
   var pose = archive.description.skeleton.rest_pose(), values = archive.description.lowest_values()
   for frame in 0..archive.frame_count {
@@ -40,7 +43,8 @@ fn main() {
   }
 }
 
-fn record() -> List<u8> {
+// Records just these frames of the take.
+fn record(from: Size, to: Size) -> List<u8> {
   stage = [Range.with_bits(-1.0, 1.0, 1), Range.with_bits(-0.5, 0.7, 48), Range(-2.0, 2.0, 0.001)]
   joints = List.filled_by(17, i => RotationFormat.with_bits(4 + i))
   channels: List<Channel> = [
@@ -52,7 +56,7 @@ fn record() -> List<u8> {
 
   var recorder = Recorder(Skeleton(stage, joints), FrameRate(30_000, 1001), channels)
   var rng = random.new(1), pose = recorder.description.skeleton.rest_pose()
-  for _ in 0..133 {
+  for frame in 0..to {
     for edit x in pose.position { x = rng.float() - 0.5 }
     for edit joint in pose.joints {
       parts = List.filled_by(4, _ => rng.float() - 0.5)
@@ -60,12 +64,14 @@ fn record() -> List<u8> {
     }
 
     wide = [Int.min_value(), -1, Int.max_value()][rng.below(3)]
-    recorder.write(pose, [
+    values: List<ChannelValue> = [
       :integer(rng.below(44) - 3),
       :number(rng.float()),
       :integer(7),
       :integer(wide),
-    ])
+    ]
+
+    if frame >= from { recorder.write(pose, values) }
   }
 
   recorder.finish()
