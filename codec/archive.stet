@@ -1,7 +1,9 @@
 // Opens an archive, and reads its frames in any order.
 
-import ./bits { BitReader }
-import ./blocks { Blocks, block_bits, block_frames, left_in_block }
+part proofs/archive
+
+import ./bits { BitReader, bit_at }
+import ./blocks { Blocks, bit_ahead, block_bits, block_frames, frame_bit, left_in_block }
 import ./channel { ChannelValue }
 import ./chunk { Chunk }
 import ./description { Description }
@@ -58,6 +60,17 @@ internal spec fn Archive.start_of(self, frame: Size) -> BitReader? {
   reader_in(block, block_bits(@description.frame_bits, frame % block_frames))
 }
 
+// Whether the frame's block is intact, and is long enough to have it.
+spec fn Archive.is_stored(self, frame: Size) -> Bool {
+  @start_of(frame) is some(reader) and @description.frame_bits <= reader.bits_left()
+}
+
+// Whether it was opened from these bytes.
+internal spec fn Archive.is_from(self, bytes: [u8]) -> Bool {
+  @header_size <= bytes.size <= 1 << 48
+    and identical(@blocks, Blocks(bytes[@header_size..], @description.frame_bits, @blocks.seed))
+}
+
 // This checks only the description and the two ends. Damage elsewhere shows as frames are read.
 pub fn Archive.open(bytes: [u8]) -> Archive fails OpenError {
   // These have the checks that any Range or Skeleton gets as it's made.
@@ -112,14 +125,28 @@ internal fn Archive.check_frames(edit self) fails FrameError {
 // Returns a reader at the start of some frames of one block, if `read` would give each of them.
 internal fn Archive.checked_frames(edit self, first: Size, count: Size) -> BitReader
     fails FrameError {
-  require 0 < count <= left_in_block(first)
+  proved require 0 < count <= left_in_block(first), first + count <= @frame_count
 
-  for frame in first..first + count { @decode(frame) }
+  claim never fails :no_such_frame(_)
+  claim if fails :damaged(frame) { first <= frame < first + count }
+  claim if succeeds { @blocks.intact(first / block_frames) is not none }
+  claim if succeeds {
+    identical(some(result), (old self).start_of(first))
+      and count * @description.frame_bits <= result.bits_left()
+  }
+
+  for frame in first..first + count {
+    invariant frame == first or @is_stored(frame - 1)
+
+    @decode(frame)
+  }
+
   @reader_at(first) else fail :damaged(first)
 }
 
 fn Archive.decode(edit self, frame: Int) fails FrameError {
   claim if succeeds { @blocks.intact(frame / block_frames) is not none }
+  claim if succeeds { @is_stored(frame) }
 
   if not (0 <= frame < @frame_count) { fail :no_such_frame(frame) }
   var reader = @reader_at(frame) else fail :damaged(frame)

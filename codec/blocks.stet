@@ -6,7 +6,7 @@
 
 part proofs/blocks
 
-import ./bits { BitWriter, grow }
+import ./bits { BitReader, BitWriter, bit_at, grow }
 import ./chunk {
   Chunk, changed_chunk_is_refused, chunk_size, cut_chunk_is_refused, differ_only_at, first_chunk,
   has_length, is_sound,
@@ -34,6 +34,21 @@ internal fn block_bits(frame_bits: Int, frames: Int) -> Int { label_bits + frame
 
 // How many frames a block has room for, from this one on.
 internal fn left_in_block(frame: Size) -> Size { block_frames - frame % block_frames }
+
+// Bit i of a frame, where ARCHIVE.md puts it in an archive whose blocks begin at `start`.
+internal spec fn frame_bit(bytes: [u8], start: Int, frame_bits: Int, frame: Int, i: Int) -> Bool {
+  opaque
+
+  stream = start + frame / 64 * (33 + 8 * frame_bits) + 20
+  bit_at(bytes, 8 * stream + 96 + frame % 64 * frame_bits + i)
+}
+
+// Bit i of a frame, counting frames from the reader's position.
+internal spec fn bit_ahead(reader: BitReader, frame_bits: Int, frame: Int, i: Int) -> Bool {
+  opaque
+
+  has_bit(reader.field_ahead(frame * frame_bits + i, 1), 0)
+}
 
 // These are the bytes after the description, without any zeros at their end.
 internal type Blocks {

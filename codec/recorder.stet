@@ -1,8 +1,12 @@
 // Records a take as an archive, whose bytes the caller collects in pieces.
 
+part proofs/recorder
+
 import ./archive { Archive, FrameError }
-import ./bits { BitReader, BitWriter, ReadError, WriteError, grow, word_bits }
-import ./blocks { block_bits, block_frames, has_label, label_bits, left_in_block, start_block }
+import ./bits { BitReader, BitWriter, ReadError, WriteError, bit_at, grow, word_bits }
+import ./blocks {
+  bit_ahead, block_bits, block_frames, frame_bit, has_label, label_bits, left_in_block, start_block,
+}
 import ./channel { Channel, ChannelValue }
 import ./chunk { append_chunk, chunk_size, is_chunk_of }
 import ./description { Description, FrameRate }
@@ -42,6 +46,16 @@ pub spec fn Recorder.ready(self) -> [u8] { @outbox.bytes[@outbox.collected..] }
 spec fn Recorder.adds(self, earlier: Recorder, block: BitWriter) -> Bool {
   earlier.ready().is_prefix_of(@ready())
     and is_chunk_of(@ready()[earlier.ready().size..], @seed, block)
+}
+
+// These two describe a recorder that has had nothing collected, and isn't finished.
+internal spec fn Recorder.header_size(self) -> Int {
+  @ready().size - @frame_count / block_frames * (33 + 8 * @description.frame_bits)
+}
+
+internal spec fn Recorder.bit(self, frame: Int, i: Int) -> Bool {
+  full = @frame_count / block_frames
+  recorded_bit(@ready(), @header_size(), @description.frame_bits, full, @block, frame, i)
 }
 
 // The description is ready to collect at once.
@@ -123,11 +137,19 @@ pub fn Recorder.carry_on(saved: [u8]) -> (Recorder, Size) fails OpenError | Fram
 }
 
 fn copy_bits(take reader: BitReader, bits: Size, edit writer: BitWriter) fails ReadError {
+  claim succeeds == (bits <= (old reader).bits_left())
   claim if succeeds {
     writer.extends(old writer, bits) and is_copied(old reader, writer, old writer.bit_count, bits)
   }
 
-  for _ in 0..bits / word_bits { writer.append(reader.read(word_bits), word_bits) }
+  for words in 0..bits / word_bits {
+    invariant writer.extends(old writer, words * word_bits)
+    invariant reader.is_after(old reader, words * word_bits)
+    invariant is_copied(old reader, writer, old writer.bit_count, words * word_bits)
+
+    writer.append(reader.read(word_bits), word_bits)
+  }
+
   writer.append(reader.read(bits % word_bits), bits % word_bits)
 }
 
@@ -171,14 +193,44 @@ pub fn Recorder.write(edit self, pose: Pose, values: [ChannelValue])
 // Stores the reader's next frames bit for bit, since a rotation that's decoded and encoded again
 // may get another field. They have to fit in the block that's being filled.
 internal fn Recorder.copy_frames(edit self, reader: BitReader, count: Size) {
-  require not @is_finished, 0 < count <= left_in_block(@frame_count)
-  require count * @description.frame_bits <= reader.bits_left()
+  proved require not @is_finished, @header_size() >= 0, 0 < count <= left_in_block(@frame_count)
+  proved require count * @description.frame_bits <= reader.bits_left()
 
+  claim @frame_count == old @frame_count + count
+  claim @header_size() == (old self).header_size()
+  claim every frame in 0..@frame_count {
+    every i in 0..@description.frame_bits {
+      @bit(frame, i)
+        == if frame < old @frame_count {
+          (old self).bit(frame, i)
+        } else {
+          bit_ahead(reader, @description.frame_bits, frame - old @frame_count, i)
+        }
+    }
+  }
+
+  spec (before, start, frame_bits) = (@ready(), @header_size(), @description.frame_bits)
+  spec (full, held) = (@frame_count / block_frames, @frame_count % block_frames)
   bits = count * @description.frame_bits
   copy_bits(reader, bits, edit @block) catch _ { panic("the reader has the frames") }
+  proof frames_are_appended(
+    before,
+    start,
+    frame_bits,
+    full,
+    held,
+    old @block,
+    @block,
+    reader,
+    count,
+  )
   @frame_count += count
   if @frame_count % block_frames == 0 {
+    spec filled = @block
+    prove held + count == 64 and @frame_count / block_frames == full + 1
     @outbox.add_full(@seed, edit @block, @frame_count / block_frames, edit @first_check)
+    proof block_is_added(before, @outbox.bytes, start, frame_bits, full, 64, filled, @seed)
+    prove @outbox.bytes.size == start + (full + 1) * (33 + 8 * frame_bits)
   }
 }
 
@@ -214,6 +266,8 @@ pub fn Recorder.collect(edit self) -> edit [u8] {
 
 // Returns what `collect` would, without copying it.
 internal fn Recorder.into_bytes(take self) -> List<u8> {
+  claim result == (old self).ready()
+
   Outbox { bytes, collected } = take @outbox
   var ready = bytes
   ready.remove_range(0, collected)

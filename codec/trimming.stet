@@ -1,7 +1,7 @@
 // Drops frames from the ends of an archive, by recording the others into a new one.
 
 import ./archive { Archive, FrameError }
-import ./blocks { block_frames, left_in_block }
+import ./blocks { block_frames, frame_bit, left_in_block }
 import ./description { Description }
 import ./header { OpenError }
 import ./recorder { Recorder }
@@ -20,26 +20,155 @@ pub TrimError is Shown {
 // marionette.stet describes this for callers.
 pub fn trim(saved: [u8], from_start: Int, from_end: Int) -> List<u8>
     fails OpenError | TrimError | FrameError {
+  claim (fails OpenError.not_an_archive) == (Archive.open(saved) fails :not_an_archive)
+  claim (fails OpenError.bad_description) == (Archive.open(saved) fails :bad_description)
+  claim if Archive.open(saved) returns opened {
+    (fails TrimError.bad_counts)
+      == (from_start < 0 or from_end < 0 or from_start + from_end > opened.frame_count)
+  }
+
+  // Rule 8. No frame of a damaged block gets a new check.
+  claim if succeeds and Archive.open(saved) returns opened {
+    every frame in from_start..opened.frame_count - from_end {
+      opened.blocks.intact(frame / block_frames) is not none
+    }
+  }
+
+  // Damage is only reported in a kept frame.
+  claim never fails FrameError.no_such_frame(_)
+  claim if fails FrameError.damaged(frame) and Archive.open(saved) returns opened {
+    from_start <= frame < opened.frame_count - from_end
+  }
+
+  claim if Archive.open(saved) returns opened {
+    is_ragged = (opened.frame_count - from_start - from_end) % 64 != 0
+    if opened.is_finished or not is_ragged { never fails TrimError.unfinished } else { fails }
+  }
+
+  // Rule 11.
+  claim if succeeds
+      and Archive.open(saved) returns opened
+      and recorder_for(opened.description) returns empty {
+    frames = opened.frame_count - from_start - from_end
+    is_clip(result, empty.ready().size, saved, opened, from_start, frames)
+  }
+
   var archive = Archive.open(saved)
   if from_start < 0 or from_end < 0 or from_start > archive.frame_count - from_end {
     fail TrimError.bad_counts
   }
 
-  Description { skeleton, rate, channels, .. } = archive.description
-  var recorder = Recorder(skeleton, rate, channels)
   kept = archive.frame_count - from_start - from_end
-  while recorder.frame_count < kept {
-    // Each run of frames stops where a block ends, in either archive.
-    (from, to) = (from_start + recorder.frame_count, recorder.frame_count)
-    count = min(kept - to, min(left_in_block(from), left_in_block(to)))
-    recorder.copy_frames(archive.checked_frames(from, count), count)
+  var recorder = recorder_for(archive.description)
+  copy_clip(proof_only(saved), edit archive, from_start, kept, edit recorder)
+  bytes_of(recorder, archive.is_finished)
+}
+
+// Whether the blocks from `start` on have just these frames of the archive, with every bit as it
+// was. By rule 9, they end with a finishing block only if the archive does.
+spec fn is_clip(
+  bytes: [u8],
+  start: Int,
+  saved: [u8],
+  archive: Archive,
+  first: Int,
+  frames: Int,
+) -> Bool {
+  frame_bits = archive.description.frame_bits
+  bytes.size == start + blocks_size(frame_bits, frames, archive.is_finished)
+    and every frame in 0..frames {
+      every i in 0..frame_bits {
+        frame_bit(bytes, start, frame_bits, frame, i)
+          == frame_bit(saved, archive.header_size, frame_bits, first + frame, i)
+      }
+    }
+}
+
+spec fn blocks_size(frame_bits: Int, frames: Int, is_finished: Bool) -> Int {
+  opaque
+
+  last = if is_finished { 33 + frames % 64 * frame_bits / 8 } else { 0 }
+  frames / 64 * (33 + 8 * frame_bits) + last
+}
+
+fn recorder_for(description: Description) -> Recorder {
+  claim result.frame_count == 0 and not result.is_finished
+  claim result.description.frame_bits == description.frame_bits
+
+  Recorder(description.skeleton, description.rate, description.channels)
+}
+
+fn copy_clip(
+  saved: ProofOnly<[u8]>,
+  edit archive: Archive,
+  first: Size,
+  kept: Size,
+  edit recorder: Recorder,
+) fails FrameError {
+  proved require archive.is_from(saved), first + kept <= archive.frame_count
+  proved require recorder.frame_count == 0, not recorder.is_finished
+  proved require recorder.description.frame_bits == archive.description.frame_bits
+
+  claim if succeeds {
+    recorder.frame_count == kept and has_clip(recorder, saved, old archive, first)
   }
 
-  // Rule 9. Finishing an archive that has lost its end would let it pass for whole.
-  if archive.is_finished {
+  claim if fails :damaged(frame) { first <= frame < first + kept }
+  claim never fails :no_such_frame(_)
+  claim recorder.header_size() == (old recorder).ready().size
+
+  while recorder.frame_count < kept {
+    invariant recorder.frame_count <= kept and has_clip(recorder, saved, old archive, first)
+    invariant recorder.header_size() == (old recorder).ready().size
+    decreases kept - recorder.frame_count
+
+    // Each run of frames stops where a block ends, in either archive.
+    (from, to) = (first + recorder.frame_count, recorder.frame_count)
+    count = min(kept - to, min(left_in_block(from), left_in_block(to)))
+    reader = archive.checked_frames(from, count)
+    proof archive.reader_has_frames(saved, from, count, reader)
+    recorder.copy_frames(reader, count)
+  }
+}
+
+// Whether the recorder's frames are the archive's from this one on, and came from intact blocks.
+spec fn has_clip(recorder: Recorder, saved: [u8], archive: Archive, first: Size) -> Bool {
+  frame_bits = archive.description.frame_bits
+  (every frame in first..first + recorder.frame_count {
+    archive.blocks.intact(frame / block_frames) is not none
+  })
+    and every frame in 0..recorder.frame_count {
+      every i in 0..frame_bits {
+        recorder.bit(frame, i)
+          == frame_bit(saved, archive.header_size, frame_bits, first + frame, i)
+      }
+    }
+}
+
+// Finishing an archive that has lost its end would let it pass for whole. But only finishing makes
+// the frames that are held back ready, so otherwise there can't be any.
+fn bytes_of(take recorder: Recorder, is_finished: Bool) -> List<u8> fails TrimError {
+  proved require not recorder.is_finished, recorder.header_size() >= 0
+
+  spec earlier = old recorder
+  spec start = earlier.header_size()
+  spec frame_bits = earlier.description.frame_bits
+  claim succeeds == (is_finished or earlier.frame_count % 64 == 0)
+  claim never fails :bad_counts
+  claim if succeeds {
+    result.size == start + blocks_size(frame_bits, earlier.frame_count, is_finished)
+      and every frame in 0..earlier.frame_count {
+        every i in 0..frame_bits {
+          frame_bit(result, start, frame_bits, frame, i) == earlier.bit(frame, i)
+        }
+      }
+  }
+
+  if is_finished {
     recorder.finish()
+    proof recorder.finishing_keeps_bits(earlier)
   } else if recorder.frame_count % block_frames != 0 {
-    fail TrimError.unfinished
+    fail :unfinished
   }
 
   recorder.into_bytes()

@@ -1,0 +1,98 @@
+// Follows each bit of a frame from the block that's being filled into the archive's bytes.
+
+part of recorder
+
+// Bit i of a frame, when this many blocks are in the bytes and the writer has the frames after
+// them.
+spec fn recorded_bit(
+  bytes: [u8],
+  start: Int,
+  frame_bits: Int,
+  full: Int,
+  block: BitWriter,
+  frame: Int,
+  i: Int,
+) -> Bool {
+  opaque
+
+  if frame < full * block_frames {
+    frame_bit(bytes, start, frame_bits, frame, i)
+  } else {
+    block.bit(label_bits + (frame - full * block_frames) * frame_bits + i)
+  }
+}
+
+proof fn frames_are_appended(
+  bytes: [u8],
+  start: Int,
+  frame_bits: Size,
+  full: Size,
+  held: Size,
+  earlier: BitWriter,
+  block: BitWriter,
+  reader: BitReader,
+  count: Size,
+) {
+  require earlier.bit_count == label_bits + held * frame_bits
+  require block.extends(earlier, count * frame_bits)
+  require is_copied(reader, block, earlier.bit_count, count * frame_bits)
+
+  spec had = full * block_frames + held
+  claim every frame in 0..had + count {
+    every i in 0..frame_bits {
+      recorded_bit(bytes, start, frame_bits, full, block, frame, i)
+        == if frame < had {
+          recorded_bit(bytes, start, frame_bits, full, earlier, frame, i)
+        } else {
+          bit_ahead(reader, frame_bits, frame - had, i)
+        }
+    }
+  }
+}
+
+proof fn block_is_added(
+  before: [u8],
+  after: [u8],
+  start: Int,
+  frame_bits: Size,
+  full: Size,
+  held: Size,
+  block: BitWriter,
+  seed: u32,
+) {
+  require 0 <= start, before.size == start + full * (33 + 8 * frame_bits)
+  require before.is_prefix_of(after), is_chunk_of(after[before.size..], seed, block)
+  require held <= block_frames, block.bit_count == label_bits + held * frame_bits
+
+  claim every frame in 0..full * block_frames + held {
+    every i in 0..frame_bits {
+      frame_bit(after, start, frame_bits, frame, i)
+        == recorded_bit(before, start, frame_bits, full, block, frame, i)
+    }
+  } by {
+    at = label_bits + frame % 64 * frame_bits + i
+    if frame < full * block_frames {
+      prove 0 <= at < label_bits + 64 * frame_bits
+      prove 0 <= 8 * (start + frame / 64 * (33 + 8 * frame_bits) + 20) + at < 8 * before.size
+    } else {
+      prove frame / 64 == full and 0 <= at < block.bit_count
+      prove bit_at(after[before.size..][20..], at) == block.bit(at)
+      prove bit_at(after, 8 * (before.size + 20) + at) == block.bit(at)
+    }
+  }
+}
+
+internal proof fn Recorder.finishing_keeps_bits(self, earlier: Recorder) {
+  require earlier.header_size() >= 0, @adds(earlier, earlier.block)
+
+  spec (start, frame_bits) = (earlier.header_size(), earlier.description.frame_bits)
+  claim @ready().size == earlier.ready().size + 33 + earlier.frame_count % 64 * frame_bits / 8
+  claim every frame in 0..earlier.frame_count {
+    every i in 0..frame_bits {
+      frame_bit(@ready(), start, frame_bits, frame, i) == earlier.bit(frame, i)
+    }
+  }
+
+  (full, held) = (earlier.frame_count / block_frames, earlier.frame_count % block_frames)
+  block_is_added(earlier.ready(), @ready(), start, frame_bits, full, held, earlier.block, @seed)
+}
