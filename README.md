@@ -111,6 +111,33 @@ To prevent that, give each take a number of its own, and add `Channel.integer(In
 
 `collect()` lends its piece, and the recorder then reuses that memory. It starts with room for one block, and allocates only when a piece is larger than any before.
 
+## Trimming a take
+`trim(saved, from_start, from_end)` drops that many frames from each end of an archive, and returns the bytes of a new one. This program cuts the waiting off the take above. If your package.stet has limits, add `may edit clip.take` to them too.
+
+```stet
+import io
+import stage/marionette { Archive, trim }
+
+fn main() {
+  clip = trim(io.read("show.take"), from_start: 10, from_end: 30)
+  io.save("clip.take", clip)
+  Console.print("{Archive.open(clip).frame_count} frames")  // 161 frames
+}
+```
+
+The clip has the same description, and its frames are numbered from 0. It's just as if only they had been recorded, so it can be replayed, carried on or trimmed again, and each frame keeps exactly its numbers. Either count may be 0, and you can drop every frame. Only the kept frames are read, so a short clip from a long take is quick.
+
+| It fails with | If |
+|-|-|
+| `not_an_archive` or `bad_description`, an `OpenError` | The bytes can't be opened |
+| `bad_counts`, a `TrimError` | A count is negative, or they add up to more than `frame_count` |
+| `damaged`, a `FrameError` | A kept frame can't be read. It names the first, by its number before trimming |
+| `unfinished`, a `TrimError` | The archive is unfinished, and the number of frames to keep isn't a multiple of 64 |
+
+**Trimming never finishes an unfinished archive,** since that would hide that it may have lost its end. The clip is unfinished too, and so can hold only whole blocks. If you accept the end that the take has, carry on from it and finish, as `add_a_frame` does but with no `write`, and then trim it as you like. If its last block is damaged, trim that off first.
+
+A clip keeps its take's number, so that number can't tell the two apart in one file. To save a clip over its take, replace the file in one step, as `io.save` does.
+
 ## Fields
 Each format has `write(edit writer, value)` and a `read`. They can be mixed in one stream with plain fields.
 
@@ -156,7 +183,7 @@ On one core of a busy server that takes 3 s with AVX-512, and 5 s with AVX2. The
 
 A pose's joints are encoded sixteen at a time and decoded eight at a time, if it has four or more. A Skeleton works out a few KB of tables for that, so make one and keep it. Writing is quickest for joints of up to 12 bits a component, with quaternions of length 1. Finer joints take about three times as long, and a pose with a tie for a joint's largest component twice as long.
 
-bench/archives.stet times the demo's million poses as an archive, which takes 47.9 MB. Recording them and replaying them in order each take from 1.2 to a little over 2 times as long as with a plain stream. Opening the archive takes about a microsecond, and so does reading a frame from anywhere in it.
+bench/archives.stet times the demo's million poses as an archive, which takes 47.9 MB. Recording them and replaying them in order each take from 1.2 to a little over 2 times as long as with a plain stream. Opening the archive takes about a microsecond, and so does reading a frame from anywhere in it. Trimming it by 601 and 300 frames takes about 0.1 s, which is two thirds as long as replaying the rest and recording it again. Keeping its last 600 frames takes about 50 µs, as it does from a take of 1,000.
 
 The code is tuned for AVX2 and AVX-512, and other builds have to emulate some of it. The bytes and the numbers are the same either way. On the same server, the demo's million poses take about:
 
@@ -197,6 +224,12 @@ codec/proved.stet has the round trips, which make the real calls. The proofs abo
 - If carrying on succeeds, the bytes to keep reach to the end of the last full block, those blocks all have good checks, and the recorder has every bit of the remaining frames, and the same count and description.
 - Reading a frame can't crash, and allocates nothing. No bytes can crash opening, apart from the run-time checks below on the `Range`s and the `Skeleton` that it makes.
 
+**Trimming**
+- If it succeeds, every bit of every kept frame is in the new bytes, at the place that ARCHIVE.md gives for its new number, and came from a block with a good check.
+- The new bytes are just long enough for those frames, with a finishing block only if the saved archive was finished.
+- It's refused as opening is, and otherwise as `bad_counts` exactly when a count is negative or they add up to too many. `damaged` only names a kept frame, and `unfinished` only comes in the case in the table above, which never succeeds.
+- It can't change the bytes that it's given, since the compiler lends them only for reading.
+
 † For a pose of four or more joints, these assume facts about floats that the prover doesn't know. The claims name them as `floats_are_standard` and `whole_numbers_are_exact`.
 
 | Assumed | Checked by |
@@ -216,6 +249,7 @@ codec/proved.stet has the round trips, which make the real calls. The proofs abo
 - That a write's own few lines allocate nothing either, since `never allocates` can't have a condition. Tests count the bytes that are allocated for every kind of field.
 - That the plain arithmetic is what the package first shipped. It's compared with the frozen copy in codec/plain.tests, and the scripts in test/ have that version's digests.
 - That an archive works from end to end, since the proofs above are of its separate steps. That covers the description coming back exactly or being refused, the pieces that `collect` gives, the count of frames, that undamaged frames can be read and carried on from, and that carrying on gives the same bytes as one recording.
+- That a trimmed archive opens with the same description and replays the same numbers, since its description, labels and checks aren't in the proof above. Tests compare it byte for byte with a fresh recording. That frames which can be read are never refused as `damaged` is only tested too, and so is that trimming doesn't crash.
 - What other damage does to an archive, that a take's number exposes a mixed take, that recording an archive allocates nothing per frame and holds little memory, and that a reader written from ARCHIVE.md gets the same numbers. Its times are only measured by hand.
 - That every build gives those bytes and numbers. The proofs are about the source, so test/every_build.sh runs the real builds:
 

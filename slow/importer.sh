@@ -12,7 +12,7 @@ cd "$program"
 stet new . tool empty
 rm -f src/*.tests
 stet add "$package" stage/marionette
-for example in 1 2; do
+for example in 1 2 3; do
   awk -v wanted="$example" '/^```/ { inside = $0 == "```stet" && ++seen == wanted; next } inside' \
     "$package/README.md" > src/main.stet
   stet needs src/main.stet --fix
