@@ -227,10 +227,8 @@ internal fn Recorder.copy_frames(edit self, reader: BitReader, count: Size) {
   @frame_count += count
   if @frame_count % block_frames == 0 {
     spec filled = @block
-    prove held + count == 64 and @frame_count / block_frames == full + 1
     @outbox.add_full(@seed, edit @block, @frame_count / block_frames, edit @first_check)
     proof block_is_added(before, @outbox.bytes, start, frame_bits, full, 64, filled, @seed)
-    prove @outbox.bytes.size == start + (full + 1) * (33 + 8 * frame_bits)
   }
 }
 

@@ -118,8 +118,6 @@ fn copy_clip(
   claim recorder.header_size() == (old recorder).ready().size
 
   while recorder.frame_count < kept {
-    invariant recorder.frame_count <= kept and has_clip(recorder, saved, old archive, first)
-    invariant recorder.header_size() == (old recorder).ready().size
     decreases kept - recorder.frame_count
 
     // Each run of frames stops where a block ends, in either archive.

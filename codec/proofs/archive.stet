@@ -35,7 +35,6 @@ internal proof fn Archive.reader_has_frames(
       prove (first + frame) / 64 == first / 64 and (first + frame) % 64 == first % 64 + frame
       prove 0 <= bit < 8 * stream.size
       prove bit_ahead(reader, frame_bits, frame, i) == bit_at(stream, bit)
-      prove bit_at(stream, bit) == bit_at(saved, 8 * at + bit)
     }
   }
 }

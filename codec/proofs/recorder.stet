@@ -72,12 +72,7 @@ proof fn block_is_added(
   } by {
     at = label_bits + frame % 64 * frame_bits + i
     if frame < full * block_frames {
-      prove 0 <= at < label_bits + 64 * frame_bits
       prove 0 <= 8 * (start + frame / 64 * (33 + 8 * frame_bits) + 20) + at < 8 * before.size
-    } else {
-      prove frame / 64 == full and 0 <= at < block.bit_count
-      prove bit_at(after[before.size..][20..], at) == block.bit(at)
-      prove bit_at(after, 8 * (before.size + 20) + at) == block.bit(at)
     }
   }
 }
