@@ -125,7 +125,7 @@ internal fn Archive.check_frames(edit self) fails FrameError {
 // Returns a reader at the start of some frames of one block, if `read` would give each of them.
 internal fn Archive.checked_frames(edit self, first: Size, count: Size) -> BitReader
     fails FrameError {
-  proved require 0 < count <= left_in_block(first), first + count <= @frame_count
+  require 0 < count <= left_in_block(first), first + count <= @frame_count
 
   claim never fails :no_such_frame(_)
   claim if fails :damaged(frame) { first <= frame < first + count }

@@ -193,12 +193,12 @@ pub fn Recorder.write(edit self, pose: Pose, values: [ChannelValue])
 // Stores the reader's next frames bit for bit, since a rotation that's decoded and encoded again
 // may get another field. They have to fit in the block that's being filled.
 internal fn Recorder.copy_frames(edit self, reader: BitReader, count: Size) {
-  proved require not @is_finished, @header_size() >= 0, 0 < count <= left_in_block(@frame_count)
-  proved require count * @description.frame_bits <= reader.bits_left()
+  require not @is_finished, 0 < count <= left_in_block(@frame_count)
+  require count * @description.frame_bits <= reader.bits_left()
 
   claim @frame_count == old @frame_count + count
   claim @header_size() == (old self).header_size()
-  claim every frame in 0..@frame_count {
+  claim @header_size() < 0 or every frame in 0..@frame_count {
     every i in 0..@description.frame_bits {
       @bit(frame, i)
         == if frame < old @frame_count {
@@ -228,7 +228,9 @@ internal fn Recorder.copy_frames(edit self, reader: BitReader, count: Size) {
   if @frame_count % block_frames == 0 {
     spec filled = @block
     @outbox.add_full(@seed, edit @block, @frame_count / block_frames, edit @first_check)
-    proof block_is_added(before, @outbox.bytes, start, frame_bits, full, 64, filled, @seed)
+    proof if start >= 0 {
+      block_is_added(before, @outbox.bytes, start, frame_bits, full, 64, filled, @seed)
+    }
   }
 }
 

@@ -105,26 +105,26 @@ fn copy_clip(
   kept: Size,
   edit recorder: Recorder,
 ) fails FrameError {
-  proved require archive.is_from(saved), first + kept <= archive.frame_count
-  proved require recorder.frame_count == 0, not recorder.is_finished
-  proved require recorder.description.frame_bits == archive.description.frame_bits
+  require first + kept <= archive.frame_count
+  require recorder.frame_count == 0, not recorder.is_finished
+  require recorder.description.frame_bits == archive.description.frame_bits
 
-  claim if succeeds {
-    recorder.frame_count == kept and has_clip(recorder, saved, old archive, first)
-  }
-
+  claim if succeeds { recorder.frame_count == kept }
+  claim if succeeds and archive.is_from(saved) { has_clip(recorder, saved, old archive, first) }
   claim if fails :damaged(frame) { first <= frame < first + kept }
   claim never fails :no_such_frame(_)
   claim recorder.header_size() == (old recorder).ready().size
 
   while recorder.frame_count < kept {
+    // The frames that have been copied so far are right.
+    invariant if archive.is_from(saved) { has_clip(recorder, saved, old archive, first) }
     decreases kept - recorder.frame_count
 
     // Each run of frames stops where a block ends, in either archive.
     (from, to) = (first + recorder.frame_count, recorder.frame_count)
     count = min(kept - to, min(left_in_block(from), left_in_block(to)))
     reader = archive.checked_frames(from, count)
-    proof archive.reader_has_frames(saved, from, count, reader)
+    proof if archive.is_from(saved) { archive.reader_has_frames(saved, from, count, reader) }
     recorder.copy_frames(reader, count)
   }
 }
@@ -146,14 +146,14 @@ spec fn has_clip(recorder: Recorder, saved: [u8], archive: Archive, first: Size)
 // Finishing an archive that has lost its end would let it pass for whole. But only finishing makes
 // the frames that are held back ready, so otherwise there can't be any.
 fn bytes_of(take recorder: Recorder, is_finished: Bool) -> List<u8> fails TrimError {
-  proved require not recorder.is_finished, recorder.header_size() >= 0
+  require not recorder.is_finished
 
   spec earlier = old recorder
   spec start = earlier.header_size()
   spec frame_bits = earlier.description.frame_bits
   claim succeeds == (is_finished or earlier.frame_count % 64 == 0)
   claim never fails :bad_counts
-  claim if succeeds {
+  claim if succeeds and start >= 0 {
     result.size == start + blocks_size(frame_bits, earlier.frame_count, is_finished)
       and every frame in 0..earlier.frame_count {
         every i in 0..frame_bits {
@@ -164,7 +164,7 @@ fn bytes_of(take recorder: Recorder, is_finished: Bool) -> List<u8> fails TrimEr
 
   if is_finished {
     recorder.finish()
-    proof recorder.finishing_keeps_bits(earlier)
+    proof if start >= 0 { recorder.finishing_keeps_bits(earlier) }
   } else if recorder.frame_count % block_frames != 0 {
     fail :unfinished
   }
