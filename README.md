@@ -4,7 +4,7 @@ A Stet package that records a digital marionette's performance as a stream of bi
 A take can be a plain stream, which holds only its fields, or an [archive](#keeping-a-take-in-an-archive), which describes and checks itself. Use an archive for any take that you mean to keep.
 
 ## Recording a take
-Add the package with `stet add PATH_TO_THIS_FOLDER stage/marionette`. This program records a nod, saves it and replays it. If your package.stet has limits, add `may edit nod.take` to them. Your program's first `stet prove` or release proves the package's claims again, which takes a minute or two.
+Add the package with `stet add PATH_TO_THIS_FOLDER stage/marionette`. This program records a nod, saves it and replays it. If your package.stet has limits, add `may edit nod.take` to them. Your program's first `stet prove` or release proves some of the package's claims again, which takes a minute or two. For now that fails if it calls `RotationFormat.write`, as [REVIEWS.md](REVIEWS.md) describes.
 
 ```stet
 import io
@@ -195,7 +195,7 @@ The code is tuned for AVX2 and AVX-512, and other builds have to emulate some of
 | JavaScript | 7 s | 7 s |
 
 ## What's proved
-codec/proved.stet has the round trips, which make the real calls. The proofs about rounding stop at *moderate* values: a range whose limits are within ±1e40 and at least 1e-30 apart, and a quaternion whose length is from 1e-20 to 1e20.
+The first three lists are about plain streams, whose round trips are in codec/proved.stet. The proofs about rounding stop at *moderate* values: a range whose limits are within ±1e40 and at least 1e-30 apart, and a quaternion whose length is from 1e-20 to 1e20.
 
 **What comes back**
 - Any series of unsigned, signed and ranged integers comes back exactly, whatever was written before it. No later write of any kind changes an earlier bit.
@@ -216,18 +216,23 @@ codec/proved.stet has the round trips, which make the real calls. The proofs abo
 - Reading allocates nothing. Once room is reserved, no write of a pose or any other field grows the buffer, and the helpers that encode and store it never allocate. `clear()` keeps that room. In JavaScript, the engine still makes garbage of its own for each pose.
 
 **Archives**
+
+These proofs, and trimming's, are of separate steps. They take an archive's description and its count of frames as opening gives them, and those are only tested.
 - A frame is refused exactly when the recorder is finished, a plain stream would refuse its pose, or a value isn't of its channel's kind and within its limits. That leaves the recorder as it was.
 - A frame is stored as the fields that a plain stream would have,† after those that are held back. The 64th, or finishing, makes them ready as one block with the right length and check.
-- A read that succeeds gives what the fields at that frame's place decode to,† from a block with a good check and the right number. One that fails leaves the pose and the values alone, and it's `no_such_frame` exactly when the number is outside the count.
-- With one byte of the blocks changed, a block that passed its checks is either refused or just as it was.
-- Once the description has been read, a finished archive's blocks never pass for finished if they're cut, even with zeros after the cut. That doesn't depend on a checksum.
-- If carrying on succeeds, the bytes to keep reach to the end of the last full block, those blocks all have good checks, and the recorder has every bit of the remaining frames, and the same count and description.
-- Reading a frame can't crash, and allocates nothing. No bytes can crash opening, apart from the run-time checks below on the `Range`s and the `Skeleton` that it makes.
+- A read that succeeds gives what the bits in that frame's place decode to,† from a block with a good check and the right number.
+- A read that fails leaves the pose and the values alone. It fails as `no_such_frame` exactly when the number is outside the count.
+- If one byte after the description is changed, each block that could be read is either refused or just as it was.
+- A finished archive that's cut anywhere after its description never passes for finished, even with zeros after the cut. That doesn't depend on a checksum.
+- If carrying on succeeds, the bytes to keep have every full block, each with a good check. The recorder has every bit of the other frames, and the same count and description.
+- No bytes can crash reading a frame, and that allocates nothing.
+- No bytes can crash opening, unless they fail a run-time check below or use up the memory. Opening takes about 450 bytes for each joint, so a forged file can need that many times its own size.
 
 **Trimming**
 - If it succeeds, every bit of every kept frame is in the new bytes, at the place that ARCHIVE.md gives for its new number, and came from a block with a good check.
 - The new bytes are just long enough for those frames, with a finishing block only if the saved archive was finished.
-- It's refused as opening is, and otherwise as `bad_counts` exactly when a count is negative or they add up to too many. `damaged` only names a kept frame, and `unfinished` only comes in the case in the table above, which never succeeds.
+- Bytes that can't be opened are refused as opening refuses them. Otherwise it fails as `bad_counts` exactly when a count is negative or they add up to too many.
+- An unfinished archive is always refused unless a multiple of 64 frames is kept, and nothing else is refused as `unfinished`. `damaged` only names a kept frame.
 - It can't change the bytes that it's given, since the compiler lends them only for reading.
 
 † For a pose of four or more joints, these assume facts about floats that the prover doesn't know. The claims name them as `floats_are_standard` and `whole_numbers_are_exact`.
@@ -239,17 +244,24 @@ codec/proved.stet has the round trips, which make the real calls. The proofs abo
 | The decoder's multiplying by an inverse gives just what dividing would | slow/every_quotient.stet, which tries all 730 billion cases in a few minutes |
 
 ## What's checked at run time
+Each of these panics if it fails.
 - As a `Range` is made, that its high limit has a code. That's proved to pass for a moderate one.
 - As a rotation is written, that its codes are in range. That's proved to pass for a moderate one.
 - As a `Skeleton` is made, that its tables fit. Skeletons of 0 to 36 joints are tested.
 
 ## What's only tested
 - The errors of ranges and rotations that aren't moderate, and just where `is_rotation()` stops.
+- That a format which is made from limits or a `max_error` takes the fewest bits that will do.
 - That a number which is read is inside its range, a quaternion that's read has a length of 1, and the identity comes back exactly.
 - That a write's own few lines allocate nothing either, since `never allocates` can't have a condition. Tests count the bytes that are allocated for every kind of field.
 - That the plain arithmetic is what the package first shipped. It's compared with the frozen copy in codec/plain.tests, and the scripts in test/ have that version's digests.
-- That an archive works from end to end, since the proofs above are of its separate steps. That covers the description coming back exactly or being refused, the pieces that `collect` gives, the count of frames, that undamaged frames can be read and carried on from, and that carrying on gives the same bytes as one recording.
-- That a trimmed archive opens with the same description and replays the same numbers, since its description, labels and checks aren't in the proof above. Tests compare it byte for byte with a fresh recording. That frames which can be read are never refused as `damaged` is only tested too, and so is that trimming doesn't crash.
+- That an archive works from end to end:
+  - Its description comes back exactly, or is refused.
+  - The pieces that `collect` gives open with the right count of frames, and as finished if the take was.
+  - Undamaged frames can be read, carried on from and trimmed.
+  - Carrying on gives the same bytes as one recording.
+- That recording an archive, carrying on and trimming don't crash.
+- That a trimmed archive opens with the same description and replays the same numbers, since its description, labels and checks aren't in the proof above. Tests compare it byte for byte with a fresh recording.
 - What other damage does to an archive, that a take's number exposes a mixed take, that recording an archive allocates nothing per frame and holds little memory, and that a reader written from ARCHIVE.md gets the same numbers. Its times are only measured by hand.
 - That every build gives those bytes and numbers. The proofs are about the source, so test/every_build.sh runs the real builds:
 
