@@ -45,3 +45,22 @@ Each of these follows from a limit that README.md or NOTES.md gives, and could h
 - slow/importer.sh, which passes, and 15 other importers that each use a part of the package.
 
 I didn't try JavaScript, Wasm or arm64.
+
+## 2027-01-07, second review, of d7cd171
+I found no new bug. The code hasn't changed since the review above, so its bug and its five questions are still open. I looked where it didn't: other builds, releases, very long takes and real files.
+
+### For the owner to decide
+6. **Carrying on can erase a take's last frames, with no error.** Question 4 has an exception. If the bad bit is in the last block's lengths or number, which are 24 of its bytes, that block isn't counted, so `carry_on` succeeds without it.
+   - Record 50 frames with README.md's `record`, which makes 656 bytes, and flip the lowest bit of byte 152. README.md's `add_a_frame` then saves over it a finished take of 190 bytes, with only the new frame. Until then, every bit of the 50 frames was still in the file.
+   - With 200 frames, and that bit of byte 2,075, it loses the last 8.
+   - NOTES.md allows this, and rule 10 holds, since the package couldn't read those frames. But the only sign is that the damaged take opens as unfinished, which `carry_on` doesn't report and `add_a_frame` doesn't ask.
+7. **A caller can't use `==` to ask whether a take fits its rig.** It doesn't compile for a `Description`, a `Skeleton`, a `Range` or a `Channel`, so each caller has to compare their limits and bits itself.
+
+### What I tried
+- 20,000 random rigs and streams on seven builds: AVX-512, AVX2, `--dev`, `--min`, JavaScript, and Wasm with and without fused multiply-add. They had integers near every power of two, extreme and subnormal floats, ties, refused frames, and damaged archives that were read, trimmed and carried on. Every build gave the same bytes, numbers and errors, and every value was within its stated error.
+- Releases of that program, which gave the same answers natively and, on the first 3,000, as JavaScript and Wasm. It also releases for arm64, which I couldn't run. The package's own `stet release`, `stet test --js` and `stet test --wasm` pass.
+- A library around the package, released for Python, JavaScript and Wasm. All three agree, also from four Python threads. For Python it has to catch the package's failures and fail with a type of its own, since the compiler won't export them from their private modules.
+- Streams and archives of over 2^32 bytes, and an archive of 4.4 billion frames, natively. JavaScript and Wasm went past 2^32 bits. Node 22 crashed in four Wasm runs of 5 million frames or more, and all four passed with its flag `--no-turbo-fast-api-calls`, so I took that for node's fault.
+- The worst rotations, since the formula for `max_error()` isn't proved. I tried the corners of the grid of steps for 4 to 8 bits, and those near the worst point for 9 to 20. The largest error was 0.999997 of the stated one.
+- README.md's recorder, killed ten times as it wrote to a file and then carried on. No saved frame was lost or changed. I also tried copying a recorder in mid-take, overwriting collected pieces, and eight tasks reading one archive.
+- Times. Trimming beats replaying and recording again in JavaScript and Wasm too. The two benchmarks are as fast as before trimming was added, within this machine's noise. Components from 1e-20 to 1e-40, as in a puppet that's settling, make writing about three times as slow.
