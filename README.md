@@ -4,7 +4,7 @@ A Stet package that records a digital marionette's performance as a stream of bi
 A take can be a plain stream, which holds only its fields, or an [archive](#keeping-a-take-in-an-archive), which describes and checks itself. Use an archive for any take that you mean to keep.
 
 ## Recording a take
-Add the package with `stet add PATH_TO_THIS_FOLDER stage/marionette`. This program records a nod, saves it and replays it. If your package.stet has limits, add `may edit nod.take` to them. Your program's first `stet prove` or release proves some of the package's claims again, which takes a minute or two. For now that fails if it calls `RotationFormat.write`, as [REVIEWS.md](REVIEWS.md) describes.
+Add the package with `stet add PATH_TO_THIS_FOLDER stage/marionette`. This program records a nod, saves it and replays it. If your package.stet has limits, add `may edit nod.take` to them. Your program's first `stet prove` or release proves some of the package's claims again, which takes a minute or two.
 
 ```stet
 import io
@@ -263,6 +263,7 @@ Each of these panics if it fails.
 - That recording an archive, carrying on and trimming don't crash.
 - That a trimmed archive opens with the same description and replays the same numbers, since its description, labels and checks aren't in the proof above. Tests compare it byte for byte with a fresh recording.
 - What other damage does to an archive, that a take's number exposes a mixed take, that recording an archive allocates nothing per frame and holds little memory, and that a reader written from ARCHIVE.md gets the same numbers. Its times are only measured by hand.
+- That a program which imports the package can be released. slow/importer.sh releases one for each call, and a few that mix them.
 - That every build gives those bytes and numbers. The proofs are about the source, so test/every_build.sh runs the real builds:
 
 | Build | Tried |

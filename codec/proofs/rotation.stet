@@ -255,14 +255,22 @@ fn has_every_grid(table: [Grid; max_bits + 1]) -> Bool {
   }
 }
 
+// This is a lemma of its own, since a program that imports the package can't prove it as a step
+// among other facts.
+proof fn every_grid_is_right() {
+  claim has_every_grid(grids)
+
+  // The build has worked this out.
+  prove grids_are_right
+}
+
 internal proof fn RotationFormat.grid_is_right(self) {
   spec grid = grids[@component_bits]
   claim grid.zero_code == @zero_code() and grid.code_mask == (1 << @component_bits) - 1
   claim identical(grid.step, @step()) and identical(grid.whole, F64(@whole()))
   claim grid == @grid()
 
-  prove grids_are_right
-  prove has_every_grid(grids)
+  every_grid_is_right()
   prove grid == RotationFormat { component_bits: @component_bits }.grid()
   prove 1e-6 <= @step() <= 1.0 and 9.0 <= @steps_in_one() and 98.0 <= F64(@whole())
 }
