@@ -101,3 +101,46 @@ test "carrying on is refused if a block in the middle is intact but short" {
   saved[..shorter.size].copy_from(shorter)
   expect Recorder.carry_on(saved) fails FrameError.damaged(70)
 }
+
+// Returns the frame that carrying on is refused at, or none if it succeeds.
+fn refused_at(saved: [u8]) -> Int? {
+  _ = Recorder.carry_on(saved) catch FrameError.damaged(frame) { return frame }
+  none
+}
+
+fn flipped(bytes: [u8], at: Size) -> List<u8> {
+  var changed = copy bytes
+  changed[at] ^= 1
+  changed
+}
+
+test "a flipped bit in the length of a take's only block doesn't erase its frames" {
+  saved = flipped(archive_of(50), 163)
+  archive = Archive.open(saved)
+  expect not archive.is_finished and archive.frame_count == 0
+  expect refused_at(saved) == 0
+}
+
+test "a flipped bit in the last block is refused, unless it leaves a cut" {
+  whole = archive_of(200)
+  for at in 9690..=10_114 { expect refused_at(flipped(whole, at)) == 192 }
+  expect refused_at(flipped(whole[..9690], 6533)) == 128
+
+  // The last byte is just the end mark.
+  (recorder, keep) = Recorder.carry_on(flipped(whole, 10_115))
+  expect recorder.frame_count == 192 and keep == 9690
+}
+
+test "carrying on is refused if junk follows the whole blocks" {
+  whole = archive_of(200)
+  expect refused_at(concat([whole[..9690], List.filled(100, u8(0xff))])) == 192
+  expect refused_at(whole + List.filled(8192, u8(0xff))) == 200
+  expect refused_at(concat([archive_of(50), whole[2648..]])) == 50
+}
+
+test "no block is next after a finishing block" {
+  saved = archive_of(200) + each(copy "\n".bytes, archive_of(50))
+  archive = Archive.open(saved)
+  expect not archive.is_finished and archive.frame_count == 200
+  expect refused_at(saved) == 200
+}
