@@ -19,6 +19,7 @@ These are about trimming, whose ticket doesn't mention them. Each was decided as
 11. Every frame that I keep replays with exactly the numbers that it had before, however often I trim.
 12. Trimming never changes the bytes that I give it.
 13. My program can be released, whichever of the package's calls it uses.
+14. Carrying on throws away nothing but zeros and a block that was cut short.
 
 Rules 1 to 7 cover both plain streams and archives. They don't cover a caller that changes the bytes which `writer.bytes()` lends, and rule 6 doesn't cover the garbage that a JavaScript engine makes.
 

@@ -119,6 +119,27 @@ internal fn Blocks.is_finished(self) -> Bool {
   @intact(@bytes.size / @stride()) is some(last) and last.bytes.size == @bytes.size % @stride()
 }
 
+// Whether the bytes, which follow the full blocks, are only zeros after either the intact block
+// that has the other frames, or one that was cut short.
+internal spec fn Blocks.are_spare(self, rest: [u8]) -> Bool {
+  next = @frame_count() / block_frames
+  any size in 0..rest.size + 1 {
+    (every i in size..rest.size { rest[i] == 0 })
+      and ((@intact(next) is some(last) and last.bytes == rest[..size] and size < @stride())
+        or @is_cut_short(next, rest[..size]))
+  }
+}
+
+// Whether the bytes are less than a block, by their own account. If they reach its two lengths,
+// those agree and say that there's more, and if they reach its number, that's this one.
+spec fn Blocks.is_cut_short(self, number: Size, bytes: [u8]) -> Bool {
+  bytes.size < @stride()
+    and (if bytes.size >= 20 {
+      bytes.load_le64(4) == ~bytes.load_le64(12) and bytes.size < 21 + bytes.load_le64(4) / 8
+    })
+    and if bytes.size >= 28 { bytes.load_le64(20) == number }
+}
+
 // This counts damaged frames too, since it only looks at the end.
 internal fn Blocks.frame_count(self) -> Size {
   claim never panics

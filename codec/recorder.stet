@@ -100,6 +100,13 @@ pub fn Recorder.carry_on(saved: [u8]) -> (Recorder, Size) fails OpenError | Fram
     Archive.open(saved) returns opened and result.0.follows(opened, result.1)
   }
 
+  // Rule 14.
+  claim if succeeds {
+    Archive.open(saved) returns opened
+      and result.1 <= saved.size
+      and opened.blocks.are_spare(saved[result.1..])
+  }
+
   var archive = Archive.open(saved)
   frame_count = archive.frame_count
   archive.check_frames()

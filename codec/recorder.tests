@@ -1,5 +1,7 @@
+import random
 import sim
 import ./quaternion { Quaternion }
+import ./range { Range, RangeBits }
 import ./takes { archive_of, block_size, finish_with, header_size, new_recorder, routine }
 
 test "refused frames leave no trace, whenever the bytes are collected" {
@@ -143,4 +145,62 @@ test "no block is next after a finishing block" {
   archive = Archive.open(saved)
   expect not archive.is_finished and archive.frame_count == 200
   expect refused_at(saved) == 200
+}
+
+// Returns the blocks of a finished take of a puppet that has no joints, and stands still.
+fn still_blocks(empty: Recorder, count: Size) -> List<List<u8>> {
+  var recorder = copy empty, blocks = List<List<u8>>()
+  _ = recorder.collect()
+  for n in 1..=count {
+    recorder.write(Pose { position: [0.0, 1.0, 0.3], joints: [] }, [])
+    if n % 64 == 0 { blocks.push(copy recorder.collect()) }
+  }
+
+  blocks + [finish_with(recorder, [])]
+}
+
+// A block's two lengths and its number are its bytes from 4 to 28.
+fn is_cut_from(bytes: [u8], block: [u8]) -> Bool {
+  bytes.size < block.size and every i in 4..min(bytes.size, 28) { bytes[i] == block[i] }
+}
+
+// Cuts a block, mostly near one of its ends. It may then change a byte, or add some.
+fn mishap(block: [u8], edit rng: random.Rng) -> List<u8> {
+  sizes = [rng.below(33), rng.below(block.size), block.size - 1, block.size]
+  var bytes = copy block[..sizes[rng.below(sizes.size)]]
+  if bytes.size > 0 and rng.below(2) == 0 {
+    bytes[rng.below(min(bytes.size, 34))] ^= u8(1) << rng.below(8)
+  }
+
+  bytes.grow_by([0, 0, 1, 300][rng.below(4)], 0)
+  if rng.below(4) == 0 { bytes.grow_by([1, 4, 300][rng.below(3)], u8(rng.below(256))) }
+  bytes
+}
+
+// The model asks a recorder for every block that could come next.
+test "carrying on passes over only zeros, or the next block cut short" (
+  bits: RangeBits,
+  seed: u32,
+) {
+  axis = Range.with_bits(0.0, 1.0, bits)
+  empty = Recorder(Skeleton([axis, axis, axis], []), FrameRate(60, 1), [])
+  var rng = random.new(seed), recorder = copy empty, kept = copy recorder.collect()
+  full = rng.below(3)
+  for block in still_blocks(empty, 64 * full)[..full] { kept.extend(block) }
+  could_be_next = List.filled_by(65, held => still_blocks(empty, 64 * full + held)[full])
+
+  for _ in 0..40 {
+    held = [0, 63, 64, rng.below(64)][rng.below(4)]
+    (block, rest) = (could_be_next[held], mishap(could_be_next[held], edit rng))
+    if held == 64 and rest.starts_with(block) { continue }  // That's another value of `full`.
+
+    end = (rest.find_last_where(byte => byte != 0) else -1) + 1
+    readable = 64 * full + if rest.starts_with(block) { held } else { 0 }
+    if rest[..end] == block or could_be_next.any(next => is_cut_from(rest[..end], next)) {
+      (carried, keep) = Recorder.carry_on(kept + rest)
+      expect carried.frame_count == readable and keep == kept.size
+    } else {
+      expect refused_at(kept + rest) == readable
+    }
+  }
 }

@@ -1,7 +1,9 @@
-// Changes each byte of an archive of the demo's puppet in turn. Cuts it at every length too, and
-// carries on from there.
+// Changes each byte of an archive of the demo's puppet in turn, and cuts it at every length. Only a
+// cut can be carried on.
 
-import marionette { Archive, Channel, ChannelValue, FrameRate, IntRange, Pose, Range, Recorder }
+import marionette {
+  Archive, Channel, ChannelValue, FrameError, FrameRate, IntRange, Pose, Range, Recorder,
+}
 import ../demo/puppet
 
 const count = 200
@@ -28,8 +30,11 @@ fn main() {
     }
 
     try_cut(whole[..at], before)
-    if at >= header_size and carried_on(whole[..at], routine) != whole {
-      panic("carrying on from a cut at {at} gave other bytes")
+    for padding in [0, 512] {
+      cut = concat([whole[..at], List.filled(padding, u8(0))])
+      if at >= header_size and carried_on(cut, routine) != whole {
+        panic("carrying on from a cut at {at} gave other bytes")
+      }
     }
   }
 }
@@ -65,6 +70,16 @@ fn try_change(whole: [u8], at: Size, byte: u8, before: [Frame]) {
   if lost_frames(edit archive, before) != numbers(first, min(first + 64, count)) {
     panic("a change at {at} didn't cost just its block")
   }
+
+  is_cut = at == whole.size - 1 and byte == 0
+  if not is_cut and refused_at(bytes) != first {
+    panic("carrying on from a change at {at} wasn't refused at its block")
+  }
+}
+
+fn refused_at(saved: [u8]) -> Int? {
+  _ = Recorder.carry_on(saved) catch FrameError.damaged(frame) { return frame }
+  none
 }
 
 fn try_cut(cut: [u8], before: [Frame]) {
