@@ -23,9 +23,10 @@ These are about trimming, whose ticket doesn't mention them. Each was decided as
 
 Rules 1 to 7 cover both plain streams and archives. They don't cover a caller that changes the bytes which `writer.bytes()` lends, and rule 6 doesn't cover the garbage that a JavaScript engine makes.
 
-The owner has accepted two limits:
+The owner has accepted these limits:
 - **Rule 8 and two takes in one file.** A take has no id. So a whole block from another take with the same description, at the same place in the file, can pass if the two start with the same 64 frames, or if the first block is itself damaged or replaced. The remedy has to keep working: an integer channel whose limits are both the take's own number costs 17 bytes, and exposes the mix.
 - **Rule 10 and a crash.** Whoever carries on from a finished archive has to replace the file in one step. Its last frames, up to 63, aren't in the bytes to keep, so a caller that cuts the file in place, and crashes before it has saved the next piece, loses them.
+- **Rule 14 and zeroed bytes.** Damage that only zeroes the end can't be told from a cut.
 
 ## Other rules
 - A plain stream ends at the last 1 bit in its bytes, so zero bytes after it are ignored. One that's cut short reads as a shorter stream, and gives only bits that were written.
@@ -38,6 +39,7 @@ The owner has accepted two limits:
 - A frame rate is kept as it was given, so 60/2 doesn't become 30/1.
 - Anything but zeros after a finished archive makes it unfinished. Its frames can still be read.
 - A stretch that's dropped from an archive, or added to it, costs every frame after it. Frames are counted from the archive's size, so added bytes can count as damaged frames that were never recorded.
-- Carrying on reads every saved frame, so it takes longer for a longer archive. If damage has left the archive shorter, it carries on from the frames that are counted.
+- Carrying on reads every saved frame, so it takes longer for a longer archive.
+- For carrying on, a cut block's length is right only if it's that of 0 to 64 whole frames. A block starts with its check, which can be anything, so up to four stray bytes after an unfinished take pass for a cut.
 - Opening takes longer for more padding, since it looks through the zeros to find the end. The number of frames makes no difference.
 - Trimming counts from the archive's `frame_count`, which includes damaged frames. If it has several reasons to refuse, it gives the first of these: opening, the counts, a damaged frame, `unfinished`.

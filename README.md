@@ -97,9 +97,11 @@ fn add_a_frame(path: Path) {
 | `recorder.write(pose, values)` | `out_of_range`, which covers a value of the wrong kind, `not_a_rotation` or `AlreadyFinished`. It stores nothing |
 | `Archive.open(bytes)` | `not_an_archive`, or `bad_description` if that's damaged or incomplete |
 | `archive.read(frame, edit pose, edit values)` | `no_such_frame` or `damaged`. It leaves the pose and the values alone |
-| `Recorder.carry_on(saved)` | What opening does, or `damaged` with the first such frame |
+| `Recorder.carry_on(saved)` | What opening does, or `damaged` with the first frame that can't be read, even if that one isn't counted |
 
 The wrong number of joints or values is a bug in the caller, and panics.
+
+After a take's intact blocks, carrying on passes over only zeros, or the start of the next block cut short, whose lengths and number are right as far as they go. No block is next after a finishing one. Anything else is refused as `damaged`, even a newline after a finished take. **Damage that only zeroes the end can't be told from a cut,** so carrying on succeeds, without the frames of any block that the zeros reach.
 
 Frames are checked in blocks of 64, which each take 33 bytes more than their frames. One changed byte costs just its block. Other damage may cost more, and gets past a check about once in four billion times. Damage at the end may leave the archive shorter or unfinished. Nothing stops forgery. Zeros after an archive do no harm, but opening takes longer the more there are. [ARCHIVE.md](ARCHIVE.md) has the exact layout.
 
@@ -225,6 +227,7 @@ These proofs, and trimming's, are of separate steps. They take an archive's desc
 - If one byte after the description is changed, each block that could be read is either refused or just as it was.
 - A finished archive that's cut anywhere after its description never passes for finished, even with zeros after the cut. That doesn't depend on a checksum.
 - If carrying on succeeds, the bytes to keep have every full block, each with a good check. The recorder has every bit of the other frames, and the same count and description.
+- What carrying on doesn't keep is zeros, after at most one block. That's the intact one whose frames the recorder has, or else one that's cut short. If the cut is after its lengths, they agree and say that it's longer, and if it's after its number, that's the next.
 - No bytes can crash reading a frame, and that allocates nothing.
 - No bytes can crash opening, unless they fail a run-time check below or use up the memory. Opening takes about 450 bytes for each joint, so a forged file can need that many times its own size.
 
@@ -260,6 +263,7 @@ Each of these panics if it fails.
   - The pieces that `collect` gives open with the right count of frames, and as finished if the take was.
   - Undamaged frames can be read, carried on from and trimmed.
   - Carrying on gives the same bytes as one recording.
+  - Carrying on accepts every cut, refuses lengths that no block could start with, and names the right frame when it refuses.
 - That recording an archive, carrying on and trimming don't crash.
 - That a trimmed archive opens with the same description and replays the same numbers, since its description, labels and checks aren't in the proof above. Tests compare it byte for byte with a fresh recording.
 - What other damage does to an archive, that a take's number exposes a mixed take, that recording an archive allocates nothing per frame and holds little memory, and that a reader written from ARCHIVE.md gets the same numbers. Its times are only measured by hand.

@@ -9,7 +9,7 @@ part proofs/blocks
 import ./bits { BitReader, BitWriter, bit_at, grow }
 import ./chunk {
   Chunk, changed_chunk_is_refused, chunk_size, cut_chunk_is_refused, differ_only_at, first_chunk,
-  has_length, is_sound,
+  has_length, is_cut_chunk, is_sound,
 }
 
 internal const block_frames = 64
@@ -138,6 +138,19 @@ spec fn Blocks.is_cut_short(self, number: Size, bytes: [u8]) -> Bool {
       bytes.load_le64(4) == ~bytes.load_le64(12) and bytes.size < 21 + bytes.load_le64(4) / 8
     })
     and if bytes.size >= 28 { bytes.load_le64(20) == number }
+}
+
+// Whether all that follows the full blocks that are counted is a finishing block, the start of the
+// next block, or nothing.
+internal fn Blocks.ends_cleanly(self) -> Bool {
+  if @is_finished() { return true }
+  next = @frame_count() / block_frames
+  rest = @bytes[next * @stride()..]
+  for frames in 0..=block_frames {
+    if is_cut_chunk(rest, block_bits(@frame_bits, frames), u64(next)) { return true }
+  }
+
+  false
 }
 
 // This counts damaged frames too, since it only looks at the end.

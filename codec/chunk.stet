@@ -72,6 +72,21 @@ internal fn first_chunk(bytes: [u8]) -> Chunk? {
   Chunk { bytes: bytes[..chunk_size(Int(length))], bit_count: Int(length) }
 }
 
+// Whether the bytes stop before the end of a chunk with this length and this first word in its
+// stream, and are right about those as far as they go.
+internal fn is_cut_chunk(bytes: [u8], bit_count: Size, first_word: u64) -> Bool {
+  bytes.size < chunk_size(bit_count)
+    and has_word_so_far(bytes, length_at, u64(bit_count))
+    and has_word_so_far(bytes, inverse_at, ~u64(bit_count))
+    and has_word_so_far(bytes, stream_at, first_word)
+}
+
+fn has_word_so_far(bytes: [u8], at: Size, word: u64) -> Bool {
+  claim if result and at + 8 <= bytes.size { bytes.load_le64(at) == word }
+
+  at >= bytes.size or word.le_bytes().starts_with(bytes[at..].first_items(8))
+}
+
 internal fn Chunk.check(self) -> u32 { @bytes.load_le32(0) }
 
 internal fn Chunk.is_intact(self, seed: u32) -> Bool {

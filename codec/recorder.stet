@@ -91,7 +91,8 @@ spec fn is_copied(reader: BitReader, writer: BitWriter, at: Int, bits: Int) -> B
 }
 
 // Returns a recorder that has all of the saved archive's frames, and how many of the saved bytes to
-// keep. Its pieces go after those. It fails with the first frame that's damaged, if there is one.
+// keep. Its pieces go after those. It fails with the first frame that can't be read, counted or
+// not, unless all that follows the intact blocks is zeros, or the next block cut short.
 //
 // A finished archive's last frames, up to 63, are in the next piece and not in the bytes to keep.
 // So don't cut the only copy until that piece has been saved.
@@ -110,6 +111,10 @@ pub fn Recorder.carry_on(saved: [u8]) -> (Recorder, Size) fails OpenError | Fram
   var archive = Archive.open(saved)
   frame_count = archive.frame_count
   archive.check_frames()
+
+  // A block whose lengths or number are damaged isn't counted, but it may be the only copy.
+  if not archive.blocks.ends_cleanly() { fail FrameError.damaged(frame_count) }
+  proof archive.blocks.clean_end_is_spare(saved[archive.header_size..])
 
   (full, held) = (frame_count / block_frames, frame_count % block_frames)
   first_check = if full > 0 {

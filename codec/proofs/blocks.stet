@@ -70,3 +70,24 @@ internal proof fn cut_is_unfinished(
   prove end - last * stride < chunk_size(bit_count)
   cut_chunk_is_refused(whole[last * stride..], bit_count, blocks.bytes[last * stride..])
 }
+
+// Rule 14. The blocks were made from these bytes, which may end with zeros.
+internal proof fn Blocks.clean_end_is_spare(self, padded: [u8]) {
+  require padded.size <= 1 << 48, identical(self, Blocks(padded, @frame_bits, @seed))
+  require @ends_cleanly()
+
+  spec next = @frame_count() / block_frames
+  spec start = next * @stride()
+  claim start <= padded.size and @are_spare(padded[start..])
+
+  if @is_finished() {
+    prove next == @bytes.size / @stride()
+    prove @intact(next) is some(last) and last.bytes == @bytes[start..]
+  } else {
+    prove start <= @bytes.size and @is_cut_short(next, @bytes[start..])
+  }
+
+  (rest, size) = (padded[start..], @bytes.size - start)
+  prove 0 <= size <= rest.size and rest[..size] == @bytes[start..]
+  prove every i in size..rest.size { rest[i] == 0 }
+}
