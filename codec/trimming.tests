@@ -203,3 +203,38 @@ test "frames that a short block in the middle lacks aren't made up" {
   saved[..shorter.size].copy_from(shorter)
   expect first_damaged(saved, 5, 5) == 70
 }
+
+test "a take that was saved over a longer one can be trimmed out of the file" {
+  (short, count) = (archive_of(50), each(200, 1000))
+  saved = concat([short, archive_of(count)[short.size..]])
+  expect short.size == 2648 and Archive.open(saved).frame_count == count
+  expect trim(saved, 0, count - 50) == short
+}
+
+test "a clip that ends in the finishing block is finished, whatever follows that" {
+  (whole, frames) = (archive_of(200), routine(200))
+  saved = whole + each(copy "\n".bytes, archive_of(50))
+  expect trim(saved, 0, 0) == whole
+  for (from, to, size) in [(10, 193, 9247), (8, 200, 9723)] {
+    clip = trim(saved, from, 200 - to)
+    expect clip.size == size and clip == finish_with(new_recorder(), frames[from..to])
+  }
+}
+
+test "junk that's counted as frames can be trimmed off, and can't be kept" {
+  saved = archive_of(200) + List.filled(8192, u8(0xff))
+  expect Archive.open(saved).frame_count == 320
+  expect first_damaged(saved, 0, 119) == 200
+  expect trim(saved, 0, 120) == archive_of(200)
+}
+
+test "a clip that ends before the finishing block is unfinished, if junk follows the take" {
+  whole = archive_of(200)
+  saved = concat([whole, "\n"])
+  expect trim(saved, 10, 8) fails TrimError.unfinished
+  expect trim(saved, 0, 8) == whole[..9690]
+  expect trim(whole[..whole.size - 10], 10, 30) fails TrimError.unfinished
+
+  clip = trim(concat([whole[..9690], List.filled(100, u8(0xff))]), 0, 0)
+  expect clip == whole[..9690] and Recorder.carry_on(clip).1 == 9690
+}
