@@ -41,8 +41,12 @@ pub fn trim(saved: [u8], from_start: Int, from_end: Int) -> List<u8>
   }
 
   claim if Archive.open(saved) returns opened {
-    is_ragged = (opened.frame_count - from_start - from_end) % 64 != 0
-    if opened.is_finished or not is_ragged { never fails TrimError.unfinished } else { fails }
+    frames = opened.frame_count - from_start - from_end
+    if has_an_end(opened, from_start, frames) or frames % 64 == 0 {
+      never fails TrimError.unfinished
+    } else {
+      fails
+    }
   }
 
   // Rule 11.
@@ -64,8 +68,16 @@ pub fn trim(saved: [u8], from_start: Int, from_end: Int) -> List<u8>
   bytes_of(recorder, archive.is_finished)
 }
 
+// Whether the archive is finished, or the last of these frames is in an intact block of under 64.
+spec fn has_an_end(archive: Archive, first: Int, frames: Int) -> Bool {
+  archive.is_finished
+    or (0 <= first < first + frames <= archive.frame_count
+      and archive.blocks.intact((first + frames - 1) / 64) is some(block)
+      and block.bit_count < 96 + 64 * archive.description.frame_bits)
+}
+
 // Whether the blocks from `start` on have just these frames of the archive, with every bit as it
-// was. By rule 9, they end with a finishing block only if the archive does.
+// was. By rule 9, they end with a finishing block only if the take has its own end.
 spec fn is_clip(
   bytes: [u8],
   start: Int,
@@ -75,7 +87,7 @@ spec fn is_clip(
   frames: Int,
 ) -> Bool {
   frame_bits = archive.description.frame_bits
-  bytes.size == start + blocks_size(frame_bits, frames, archive.is_finished)
+  bytes.size == start + blocks_size(frame_bits, frames, has_an_end(archive, first, frames))
     and every frame in 0..frames {
       every i in 0..frame_bits {
         frame_bit(bytes, start, frame_bits, frame, i)

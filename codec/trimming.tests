@@ -238,3 +238,36 @@ test "a clip that ends before the finishing block is unfinished, if junk follows
   clip = trim(concat([whole[..9690], List.filled(100, u8(0xff))]), 0, 0)
   expect clip == whole[..9690] and Recorder.carry_on(clip).1 == 9690
 }
+
+// This is README's way to recover, and it then finishes the take.
+fn recovered(saved: [u8]) -> List<u8> {
+  var clip = copy saved
+  _ = Recorder.carry_on(saved) catch FrameError.damaged(frame) {
+    clip = trim(saved, 0, Archive.open(saved).frame_count - frame)
+  }
+
+  (recorder, keep) = Recorder.carry_on(clip)
+  concat([clip[..keep], finish_with(recorder, [])])
+}
+
+test "whatever follows a take, or a cut in it, traps none of the frames before it" (
+  count: u8,
+  seed: u32,
+) {
+  (whole, first_block, stride) = (counting_archive(0, count), 112, 57)
+  other = counting_archive(3, 500)
+  var rng = random.new(seed)
+  for size in [whole.size, first_block + rng.below(whole.size - first_block)] {
+    noise = List.filled_by(rng.below(4 * stride), _ => u8(rng.below(256)))
+    for junk in [noise[..], noise.first_items(1), other[size..], other[..], whole[..]] {
+      saved = concat([whole[..size], List.filled([0, 0, 200][rng.below(3)], u8(0)), junk])
+
+      // The junk may happen to make a whole take of its own, or put back bytes that were cut.
+      if saved == other { continue }
+      var same = size
+      while same < whole.size and saved.get(same) == whole[same] { same += 1 }
+      frames = if same == whole.size { Int(count) } else { (same - first_block) / stride * 64 }
+      expect recovered(saved) == counting_archive(0, frames)
+    }
+  }
+}
