@@ -1,9 +1,7 @@
 # Notes
 
 ## Open questions
-These are about trimming, whose ticket doesn't mention them. Each was decided as follows, and the owner may want otherwise.
-- **May trimming finish an unfinished archive?** It doesn't, since a take that has lost its end would then pass for finished, against rule 9. The result is unfinished too. An unfinished recording has only whole blocks, so trimming is refused as `unfinished` unless it keeps a multiple of 64 frames. A caller who accepts the loss can carry on and finish first.
-- **What if a frame is damaged?** Trimming is refused with the first kept frame that can't be read, since new checks would hide the damage, against rule 8. Frames that are dropped aren't read.
+None.
 
 ## Rules that must always hold
 1. Every integer comes back exactly as I wrote it, wherever it falls in the stream, down to the last bit.
@@ -42,4 +40,5 @@ The owner has accepted these limits:
 - Carrying on reads every saved frame, so it takes longer for a longer archive.
 - For carrying on, a cut block's length is right only if it's that of 0 to 64 whole frames. A block starts with its check, which can be anything, so up to four stray bytes after an unfinished take pass for a cut.
 - Opening takes longer for more padding, since it looks through the zeros to find the end. The number of frames makes no difference.
+- A take of a multiple of 64 frames has no frame in its finishing block. So if junk follows it, its clips are unfinished, as is a clip of no frames from any unfinished archive. Carrying on and finishing gives the take back.
 - Trimming counts from the archive's `frame_count`, which includes damaged frames. If it has several reasons to refuse, it gives the first of these: opening, the counts, a damaged frame, `unfinished`.

@@ -101,7 +101,7 @@ fn add_a_frame(path: Path) {
 
 The wrong number of joints or values is a bug in the caller, and panics.
 
-After a take's intact blocks, carrying on passes over only zeros, or the start of the next block cut short, whose lengths and number are right as far as they go. No block is next after a finishing one. Anything else is refused as `damaged`, even a newline after a finished take. **Damage that only zeroes the end can't be told from a cut,** so carrying on succeeds, without the frames of any block that the zeros reach.
+After a take's intact blocks, carrying on passes over only zeros, or the start of the next block cut short, whose lengths and number are right as far as they go. No block is next after a finishing one. Anything else is refused as `damaged`, even a newline after a finished take, and you can then [recover the take](#recovering-a-take). **Damage that only zeroes the end can't be told from a cut,** so carrying on succeeds, without the frames of any block that the zeros reach.
 
 Frames are checked in blocks of 64, which each take 33 bytes more than their frames. One changed byte costs just its block. Other damage may cost more, and gets past a check about once in four billion times. Damage at the end may leave the archive shorter or unfinished. Nothing stops forgery. Zeros after an archive do no harm, but opening takes longer the more there are. [ARCHIVE.md](ARCHIVE.md) has the exact layout.
 
@@ -134,11 +134,33 @@ The clip has the same description, and its frames are numbered from 0. It's just
 | `not_an_archive` or `bad_description`, an `OpenError` | The bytes can't be opened |
 | `bad_counts`, a `TrimError` | A count is negative, or they add up to more than `frame_count` |
 | `damaged`, a `FrameError` | A kept frame can't be read. It names the first, by its number before trimming |
-| `unfinished`, a `TrimError` | The archive is unfinished, and the number of frames to keep isn't a multiple of 64 |
+| `unfinished`, a `TrimError` | The clip would be unfinished, and the number of frames to keep isn't a multiple of 64 |
 
-**Trimming never finishes an unfinished archive,** since that would hide that it may have lost its end. The clip is unfinished too, and so can hold only whole blocks. If you accept the end that the take has, carry on from it and finish, as `add_a_frame` does but with no `write`, and then trim it as you like. If its last block is damaged, trim that off first.
+**A clip is finished only if the take has its own end.** That's so if the archive is finished, or if the last kept frame is in an intact *finishing block*, which is one of fewer than 64 frames, whatever follows that block. Any other clip is unfinished, since the take may have lost its end, and so can hold only whole blocks. If you accept the end that the take has, carry on from it and finish, as below, and then trim it as you like.
 
 A clip keeps its take's number, so that number can't tell the two apart in one file. To save a clip over its take, replace the file in one step, as `io.save` does.
+
+## Recovering a take
+If carrying on is refused as `damaged`, trim off everything from the frame that it names, and carry on from the clip. This program does that, and finishes the take. If your package.stet has limits, add `may edit recovered.take` to them too.
+
+```stet
+import io
+import stage/marionette { Archive, FrameError, Recorder, trim }
+
+fn main() {
+  var saved = io.read("show.take")
+  _ = Recorder.carry_on(saved) catch FrameError.damaged(frame) {
+    Log.line("dropping everything from frame {frame} on")
+    saved = trim(saved, from_start: 0, from_end: Archive.open(saved).frame_count - frame)
+  }
+
+  var (recorder, keep) = Recorder.carry_on(saved)
+  recorder.finish()
+  io.save("recovered.take", concat([saved[..keep], recorder.collect()]))
+}
+```
+
+Keep the old file. If the damage is in the middle, the blocks after it can still be read there, and aren't in the clip.
 
 ## Fields
 Each format has `write(edit writer, value)` and a `read`. They can be mixed in one stream with plain fields.
@@ -233,9 +255,9 @@ These proofs, and trimming's, are of separate steps. They take an archive's desc
 
 **Trimming**
 - If it succeeds, every bit of every kept frame is in the new bytes, at the place that ARCHIVE.md gives for its new number, and came from a block with a good check.
-- The new bytes are just long enough for those frames, with a finishing block only if the saved archive was finished.
+- The new bytes are just long enough for those frames, with a finishing block exactly when the saved archive was finished, or the last kept frame was in an intact block of fewer than 64.
 - Bytes that can't be opened are refused as opening refuses them. Otherwise it fails as `bad_counts` exactly when a count is negative or they add up to too many.
-- An unfinished archive is always refused unless a multiple of 64 frames is kept, and nothing else is refused as `unfinished`. `damaged` only names a kept frame.
+- A clip that would be unfinished is always refused unless a multiple of 64 frames is kept, and nothing else is refused as `unfinished`. `damaged` only names a kept frame.
 - It can't change the bytes that it's given, since the compiler lends them only for reading.
 
 † For a pose of four or more joints, these assume facts about floats that the prover doesn't know. The claims name them as `floats_are_standard` and `whole_numbers_are_exact`.
@@ -264,6 +286,7 @@ Each of these panics if it fails.
   - Undamaged frames can be read, carried on from and trimmed.
   - Carrying on gives the same bytes as one recording.
   - Carrying on accepts every cut, refuses lengths that no block could start with, and names the right frame when it refuses.
+  - Trimming from that frame on recovers the frames before it.
 - That recording an archive, carrying on and trimming don't crash.
 - That a trimmed archive opens with the same description and replays the same numbers, since its description, labels and checks aren't in the proof above. Tests compare it byte for byte with a fresh recording.
 - What other damage does to an archive, that a take's number exposes a mixed take, that recording an archive allocates nothing per frame and holds little memory, and that a reader written from ARCHIVE.md gets the same numbers. Its times are only measured by hand.

@@ -51,8 +51,9 @@ pub type TrimError = trimming.TrimError
 // Returns a new archive without this many frames at each end. Only the frames that are kept are
 // read, and it fails with the first of those that's damaged, by its number in the saved archive.
 //
-// The new archive is finished only if the saved one is. Otherwise it can hold only whole blocks, so
-// that fails with `unfinished` unless a multiple of 64 frames is kept.
+// The new archive is finished if the saved one is, or if the last kept frame is in a finishing
+// block. Otherwise it can hold only whole blocks, so that fails with `unfinished` unless a multiple
+// of 64 frames is kept.
 pub fn trim(saved: [u8], from_start: Int, from_end: Int) -> List<u8>
     fails OpenError | TrimError | FrameError {
   trimming.trim(saved, from_start, from_end)

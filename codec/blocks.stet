@@ -113,6 +113,11 @@ internal spec fn Blocks.are_intact(self, count: Size) -> Bool {
   every number in 0..count { @intact(number) is not none }
 }
 
+// Whether the block is intact, and has too few frames for another to follow it.
+internal fn Blocks.is_finishing(self, number: Size) -> Bool {
+  @intact(number) is some(block) and block.bytes.size < @stride()
+}
+
 internal fn Blocks.is_finished(self) -> Bool {
   claim never panics
 

@@ -65,7 +65,11 @@ pub fn trim(saved: [u8], from_start: Int, from_end: Int) -> List<u8>
   kept = archive.frame_count - from_start - from_end
   var recorder = recorder_for(archive.description)
   copy_clip(proof_only(saved), edit archive, from_start, kept, edit recorder)
-  bytes_of(recorder, archive.is_finished)
+
+  // A take that has its finishing block hasn't lost its end, whatever comes after that.
+  is_finished = archive.is_finished
+    or (kept > 0 and archive.blocks.is_finishing((from_start + kept - 1) / block_frames))
+  bytes_of(recorder, is_finished)
 }
 
 // Whether the archive is finished, or the last of these frames is in an intact block of under 64.
