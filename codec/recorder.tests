@@ -1,8 +1,12 @@
 import random
 import sim
+import tasks
 import ./quaternion { Quaternion }
 import ./range { Range, RangeBits }
-import ./takes { archive_of, block_size, finish_with, header_size, new_recorder, routine }
+import ./rotation { RotationFormat }
+import ./takes {
+  Frame, archive_of, block_size, finish_with, frames_of, header_size, new_recorder, routine,
+}
 
 test "refused frames leave no trace, whenever the bytes are collected" {
   var recorder = new_recorder(), bytes = List<u8>()
@@ -203,4 +207,34 @@ test "carrying on passes over only zeros, or the next block cut short" (
       expect refused_at(kept + rest) == readable
     }
   }
+}
+
+fn large_recorder(joints: Size, channels: Size) -> Recorder {
+  axis = Range.with_bits(0.0, 1.0, 48)
+  skeleton = Skeleton([axis, axis, axis], List.filled(joints, RotationFormat.with_bits(20)))
+  Recorder(skeleton, FrameRate(60, 1), List.filled(channels, Channel.number(axis)))
+}
+
+test "an archive can have 65,536 joints and 65,536 channels" {
+  recorder = large_recorder(65_536, 65_536)
+  var frame = Frame {
+    pose: recorder.description.skeleton.rest_pose(),
+    values: recorder.description.lowest_values(),
+  }
+
+  frame.pose.position = [0.0, 1.0, 0.0]
+  frame.pose.joints[65_535] = Quaternion { x: 1.0, y: 0.0, z: 0.0, w: 0.0 }
+  frame.values[65_535] = :number(1.0)
+  expect frames_of(finish_with(recorder, [frame])) == [frame]
+}
+
+test "making a recorder with more joints or channels panics" {
+  sim.allow_panics(1)
+  (joints, channels) = each((65_537, 0), (0, 65_537))
+  _ = tasks.isolated(() => large_recorder(joints, channels).frame_count) catch tasks.StopReport(e) {
+    expect e.reason == :panic
+    return
+  }
+
+  expect false
 }

@@ -316,3 +316,15 @@ test "a rotation of an extreme length is written without a panic, and comes back
     for i, joint in pose.joints { expect back.joints[i].angle_to(joint) <= format.max_error() }
   }
 }
+
+test "a plain stream takes more joints than an archive may have" {
+  axis = Range.with_bits(0.0, 1.0, 1)
+  skeleton = Skeleton([axis, axis, axis], List.filled(65_537, RotationFormat.with_bits(20)))
+  var writer = BitWriter(), pose = skeleton.rest_pose(), back = skeleton.rest_pose()
+  pose.position = [0.0, 1.0, 0.0]
+  pose.joints[65_536] = Quaternion { x: 1.0, y: 0.0, z: 0.0, w: 0.0 }
+  skeleton.write(edit writer, pose)
+  var reader = BitReader(writer.bytes())
+  skeleton.read(edit reader, edit back)
+  expect back == pose and reader.bits_left() == 0
+}
