@@ -18,6 +18,7 @@ None.
 12. Trimming never changes the bytes that I give it.
 13. My program can be released, whichever of the package's calls it uses.
 14. Carrying on throws away nothing but zeros and a block that was cut short.
+15. Opening any bytes takes under 64 MB besides those bytes.
 
 Rules 1 to 7 cover both plain streams and archives. They don't cover a caller that changes the bytes which `writer.bytes()` lends, and rule 6 doesn't cover the garbage that a JavaScript engine makes.
 

@@ -26,12 +26,18 @@ pub fn FrameRate.new(frames: Int, seconds: Int) -> FrameRate fails BadFrameRate 
   FrameRate { frames, seconds }
 }
 
+// A skeleton's tables take hundreds of bytes for a joint, which is one byte of an archive. These
+// limits keep opening under 64 MB.
+internal const max_joints = 65_536
+internal const max_channels = 65_536
+
 pub type Description {
   pub readonly skeleton: Skeleton,
   pub readonly rate: FrameRate,
   pub readonly channels: List<Channel>,
   pub readonly frame_bits: Size,
 }
+  where skeleton.joints.size <= max_joints and channels.size <= max_channels
   claim @frame_bits == @skeleton.pose_bits + channel_bits(@channels) and @frame_bits > 0
 
 spec fn channel_bits(channels: [Channel]) -> Int { channels.sum(channel => channel.bits()) }

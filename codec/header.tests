@@ -1,3 +1,9 @@
+import arrays
+import crc
+import random
+import sim
+import ./archive { Archive }
+
 fn described(joints: [RotationFormat]) -> Description {
   stage = [
     Range.with_bits(-0.0, 0.1, 1),
@@ -66,4 +72,32 @@ test "fields with a good check are refused, or are just what their description w
       expect header_of(header.description) == forged(fields)
     }
   }
+}
+
+// The count of joints is at byte 95. With none, an integer channel and a number start at 111.
+test "a description of any size takes under 64 MB, and opens only within the limits" (seed: u32) {
+  var rng = random.new(seed)
+  [joints, channels] = arrays.map([0, 0], _ => {
+    [rng.below(100), rng.below(1 << rng.below(20)), 65_535 + rng.below(3)][rng.below(3)]
+  })
+
+  small = header_of(described([]))
+  (least_bits, kinds) = (4 + rng.below(17), [small[111..128], small[128..146]])
+  var bytes = copy small[..95]
+  bytes.put_le64(u64(joints))
+  for _ in 0..joints { bytes.push(u8(least_bits + rng.below(21 - least_bits))) }
+  bytes.put_le64(u64(channels))
+  for _ in 0..channels { bytes.extend(kinds[rng.below(2)]) }
+  length = u64(8 * (bytes.size - 28))
+  bytes.push(1)
+  bytes.store_le64(12, length)
+  bytes.store_le64(20, ~length)
+  bytes.store_le32(8, crc.crc32(0, bytes[12..]))
+
+  var opens = true
+  allocated = sim.bytes_allocated(() => {
+    _ = Archive.open(bytes) catch :bad_description { opens = false }
+  })
+
+  expect allocated < 64_000_000 and opens == (joints <= 65_536 and channels <= 65_536)
 }
