@@ -30,9 +30,9 @@ A chunk is *whole* if its two lengths agree and all of its bytes are there. It's
 |-|-|
 | 64, 64 | The frame rate, as a number of frames and the seconds that they take. Each is from 1 to 2^63 − 1 |
 | 136 each | Three ranges, for the root's x, y and z |
-| 64 | The number of joints |
+| 64 | The number of joints, at most 65,536 |
 | 8 each | Each joint's bits for a component, from 4 to 20 |
-| 64 | The number of channels |
+| 64 | The number of channels, at most 65,536 |
 | 136 or 144 each | Each channel |
 
 - A **range** is its low and high limits as floats, and then its bits, from 1 to 48, in 8 bits. The high limit is above the low one by a finite amount, and the step (below) is at least 2^−1022.

@@ -1,7 +1,7 @@
 # Notes
 
 ## Open questions
-None.
+- **Does rule 15 cover JavaScript?** It's taken not to. The largest description takes about 51 MB natively and 57 MB as Wasm, but about 150 MB in node, where each of a skeleton's small tables is an object. Getting under 64 MB there would need a lower limit, or a slower skeleton.
 
 ## Rules that must always hold
 1. Every integer comes back exactly as I wrote it, wherever it falls in the stream, down to the last bit.
@@ -20,7 +20,7 @@ None.
 14. Carrying on throws away nothing but zeros and a block that was cut short.
 15. Opening any bytes takes under 64 MB besides those bytes.
 
-Rules 1 to 7 cover both plain streams and archives. They don't cover a caller that changes the bytes which `writer.bytes()` lends, and rule 6 doesn't cover the garbage that a JavaScript engine makes.
+Rules 1 to 7 cover both plain streams and archives. They don't cover a caller that changes the bytes which `writer.bytes()` lends, and rule 6 doesn't cover the garbage that a JavaScript engine makes. Rule 7 has one exception: an archive with more than 65,536 joints or channels, which an earlier version could record, is refused.
 
 The owner has accepted these limits:
 - **Rule 8 and two takes in one file.** A take has no id. So a whole block from another take with the same description, at the same place in the file, can pass if the two start with the same 64 frames, or if the first block is itself damaged or replaced. The remedy has to keep working: an integer channel whose limits are both the take's own number costs 17 bytes, and exposes the mix.

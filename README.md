@@ -95,11 +95,13 @@ fn add_a_frame(path: Path) {
 |-|-|
 | `FrameRate(frames, seconds)` | `BadFrameRate` unless both are positive |
 | `recorder.write(pose, values)` | `out_of_range`, which covers a value of the wrong kind, `not_a_rotation` or `AlreadyFinished`. It stores nothing |
-| `Archive.open(bytes)` | `not_an_archive`, or `bad_description` if that's damaged or incomplete |
+| `Archive.open(bytes)` | `not_an_archive`, or `bad_description` if that's damaged, incomplete or over the limits below |
 | `archive.read(frame, edit pose, edit values)` | `no_such_frame` or `damaged`. It leaves the pose and the values alone |
 | `Recorder.carry_on(saved)` | What opening does, or `damaged` with the first frame that can't be read, even if that one isn't counted |
 
 The wrong number of joints or values is a bug in the caller, and panics.
+
+An archive may have at most 65,536 joints and 65,536 channels, and making a recorder with more panics. A plain stream has no limit. So opening any bytes takes under 64 MB besides those bytes, except in JavaScript, where the largest description takes about 150 MB. Recording, carrying on and trimming also need room for two blocks, which is about 130 MB at the limits.
 
 After a take's intact blocks, carrying on passes over only zeros, or the start of the next block cut short, whose lengths and number are right as far as they go. No block is next after a finishing one. Anything else is refused as `damaged`, even a newline after a finished take, and you can then [recover the take](#recovering-a-take). **Damage that only zeroes the end can't be told from a cut,** so carrying on succeeds, without the frames of any block that the zeros reach.
 
@@ -251,7 +253,7 @@ These proofs, and trimming's, are of separate steps. They take an archive's desc
 - If carrying on succeeds, the bytes to keep have every full block, each with a good check. The recorder has every bit of the other frames, and the same count and description.
 - What carrying on doesn't keep is zeros, after at most one block. That's the intact one whose frames the recorder has, or else one that's cut short. If the cut is after its lengths, they agree and say that it's longer, and if it's after its number, that's the next.
 - No bytes can crash reading a frame, and that allocates nothing.
-- No bytes can crash opening, unless they fail a run-time check below or use up the memory. Opening takes about 450 bytes for each joint, so a forged file can need that many times its own size.
+- No bytes can crash opening, unless they fail a run-time check below, and none that open have more than 65,536 joints or channels. How much memory it takes is only tested.
 
 **Trimming**
 - If it succeeds, every bit of every kept frame is in the new bytes, at the place that ARCHIVE.md gives for its new number, and came from a block with a good check.
@@ -272,7 +274,8 @@ These proofs, and trimming's, are of separate steps. They take an archive's desc
 Each of these panics if it fails.
 - As a `Range` is made, that its high limit has a code. That's proved to pass for a moderate one.
 - As a rotation is written, that its codes are in range. That's proved to pass for a moderate one.
-- As a `Skeleton` is made, that its tables fit. Skeletons of 0 to 36 joints are tested.
+- As a `Recorder` is made, that it has at most 65,536 joints and 65,536 channels.
+- As a `Skeleton` is made, that its tables fit. Skeletons of 0 to 36 joints are tested, and a few far larger ones.
 
 ## What's only tested
 - The errors of ranges and rotations that aren't moderate, and just where `is_rotation()` stops.
@@ -288,6 +291,7 @@ Each of these panics if it fails.
   - Carrying on accepts every cut, refuses lengths that no block could start with, and names the right frame when it refuses.
   - Trimming from that frame on recovers the frames before it.
 - That recording an archive, carrying on and trimming don't crash.
+- That opening takes under 64 MB. The most is about 51 MB natively, and by hand, 57 MB as Wasm.
 - That a trimmed archive opens with the same description and replays the same numbers, since its description, labels and checks aren't in the proof above. Tests compare it byte for byte with a fresh recording.
 - What other damage does to an archive, that a take's number exposes a mixed take, that recording an archive allocates nothing per frame and holds little memory, and that a reader written from ARCHIVE.md gets the same numbers. Its times are only measured by hand.
 - That a program which imports the package can be released. slow/importer.sh releases one for each call, and a few that mix them.

@@ -36,8 +36,7 @@ pub type Description {
   pub readonly rate: FrameRate,
   pub readonly channels: List<Channel>,
   pub readonly frame_bits: Size,
-}
-  where skeleton.joints.size <= max_joints and channels.size <= max_channels
+} where skeleton.joints.size <= max_joints and channels.size <= max_channels
   claim @frame_bits == @skeleton.pose_bits + channel_bits(@channels) and @frame_bits > 0
 
 spec fn channel_bits(channels: [Channel]) -> Int { channels.sum(channel => channel.bits()) }

@@ -4,7 +4,7 @@
 import ./bits { BitReader, BitWriter }
 import ./channel { Channel }
 import ./chunk { append_chunk, first_chunk }
-import ./description { Description, FrameRate }
+import ./description { Description, FrameRate, max_channels, max_joints }
 import ./int_range { IntRange }
 import ./range { Range, RangeBits }
 import ./rotation { ComponentBits, RotationFormat }
@@ -72,19 +72,24 @@ internal fn read_header(bytes: [u8]) -> Header fails OpenError {
   Header { description, size: signature.size + chunk.bytes.size, check: chunk.check() }
 }
 
-// A count can't make this allocate more than its bytes call for, since each item has to be read.
 fn read_description(stream: [u8]) -> Description {
   var reader = BitReader(stream), joints = List<RotationFormat>(), channels = List<Channel>()
   rate = FrameRate(reader.read_signed(64), reader.read_signed(64))
   stage = [read_range(edit reader), read_range(edit reader), read_range(edit reader)]
-  for _ in 0..reader.read(64) {
+  for _ in 0..read_count(edit reader, max_joints) {
     bits = ComponentBits.of(Int(reader.read(8))) else fail OpenError.bad_description
     joints.push(RotationFormat.with_bits(bits))
   }
 
-  for _ in 0..reader.read(64) { channels.push(read_channel(edit reader)) }
+  for _ in 0..read_count(edit reader, max_channels) { channels.push(read_channel(edit reader)) }
   if reader.bits_left() > 0 { fail OpenError.bad_description }
   Description(Skeleton(stage, joints), rate, channels)
+}
+
+fn read_count(edit reader: BitReader, limit: Size) -> Size {
+  count = reader.read(64)
+  if count > u64(limit) { fail OpenError.bad_description }
+  Int(count)
 }
 
 fn read_range(edit reader: BitReader) -> Range {

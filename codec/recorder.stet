@@ -9,7 +9,7 @@ import ./blocks {
 }
 import ./channel { Channel, ChannelValue }
 import ./chunk { append_chunk, chunk_size, is_chunk_of }
-import ./description { Description, FrameRate }
+import ./description { Description, FrameRate, max_channels, max_joints }
 import ./header { OpenError, append_header }
 import ./skeleton { Pose, Skeleton }
 
@@ -58,8 +58,11 @@ internal spec fn Recorder.bit(self, frame: Int, i: Int) -> Bool {
   recorded_bit(@ready(), @header_size(), @description.frame_bits, full, @block, frame, i)
 }
 
-// The description is ready to collect at once.
+// The description is ready to collect at once. An archive may have at most 65,536 joints and 65,536
+// channels, since one with more couldn't be opened.
 pub fn Recorder.new(take skeleton: Skeleton, rate: FrameRate, channels: [Channel]) -> Recorder {
+  require skeleton.joints.size <= max_joints, channels.size <= max_channels
+
   description = Description(skeleton, rate, channels)
   var block = BitWriter(), ready = List<u8>()
   seed = append_header(edit ready, description)

@@ -33,6 +33,11 @@ class Chunk:
         need(self.stream)  # The last 1 bit isn't part of a field.
         return field
 
+    def read_count(self):
+        count = self.read(64)
+        need(count <= 65_536)
+        return count
+
     def read_as(self, kind):
         return struct.unpack(kind, struct.pack("<Q", self.read(64)))[0]
 
@@ -80,8 +85,8 @@ def read_finished(data):
     need(head.is_intact(0))
     rate = head.read(64), head.read(64)
     fields = [Number(head) for _ in range(3)]
-    fields += [Joint(head) for _ in range(head.read(64))]
-    fields += [[Integer, Number][head.read(8)](head) for _ in range(head.read(64))]
+    fields += [Joint(head) for _ in range(head.read_count())]
+    fields += [[Integer, Number][head.read(8)](head) for _ in range(head.read_count())]
     need(head.stream == 1)
 
     frame_bits = sum(field.width for field in fields)
