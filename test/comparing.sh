@@ -1,0 +1,18 @@
+#!/bin/sh
+# Runs comparing/rigs.tests in a new program. Inside this package `==` can see private fields, so
+# only an importer shows what callers can compare.
+set -eu
+
+package=$(pwd)
+program=$(mktemp -d)
+trap 'rm -rf "$program"' EXIT
+
+cd "$program"
+stet new . tool empty
+stet add "$package" stage/marionette
+for file in demo/puppet.stet test/comparing/rigs.tests; do
+  sed 's|^import marionette|import stage/marionette|; s|^import ../../demo/|import ./|' \
+    "$package/$file" > "src/${file##*/}"
+done
+
+stet test src/rigs.tests
