@@ -35,7 +35,8 @@ The owner has accepted these limits:
 - The middle of a `Range` falls between two steps, so 0 in a range from -1 to 1 comes back close, but not as 0.
 - In a plain stream, a pose that's cut short leaves the caller's `Pose` alone. One with an impossible rotation may have overwritten part of it.
 - A `Skeleton` has private fields, so a pattern that takes one apart needs `..`.
-- A frame rate is kept as it was given, so 60/2 doesn't become 30/1.
+- A frame rate is kept as it was given, so 60/2 doesn't become 30/1, or equal it.
+- For `==`, 0 and -0 are the same limit. An archive keeps the sign, so two equal descriptions can have different bytes.
 - Anything but zeros after a finished archive makes it unfinished. Its frames can still be read.
 - A stretch that's dropped from an archive, or added to it, costs every frame after it. Frames are counted from the archive's size, so added bytes can count as damaged frames that were never recorded.
 - Carrying on reads every saved frame, so it takes longer for a longer archive.

@@ -105,6 +105,8 @@ An archive may have at most 65,536 joints and 65,536 channels, and making a reco
 
 After a take's intact blocks, carrying on passes over only zeros, or the start of the next block cut short, whose lengths and number are right as far as they go. No block is next after a finishing one. Anything else is refused as `damaged`, even a newline after a finished take, and you can then [recover the take](#recovering-a-take). **Damage that only zeroes the end can't be told from a cut,** so carrying on succeeds, without the frames of any block that the zeros reach.
 
+To ask whether a take fits your rig, compare descriptions, skeletons, channels or ranges with `==`, as in `archive.description.skeleton == skeleton`. Two are equal exactly when they have the same kinds, limits, bits and frame rate, in the same order, however they were made.
+
 Frames are checked in blocks of 64, which each take 33 bytes more than their frames. One changed byte costs just its block. Other damage may cost more, and gets past a check about once in four billion times. Damage at the end may leave the archive shorter or unfinished. Nothing stops forgery. Zeros after an archive do no harm, but opening takes longer the more there are. [ARCHIVE.md](ARCHIVE.md) has the exact layout.
 
 **Two takes' bytes in one file can pass for one take,** as when saving one over another is interrupted. A take has no id, so a whole block of the other's, at the same place in the file, is read with no error if the takes have the same description and either:
@@ -294,6 +296,7 @@ Each of these panics if it fails.
 - That opening takes under 64 MB. The most is about 51 MB natively, and by hand, 57 MB as Wasm.
 - That a trimmed archive opens with the same description and replays the same numbers, since its description, labels and checks aren't in the proof above. Tests compare it byte for byte with a fresh recording.
 - What other damage does to an archive, that a take's number exposes a mixed take, that recording an archive allocates nothing per frame and holds little memory, and that a reader written from ARCHIVE.md gets the same numbers. Its times are only measured by hand.
+- That `==` compares just the kinds, limits, bits and frame rate.
 - That a program which imports the package can be released. slow/importer.sh releases one for each call, and a few that mix them.
 - That every build gives those bytes and numbers. The proofs are about the source, so test/every_build.sh runs the real builds:
 

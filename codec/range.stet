@@ -37,6 +37,9 @@ pub type Range {
   claim @low < @high and (@high - @low).is_finite()
   claim identical(@step, (@high - @low) / F64(@last_code)) and @step >= F64.smallest_normal()
 
+// The private fields follow from the limits and the bits.
+Range is Equal
+
 // Whether the limits are of a size at which the prover can follow rounding.
 pub spec fn are_moderate(low: F64, high: F64) -> Bool {
   -1e40 <= low and high <= 1e40 and high - low >= 1e-30

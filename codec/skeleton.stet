@@ -34,6 +34,11 @@ pub type Skeleton {
       and decoder.first == i * row_words
   }
 
+// The other fields follow from these two.
+Skeleton is Equal {
+  fn equals(self, other: Self) -> Bool { @stage == other.stage and @joints == other.joints }
+}
+
 // The stage has the ranges of the root's x, y and z. Each joint has a precision of its own.
 pub fn Skeleton.new(stage: [Range; 3], joints: [RotationFormat]) -> Skeleton {
   claim identical(result.stage, stage) and result.joints == joints

@@ -106,6 +106,10 @@ try Archive.open "$archive" '_ = archive'
 try Description.lowest_values "$archive" '_ = archive.description.lowest_values()'
 try Archive.read "var $archive" "var pose = $pose, values = List<m.ChannelValue>()" \
   'archive.read(0, edit pose, edit values)'
+try 'Range ==' "_ = $range == $range"
+try 'Channel ==' "_ = $channel == $channel"
+try 'Skeleton ==' "_ = $skeleton == $skeleton"
+try 'Description ==' "$archive" "$recorder" '_ = archive.description == recorder.description'
 try trim "_ = m.trim($bytes, 0, 0) catch _ { return }"
 
 rotation="$format.write(edit writer, $identity)"
