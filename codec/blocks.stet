@@ -148,6 +148,8 @@ spec fn Blocks.is_cut_short(self, number: Size, bytes: [u8]) -> Bool {
 // Whether all that follows the full blocks that are counted is a finishing block, the start of the
 // next block, or nothing.
 internal fn Blocks.ends_cleanly(self) -> Bool {
+  claim never panics
+
   if @is_finished() { return true }
   next = @frame_count() / block_frames
   rest = @bytes[next * @stride()..]

@@ -74,7 +74,9 @@ internal fn first_chunk(bytes: [u8]) -> Chunk? {
 
 // Whether the bytes stop before the end of a chunk with this length and this first word in its
 // stream, and are right about those as far as they go.
-internal fn is_cut_chunk(bytes: [u8], bit_count: Size, first_word: u64) -> Bool {
+internal fn is_cut_chunk(bytes: [u8], bit_count: Int, first_word: u64) -> Bool {
+  require bit_count >= 0
+
   bytes.size < chunk_size(bit_count)
     and has_word_so_far(bytes, length_at, u64(bit_count))
     and has_word_so_far(bytes, inverse_at, ~u64(bit_count))

@@ -71,6 +71,21 @@ internal proof fn cut_is_unfinished(
   cut_chunk_is_refused(whole[last * stride..], bit_count, blocks.bytes[last * stride..])
 }
 
+proof fn Blocks.finishing_block_is_counted(self) {
+  require @is_finished()
+
+  spec number = @bytes.size / @stride()
+  claim @frame_count() / block_frames == number
+
+  if @intact(number) is some(last) {
+    held = (last.bit_count - label_bits) / @frame_bits
+    prove @last_number(@bytes.size) == number
+    prove last.bit_count - label_bits < block_frames * @frame_bits
+    prove 0 <= held < block_frames
+    prove @frames_through(number) == number * block_frames + held
+  }
+}
+
 // Rule 14. The blocks were made from these bytes, which may end with zeros.
 internal proof fn Blocks.clean_end_is_spare(self, padded: [u8]) {
   require padded.size <= 1 << 48, identical(self, Blocks(padded, @frame_bits, @seed))
@@ -81,7 +96,7 @@ internal proof fn Blocks.clean_end_is_spare(self, padded: [u8]) {
   claim start <= padded.size and @are_spare(padded[start..])
 
   if @is_finished() {
-    prove next == @bytes.size / @stride()
+    @finishing_block_is_counted()
     prove @intact(next) is some(last) and last.bytes == @bytes[start..]
   } else {
     prove start <= @bytes.size and @is_cut_short(next, @bytes[start..])
