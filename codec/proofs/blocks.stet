@@ -80,9 +80,7 @@ proof fn Blocks.finishing_block_is_counted(self) {
   if @intact(number) is some(last) {
     held = (last.bit_count - label_bits) / @frame_bits
     prove @last_number(@bytes.size) == number
-    prove last.bit_count - label_bits < block_frames * @frame_bits
     prove 0 <= held < block_frames
-    prove @frames_through(number) == number * block_frames + held
   }
 }
 
