@@ -1,4 +1,3 @@
-import arrays
 import crc
 import random
 import sim
@@ -74,13 +73,14 @@ test "fields with a good check are refused, or are just what their description w
   }
 }
 
+fn any_count(edit rng: random.Rng) -> Int {
+  [rng.below(100), rng.below(1 << rng.below(20)), 65_535 + rng.below(3)][rng.below(3)]
+}
+
 // The count of joints is at byte 95. With none, an integer channel and a number start at 111.
 test "a description of any size takes under 64 MB, and opens only within the limits" (seed: u32) {
   var rng = random.new(seed)
-  [joints, channels] = arrays.map([0, 0], _ => {
-    [rng.below(100), rng.below(1 << rng.below(20)), 65_535 + rng.below(3)][rng.below(3)]
-  })
-
+  (joints, channels) = (any_count(edit rng), any_count(edit rng))
   small = header_of(described([]))
   (least_bits, kinds) = (4 + rng.below(17), [small[111..128], small[128..146]])
   var bytes = copy small[..95]

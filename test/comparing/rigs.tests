@@ -1,4 +1,3 @@
-import arrays
 import marionette {
   Archive, Channel, Description, FrameRate, IntRange, Quaternion, Range, Recorder, RotationFormat,
   Skeleton, trim,
@@ -81,7 +80,8 @@ fn ChannelPlan.make(self, is_other_way: Bool) -> Channel {
 
 // The other way opens an archive.
 fn RigPlan.make(self, is_other_way: Bool) -> Description {
-  stage = arrays.map(@stage, range => range.make(is_other_way))
+  [x, y, z] = @stage
+  stage = [x.make(is_other_way), y.make(is_other_way), z.make(is_other_way)]
   skeleton = Skeleton(stage, @joints.map(extra_bits => RotationFormat.with_bits(9 + extra_bits)))
   channels = @channels.map(channel => channel.make(is_other_way))
   var recorder = Recorder(skeleton, FrameRate(1 + @rate.0, 1 + @rate.1), channels)
