@@ -42,5 +42,5 @@ The owner has accepted these limits:
 - Carrying on reads every saved frame, so it takes longer for a longer archive.
 - For carrying on, a cut block's length is right only if it's that of 0 to 64 whole frames. A block starts with its check, which can be anything, so up to four stray bytes after an unfinished take pass for a cut.
 - Opening takes longer for more padding, since it looks through the zeros to find the end. The number of frames makes no difference.
-- A take of a multiple of 64 frames has no frame in its finishing block. So if junk follows it, its clips are unfinished, as is a clip of no frames from any unfinished archive. Carrying on and finishing gives the take back.
+- A take of a multiple of 64 frames has no frame in its finishing block. So if junk follows it, its clips are unfinished, as is a clip of no frames from any unfinished archive. Carrying on from the clip and finishing gives the take back.
 - Trimming counts from the archive's `frame_count`, which includes damaged frames. If it has several reasons to refuse, it gives the first of these: opening, the counts, a damaged frame, `unfinished`.

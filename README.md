@@ -101,7 +101,7 @@ fn add_a_frame(path: Path) {
 
 The wrong number of joints or values is a bug in the caller, and panics.
 
-An archive may have at most 65,536 joints and 65,536 channels, and making a recorder with more panics. A plain stream has no limit. So opening any bytes takes under 64 MB besides those bytes, except in JavaScript, where the largest description takes about 150 MB. Recording, carrying on and trimming also need room for two blocks, which is about 130 MB at the limits.
+An archive may have at most 65,536 joints and 65,536 channels, and making a recorder with more panics. So opening any bytes takes under 64 MB besides those bytes, except in JavaScript, where the largest description takes about 150 MB. Recording, carrying on and trimming also need room for two blocks, which is about 130 MB at the limits. A plain stream has no limit.
 
 After a take's intact blocks, carrying on passes over only zeros, or the start of the next block cut short, whose lengths and number are right as far as they go. No block is next after a finishing one. Anything else is refused as `damaged`, even a newline after a finished take, and you can then [recover the take](#recovering-a-take). **Damage that only zeroes the end can't be told from a cut,** so carrying on succeeds, without the frames of any block that the zeros reach.
 
@@ -255,7 +255,7 @@ These proofs, and trimming's, are of separate steps. They take an archive's desc
 - If carrying on succeeds, the bytes to keep have every full block, each with a good check. The recorder has every bit of the other frames, and the same count and description.
 - What carrying on doesn't keep is zeros, after at most one block. That's the intact one whose frames the recorder has, or else one that's cut short. If the cut is after its lengths, they agree and say that it's longer, and if it's after its number, that's the next.
 - No bytes can crash reading a frame, and that allocates nothing.
-- No bytes can crash opening, unless they fail a run-time check below, and none that open have more than 65,536 joints or channels. How much memory it takes is only tested.
+- No bytes can crash opening, unless they fail a Range's or a Skeleton's run-time check below, or the memory runs out. It never gives a description with more than 65,536 joints or channels. How much memory it takes is only tested.
 
 **Trimming**
 - If it succeeds, every bit of every kept frame is in the new bytes, at the place that ARCHIVE.md gives for its new number, and came from a block with a good check.
