@@ -2,7 +2,7 @@
 # A program that imports the package proves again the claims that its own calls rely on, without the
 # saved proofs in proofs/. So a proof that only just passes here can stop that program's release.
 # This releases and runs a program for each of the package's calls, some mixes of them, and each of
-# README's examples. Run it from the project's top after any change to a proof. It takes about 25
+# README's examples. Run it from the project's top after any change to a proof. It takes about 15
 # minutes, or give it a word to try just the programs that have it in their names.
 set -eu
 
