@@ -104,7 +104,7 @@ pub fn Recorder.carry_on(saved: [u8]) -> (Recorder, Size) fails OpenError | Fram
     Archive.open(saved) returns opened and result.0.follows(opened, result.1)
   }
 
-  // Rule 14.
+  // Rule 10.
   claim if succeeds {
     Archive.open(saved) returns opened
       and result.1 <= saved.size

@@ -84,7 +84,7 @@ proof fn Blocks.finishing_block_is_counted(self) {
   }
 }
 
-// Rule 14. The blocks were made from these bytes, which may end with zeros.
+// Rule 10. The blocks were made from these bytes, which may end with zeros.
 internal proof fn Blocks.clean_end_is_spare(self, padded: [u8]) {
   require padded.size <= 1 << 48, identical(self, Blocks(padded, @frame_bits, @seed))
   require @ends_cleanly()
