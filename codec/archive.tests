@@ -1,7 +1,13 @@
-import crc
 import random
 import sim
 import ../demo/puppet
+import ../test/support/damage {
+  flipped, last_joint_bits, lost_frames, numbers, scene_bits, with_ones,
+}
+import ../test/support/takes {
+  Frame, archive_of, block_size, block_start, finish_with, frames_of, header_size, new_recorder,
+  replayed, routine, tiny_archive,
+}
 import ./bits { BitWriter }
 import ./channel { Channel }
 import ./description { FrameRate }
@@ -11,10 +17,6 @@ import ./recorder { Recorder }
 import ./rotation { RotationFormat }
 import ./samples
 import ./skeleton { Skeleton }
-import ./takes {
-  Frame, archive_of, block_size, finish_with, frames_of, header_size, new_recorder, replayed,
-  routine, tiny_archive,
-}
 
 test "an archive describes itself, and is read in any order, with or without padding" {
   bytes = archive_of(200) + List.filled(each(0, 512, 10_000), u8(0))
@@ -118,28 +120,6 @@ test "replaying allocates nothing" {
   expect allocated == 0
 }
 
-// Returns the frames that give errors. Every other has to be right, and there can be no more.
-fn lost_frames(edit archive: Archive, plain: [Frame]) -> List<Int> {
-  var lost = List<Int>(), frame = copy plain[0], held = 0
-  for n in 0..=max(plain.size, archive.frame_count) {
-    {
-      archive.read(n, edit frame.pose, edit frame.values)
-      held = n
-    } catch e {
-      expect e == if n < archive.frame_count { :damaged(n) } else { :no_such_frame(n) }
-      if n < plain.size { lost.push(n) }
-    }
-
-    expect held < plain.size and frame == plain[held]
-  }
-
-  lost
-}
-
-fn block_start(number: Int) -> Int { header_size + number * block_size }
-
-fn numbers(from: Int, to: Int) -> List<Int> { List.filled_by(to - from, i => from + i) }
-
 // test/every_byte.stet does this for all of the puppet's archive, which is too slow here.
 test "any change to one byte, even in the padding, costs only its own block" {
   plain = List.filled(133, Frame { pose: Pose { position: [0.0; 3], joints: [] }, values: [] })
@@ -241,9 +221,7 @@ fn mixes(ours: [u8], theirs: [u8]) -> List<List<u8>> {
   archive = Archive.open(ours)
   (first, second) = (archive.header_size, archive.header_size + archive.blocks.stride())
   alike = concat([ours[..second], theirs[second..]])
-  var damaged = copy alike
-  damaged[first] ^= 1
-  [alike, concat([ours[..first], theirs[first..]]), damaged]
+  [alike, concat([ours[..first], theirs[first..]]), flipped(alike, first)]
 }
 
 test "two takes with no numbers can pass for one" {
@@ -274,12 +252,8 @@ test "blocks can't be read with another description" {
   expect not archive.is_finished and lost_frames(edit archive, replayed(200)).size == 200
 }
 
-// Frame 1's last joint starts at bit 842 of the block's stream, and its scene at bit 868.
 test "an impossible value under a good check is damage, and leaves the caller's frame alone" {
-  var bytes = archive_of(3)
-  (from, to) = each((842, 868), (868, 874))
-  for bit in from..to { bytes[header_size + 20 + bit / 8] |= u8(1) << (bit % 8) }
-  bytes.store_le32(header_size, crc.crc32(bytes.load_le32(8), bytes[header_size + 4..]))
+  bytes = with_ones(archive_of(3), each(last_joint_bits, scene_bits))
   var archive = Archive.open(bytes)
   expect lost_frames(edit archive, replayed(3)) == [1]
 }

@@ -1,12 +1,20 @@
 import random
 import sim
 import tasks
+import ../test/support/damage { flipped, refused_at }
+import ../test/support/takes {
+  Frame, archive_of, block_size, block_start, carried_on, finish_with, frame_bits, frames_of,
+  header_size, new_recorder, routine,
+}
 import ./quaternion { Quaternion }
 import ./range { Range, RangeBits }
 import ./rotation { RotationFormat }
-import ./takes {
-  Frame, archive_of, block_size, finish_with, frames_of, header_size, new_recorder, routine,
-}
+
+// From ARCHIVE.md, these are where a block's parts start, in bytes.
+const length_at = 4
+const number_at = 20
+const number_end = 28
+const first_frame_at = 32
 
 test "refused frames leave no trace, whenever the bytes are collected" {
   var recorder = new_recorder(), bytes = List<u8>()
@@ -62,7 +70,7 @@ test "a finished archive is carried on as if it had been recorded in one go" {
   count = each(0, 1, 63, 64, 70, 128, 200)
   saved = archive_of(count) + List.filled(each(0, 4000), u8(0))
   (recorder, keep) = Recorder.carry_on(saved)
-  expect recorder.frame_count == count and keep == header_size + count / 64 * block_size
+  expect recorder.frame_count == count and keep == block_start(count / 64)
   expect concat([saved[..keep], finish_with(recorder, routine(200)[count..])]) == archive_of(200)
 }
 
@@ -70,9 +78,7 @@ test "a finished archive is carried on as if it had been recorded in one go" {
 test "an archive that was cut is carried on to the same bytes" (size: u16) {
   whole = archive_of(200)
   saved = whole[..header_size + Int(size) % (whole.size - header_size)]
-  (recorder, keep) = Recorder.carry_on(saved)
-  lacking = copy routine(200)[recorder.frame_count..]
-  expect concat([saved[..keep], finish_with(recorder, lacking)]) == whole
+  expect carried_on(saved, routine(200)[Archive.open(saved).frame_count..]) == whole
 }
 
 // Each joint has a tie for its largest component, which rounding can break another way.
@@ -83,21 +89,14 @@ test "carrying on doesn't encode the saved frames again" {
   }
 
   saved = finish_with(new_recorder(), frames)
-  (recorder, keep) = Recorder.carry_on(saved)
-  expect concat([saved[..keep], finish_with(recorder, [])]) == saved
+  expect carried_on(saved, []) == saved
 }
 
 test "carrying on is refused if the description or any frame is damaged" {
-  var saved = archive_of(200)
   frame = each(10, 100, 191, 199)
-  saved[header_size + frame / 64 * block_size + 32 + frame % 64 * 393 / 8 + 1] ^= 1
-  {
-    _ = Recorder.carry_on(saved)
-    expect false
-  } catch FrameError(e) {
-    expect e == :damaged(frame / 64 * 64)
-  }
-
+  frames_start = block_start(frame / 64) + first_frame_at
+  saved = flipped(archive_of(200), frames_start + frame % 64 * frame_bits / 8 + 1)
+  expect refused_at(saved) == frame / 64 * 64
   expect Recorder.carry_on(saved[..header_size - 1]) fails OpenError.bad_description
 }
 
@@ -108,20 +107,8 @@ test "carrying on is refused if a block in the middle is intact but short" {
   expect Recorder.carry_on(saved) fails FrameError.damaged(70)
 }
 
-// Returns the frame that carrying on is refused at, or none if it succeeds.
-fn refused_at(saved: [u8]) -> Int? {
-  _ = Recorder.carry_on(saved) catch FrameError.damaged(frame) { return frame }
-  none
-}
-
-fn flipped(bytes: [u8], at: Size) -> List<u8> {
-  var changed = copy bytes
-  changed[at] ^= 1
-  changed
-}
-
 test "a flipped bit in the length of a take's only block doesn't erase its frames" {
-  saved = flipped(archive_of(50), 163)
+  saved = flipped(archive_of(50), block_start(0) + length_at)
   archive = Archive.open(saved)
   expect not archive.is_finished and archive.frame_count == 0
   expect refused_at(saved) == 0
@@ -129,19 +116,20 @@ test "a flipped bit in the length of a take's only block doesn't erase its frame
 
 test "a flipped bit in the last block is refused, unless it leaves a cut" {
   whole = archive_of(200)
-  for at in 9690..=10_114 { expect refused_at(flipped(whole, at)) == 192 }
-  expect refused_at(flipped(whole[..9690], 6533)) == 128
+  for at in block_start(3)..whole.size - 1 { expect refused_at(flipped(whole, at)) == 192 }
+  expect refused_at(flipped(whole[..block_start(3)], block_start(2) + number_at)) == 128
 
   // The last byte is just the end mark.
-  (recorder, keep) = Recorder.carry_on(flipped(whole, 10_115))
-  expect recorder.frame_count == 192 and keep == 9690
+  (recorder, keep) = Recorder.carry_on(flipped(whole, whole.size - 1))
+  expect recorder.frame_count == 192 and keep == block_start(3)
 }
 
 test "carrying on is refused if junk follows the whole blocks" {
   whole = archive_of(200)
-  expect refused_at(concat([whole[..9690], List.filled(100, u8(0xff))])) == 192
+  expect refused_at(concat([whole[..block_start(3)], List.filled(100, u8(0xff))])) == 192
   expect refused_at(whole + List.filled(8192, u8(0xff))) == 200
-  expect refused_at(concat([archive_of(50), whole[2648..]])) == 50
+  short = archive_of(50)
+  expect refused_at(concat([short, whole[short.size..]])) == 50
 }
 
 test "no block is next after a finishing block" {
@@ -163,9 +151,10 @@ fn still_blocks(empty: Recorder, count: Size) -> List<List<u8>> {
   blocks + [finish_with(recorder, [])]
 }
 
-// A block's two lengths and its number are its bytes from 4 to 28.
+// Whether the bytes stop before the block's end, and have its lengths and number so far.
 fn is_cut_from(bytes: [u8], block: [u8]) -> Bool {
-  bytes.size < block.size and every i in 4..min(bytes.size, 28) { bytes[i] == block[i] }
+  bytes.size < block.size
+    and every i in length_at..min(bytes.size, number_end) { bytes[i] == block[i] }
 }
 
 // Cuts a block, mostly near one of its ends. It may then change a byte, or add some.

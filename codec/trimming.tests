@@ -1,5 +1,9 @@
-import crc
 import random
+import ../test/support/damage { flipped, refused_at, scene_bits, with_ones }
+import ../test/support/takes {
+  Frame, archive_of, block_start, carried_on, finish_with, frames_of, header_size, new_recorder,
+  routine,
+}
 import ./channel { Channel }
 import ./description { FrameRate }
 import ./int_range { IntRange }
@@ -8,9 +12,6 @@ import ./range { Range, RangeBits }
 import ./rotation { RotationFormat }
 import ./samples
 import ./skeleton { Pose, Skeleton }
-import ./takes {
-  Frame, archive_of, block_size, finish_with, frames_of, header_size, new_recorder, routine,
-}
 
 fn numbers_in(bytes: [u8]) -> List<List<u64>> { frames_of(bytes).map(frame => frame.bits()) }
 
@@ -67,9 +68,7 @@ test "a trimmed archive can be trimmed again, or carried on" {
   twice = trim(trim(saved, 10, 30), 5, 7)
   expect twice.size == 7528 and twice == trim(saved, 15, 37)
 
-  start = trim(saved, 0, 130)
-  (recorder, keep) = Recorder.carry_on(start)
-  expect concat([start[..keep], finish_with(recorder, routine(200)[70..])]) == saved
+  expect carried_on(trim(saved, 0, 130), routine(200)[70..]) == saved
 }
 
 // The x, y and z of frame n are bits 0, 1 and 2 of n.
@@ -142,9 +141,8 @@ test "any rig keeps its numbers, however often it's trimmed" (
 }
 
 test "damage is refused exactly when a damaged frame would be kept" {
-  var saved = archive_of(200)
   (block, frames) = (each(0, 1, 2), routine(200))
-  saved[header_size + block * block_size + 100] ^= 1
+  saved = flipped(archive_of(200), block_start(block) + 100)
   for (from, to) in [(0, 200), (0, 64), (10, 65), (63, 128), (64, 129), (70, 70), (192, 200)] {
     first = max(from, block * 64)
     if first < min(to, block * 64 + 64) {
@@ -162,7 +160,8 @@ fn first_damaged(saved: [u8], from_start: Int, from_end: Int) -> Int? {
 
 test "an archive that has lost its end is never trimmed into a finished one" {
   whole = archive_of(200)
-  cut = concat([whole[..whole.size - each(1, 100, 426)], List.filled(each(0, 512), u8(0))])
+  size = each(whole.size - 1, whole.size - 100, block_start(3))
+  cut = concat([whole[..size], List.filled(each(0, 512), u8(0))])
   for (from, to) in [(0, 192), (10, 138), (128, 192), (192, 192)] {
     var recorder = new_recorder()
     for frame in routine(to)[from..] { recorder.write(frame.pose, frame.values) }
@@ -179,21 +178,17 @@ test "an archive that has lost its end is never trimmed into a finished one" {
 }
 
 test "a damaged last block can be trimmed off, and the rest then finished" {
-  var saved = archive_of(200)
-  saved[saved.size - 10] ^= 1
+  whole = archive_of(200)
+  saved = flipped(whole, whole.size - 10)
   expect first_damaged(saved, 0, 0) == 192
 
   rest = trim(saved, 0, 8)
   expect not Archive.open(rest).is_finished
-  (recorder, keep) = Recorder.carry_on(rest)
-  expect concat([rest[..keep], finish_with(recorder, [])]) == archive_of(192)
+  expect carried_on(rest, []) == archive_of(192)
 }
 
-// Frame 1's scene is bits 868 to 873 of the block's stream.
 test "an impossible value under a good check is refused only if it's kept" {
-  var saved = archive_of(3)
-  for bit in 868..874 { saved[header_size + 20 + bit / 8] |= u8(1) << (bit % 8) }
-  saved.store_le32(header_size, crc.crc32(saved.load_le32(8), saved[header_size + 4..]))
+  saved = with_ones(archive_of(3), scene_bits)
   expect first_damaged(saved, 0, 0) == 1 and trim(saved, 0, 2) == archive_of(1)
 }
 
@@ -232,22 +227,17 @@ test "a clip that ends before the finishing block is unfinished, if junk follows
   whole = archive_of(200)
   saved = concat([whole, "\n"])
   expect trim(saved, 10, 8) fails TrimError.unfinished
-  expect trim(saved, 0, 8) == whole[..9690]
+  expect trim(saved, 0, 8) == whole[..block_start(3)]
   expect trim(whole[..whole.size - 10], 10, 30) fails TrimError.unfinished
 
-  clip = trim(concat([whole[..9690], List.filled(100, u8(0xff))]), 0, 0)
-  expect clip == whole[..9690] and Recorder.carry_on(clip).1 == 9690
+  clip = trim(concat([whole[..block_start(3)], List.filled(100, u8(0xff))]), 0, 0)
+  expect clip == whole[..block_start(3)] and Recorder.carry_on(clip).1 == block_start(3)
 }
 
 // This is README's way to recover, and it then finishes the take.
 fn recovered(saved: [u8]) -> List<u8> {
-  var clip = copy saved
-  _ = Recorder.carry_on(saved) catch FrameError.damaged(frame) {
-    clip = trim(saved, 0, Archive.open(saved).frame_count - frame)
-  }
-
-  (recorder, keep) = Recorder.carry_on(clip)
-  concat([clip[..keep], finish_with(recorder, [])])
+  frame = refused_at(saved) else return carried_on(saved, [])
+  carried_on(trim(saved, 0, Archive.open(saved).frame_count - frame), [])
 }
 
 test "whatever follows a take, or a cut in it, traps none of the frames before it" (

@@ -10,8 +10,8 @@ trap 'rm -rf "$program"' EXIT
 cd "$program"
 stet new . tool empty
 stet add "$package" stage/marionette
-for file in demo/puppet.stet test/comparing/rigs.tests; do
-  sed 's|^import marionette|import stage/marionette|; s|^import ../../demo/|import ./|' \
+for file in demo/puppet.stet test/support/takes.stet test/comparing/rigs.tests; do
+  sed 's|^import marionette|import stage/marionette|; s|^import \.\./.*/|import ./|' \
     "$package/$file" > "src/${file##*/}"
 done
 

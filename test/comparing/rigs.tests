@@ -3,25 +3,7 @@ import marionette {
   Skeleton, trim,
 }
 import ../../demo/puppet
-
-fn scene(last: Int = 40) -> Channel { :integer(IntRange(1, last)) }
-
-fn jaw() -> Channel { :number(Range(0.0, 0.6, max_error: 0.002)) }
-
-fn new_recorder() -> Recorder {
-  Recorder(puppet.skeleton(), FrameRate(30_000, 1001), [scene(), jaw()])
-}
-
-fn archive_of(count: Size) -> List<u8> {
-  var recorder = new_recorder(), pose = puppet.skeleton().rest_pose()
-  for n in 0..count {
-    puppet.perform(n, edit pose)
-    recorder.write(pose, [:integer(1 + n % 40), :number(if n % 2 == 1 { 0.6 } else { 0.25 })])
-  }
-
-  recorder.finish()
-  copy recorder.collect()
-}
+import ../support/takes { archive_of, new_recorder }
 
 fn description_of(saved: [u8]) -> Description { Archive.open(saved).description }
 
@@ -37,13 +19,14 @@ test "a take's description equals its recorder's, and that of any take or clip o
 
 test "descriptions that differ in one thing aren't equal" {
   (skeleton, rate) = (puppet.skeleton(), FrameRate(30_000, 1001))
+  (scene, jaw) = (Channel.integer(takes.scene()), Channel.number(takes.jaw()))
   var finer = copy skeleton.joints
   finer[11] = RotationFormat.with_bits(finer[11].component_bits + 1)
   others = [
-    Recorder(skeleton, FrameRate(60_000, 2002), [scene(), jaw()]),
-    Recorder(skeleton, rate, [jaw(), scene()]),
-    Recorder(skeleton, rate, [scene(41), jaw()]),
-    Recorder(Skeleton(skeleton.stage, finer), rate, [scene(), jaw()]),
+    Recorder(skeleton, FrameRate(60_000, 2002), [scene, jaw]),
+    Recorder(skeleton, rate, [jaw, scene]),
+    Recorder(skeleton, rate, [:integer(IntRange(1, 41)), jaw]),
+    Recorder(Skeleton(skeleton.stage, finer), rate, [scene, jaw]),
   ]
   for other in others { expect description_of(archive_of(200)) != other.description }
 }

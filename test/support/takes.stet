@@ -1,20 +1,20 @@
-// The takes that the tests of archives share. "A" is the first 200 frames, finished.
+// The take of the demo's puppet that the tests and the scripts share. It uses only what an importer
+// can, since test/comparing.sh copies it into one.
 
-import ../demo/puppet
-import ./archive { Archive }
-import ./bits { BitReader, BitWriter }
-import ./channel { Channel, ChannelValue }
-import ./description { FrameRate }
-import ./int_range { IntRange }
-import ./range { Range }
-import ./recorder { Recorder }
-import ./skeleton { Pose, Skeleton }
+import marionette {
+  Archive, BitReader, BitWriter, Channel, ChannelValue, FrameRate, IntRange, Pose, Range, Recorder,
+  Skeleton,
+}
+import ../../demo/puppet
 
 pub data Frame { pose: Pose, values: List<ChannelValue> }
 
 // These are worked out by hand from ARCHIVE.md.
+pub const frame_bits = 393
 pub const header_size = 159
 pub const block_size = 3177
+
+pub fn block_start(number: Int) -> Int { header_size + number * block_size }
 
 pub fn scene() -> IntRange { IntRange(1, 40) }
 
@@ -43,6 +43,12 @@ pub fn finish_with(take recorder: Recorder, frames: [Frame]) -> List<u8> {
 }
 
 pub fn archive_of(count: Size) -> List<u8> { finish_with(new_recorder(), routine(count)) }
+
+// Carries on from the saved bytes with these frames, finishes, and returns the whole archive.
+pub fn carried_on(saved: [u8], frames: [Frame]) -> List<u8> {
+  (recorder, keep) = Recorder.carry_on(saved)
+  concat([saved[..keep], finish_with(recorder, frames)])
+}
 
 // Its frames take 3 bits, and they're all zeros.
 pub fn tiny_archive(count: Size) -> List<u8> {
