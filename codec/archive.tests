@@ -6,8 +6,9 @@ import ../test/support/damage {
 }
 import ../test/support/takes {
   Frame, archive_of, block_size, block_start, finish_with, frames_of, header_size, new_recorder,
-  replayed, routine, tiny_archive,
+  replayed, routine,
 }
+import ../test/support/tiny
 import ./bits { BitWriter }
 import ./channel { Channel }
 import ./description { FrameRate }
@@ -46,7 +47,7 @@ test "an archive describes itself, and is read in any order, with or without pad
 test "frames of 3 bits are counted exactly" {
   for count in 0..=130 {
     for padding in [0, 1, 512] {
-      bytes = tiny_archive(count) + List.filled(padding, u8(0))
+      bytes = tiny.archive_of(tiny.zeros(count)) + List.filled(padding, u8(0))
       var archive = Archive.open(bytes), values = List<ChannelValue>()
       expect archive.is_finished and archive.frame_count == count
       for n in 0..count {
@@ -122,14 +123,13 @@ test "replaying allocates nothing" {
 
 // test/every_byte.stet does this for all of the puppet's archive, which is too slow here.
 test "any change to one byte, even in the padding, costs only its own block" {
-  plain = List.filled(133, Frame { pose: Pose { position: [0.0; 3], joints: [] }, values: [] })
-  whole = tiny_archive(133)
-  (first_block, stride, change) = (112, 57, each(u8(1), 0x80, 0xff))
+  (plain, change) = (tiny.zeros(133), each(u8(1), 0x80, 0xff))
+  whole = tiny.archive_of(plain)
   var bytes = whole + List.filled(150, u8(0))
-  for at in first_block..bytes.size {
+  for at in tiny.header_size..bytes.size {
     bytes[at] ^= change
     var archive = Archive.open(bytes)
-    first = (at - first_block) / stride * 64
+    first = tiny.frames_within(at)
     expected = if at < whole.size { numbers(first, min(first + 64, 133)) } else { [] }
     expect lost_frames(edit archive, plain) == expected and archive.frame_count <= 133
     expect archive.is_finished == (first < 128)
@@ -138,11 +138,11 @@ test "any change to one byte, even in the padding, costs only its own block" {
 }
 
 test "an archive that's cut is unfinished, and has its whole blocks, even if it's then padded" {
-  whole = tiny_archive(each(0, 5, 63, 64, 65, 191))
-  for size in 112..whole.size {
+  whole = tiny.archive_of(tiny.zeros(each(0, 5, 63, 64, 65, 191)))
+  for size in tiny.header_size..whole.size {
     for padding in [0, 200] {
       archive = Archive.open(concat([whole[..size], List.filled(padding, u8(0))]))
-      expect not archive.is_finished and archive.frame_count == (size - 112) / 57 * 64
+      expect not archive.is_finished and archive.frame_count == tiny.frames_within(size)
     }
   }
 }

@@ -6,6 +6,7 @@ import ../test/support/takes {
   Frame, archive_of, block_size, block_start, carried_on, finish_with, frame_bits, frames_of,
   header_size, new_recorder, routine,
 }
+import ../test/support/tiny
 import ./quaternion { Quaternion }
 import ./range { Range, RangeBits }
 import ./rotation { RotationFormat }
@@ -139,16 +140,11 @@ test "no block is next after a finishing block" {
   expect refused_at(saved) == 200
 }
 
-// Returns the blocks of a finished take of a puppet that has no joints, and stands still.
-fn still_blocks(empty: Recorder, count: Size) -> List<List<u8>> {
-  var recorder = copy empty, blocks = List<List<u8>>()
-  _ = recorder.collect()
-  for n in 1..=count {
-    recorder.write(Pose { position: [0.0, 1.0, 0.3], joints: [] }, [])
-    if n % 64 == 0 { blocks.push(copy recorder.collect()) }
-  }
-
-  blocks + [finish_with(recorder, [])]
+// Returns the block that a tiny recorder would make next, if it had from 0 to 64 more frames.
+fn next_block(take recorder: Recorder, count: Size) -> List<u8> {
+  for frame in tiny.counting(0, count) { recorder.write(frame.pose, frame.values) }
+  if count < 64 { recorder.finish() }
+  copy recorder.collect()
 }
 
 // Whether the bytes stop before the block's end, and have its lengths and number so far.
@@ -175,12 +171,11 @@ test "carrying on passes over only zeros, or the next block cut short" (
   bits: RangeBits,
   seed: u32,
 ) {
-  axis = Range.with_bits(0.0, 1.0, bits)
-  empty = Recorder(Skeleton([axis, axis, axis], []), FrameRate(60, 1), [])
-  var rng = random.new(seed), recorder = copy empty, kept = copy recorder.collect()
+  var rng = random.new(seed), recorder = tiny.new_recorder(bits)
   full = rng.below(3)
-  for block in still_blocks(empty, 64 * full)[..full] { kept.extend(block) }
-  could_be_next = List.filled_by(65, held => still_blocks(empty, 64 * full + held)[full])
+  for frame in tiny.counting(0, 64 * full) { recorder.write(frame.pose, frame.values) }
+  kept = copy recorder.collect()
+  could_be_next = List.filled_by(65, held => next_block(recorder, held))
 
   for _ in 0..40 {
     held = [0, 63, 64, rng.below(64)][rng.below(4)]

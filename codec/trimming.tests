@@ -4,6 +4,7 @@ import ../test/support/takes {
   Frame, archive_of, block_start, carried_on, finish_with, frames_of, header_size, new_recorder,
   routine,
 }
+import ../test/support/tiny
 import ./channel { Channel }
 import ./description { FrameRate }
 import ./int_range { IntRange }
@@ -11,7 +12,7 @@ import ./quaternion { Quaternion }
 import ./range { Range, RangeBits }
 import ./rotation { RotationFormat }
 import ./samples
-import ./skeleton { Pose, Skeleton }
+import ./skeleton { Skeleton }
 
 fn numbers_in(bytes: [u8]) -> List<List<u64>> { frames_of(bytes).map(frame => frame.bits()) }
 
@@ -71,29 +72,19 @@ test "a trimmed archive can be trimmed again, or carried on" {
   expect carried_on(trim(saved, 0, 130), routine(200)[70..]) == saved
 }
 
-// The x, y and z of frame n are bits 0, 1 and 2 of n.
-fn counting_archive(from: Size, to: Size) -> List<u8> {
-  axis = Range.with_bits(0.0, 1.0, 1)
-  var recorder = Recorder(Skeleton([axis, axis, axis], []), FrameRate(60, 1), [])
-  for n in from..to {
-    recorder.write(Pose { position: [F64(n % 2), F64(n / 2 % 2), F64(n / 4 % 2)], joints: [] }, [])
-  }
-
-  finish_with(recorder, [])
-}
-
 test "frames of 3 bits are trimmed across the end of a block" {
-  bytes = trim(counting_archive(0, 70), 61, 4)
+  bytes = trim(tiny.archive_of(tiny.counting(0, 70)), 61, 4)
   expect bytes.size == 146
   expect frames_of(bytes).map(frame => frame.pose.position)
     == [[1.0, 0.0, 1.0], [0.0, 1.0, 1.0], [1.0, 1.0, 1.0], [0.0, 0.0, 0.0], [1.0, 0.0, 0.0]]
 }
 
 test "a clip can start at any frame, and end on either side of a block's end" {
-  saved = counting_archive(0, 200)
+  saved = tiny.archive_of(tiny.counting(0, 200))
   for from in 0..=70 {
     for count in [0, 1, 63, 64, 65, 128, 129] {
-      expect trim(saved, from, 200 - from - count) == counting_archive(from, from + count)
+      expect trim(saved, from, 200 - from - count)
+        == tiny.archive_of(tiny.counting(from, from + count))
     }
   }
 }
@@ -244,11 +235,11 @@ test "whatever follows a take, or a cut in it, traps none of the frames before i
   count: u8,
   seed: u32,
 ) {
-  (whole, first_block, stride) = (counting_archive(0, count), 112, 57)
-  other = counting_archive(3, 500)
+  whole = tiny.archive_of(tiny.counting(0, count))
+  other = tiny.archive_of(tiny.counting(3, 500))
   var rng = random.new(seed)
-  for size in [whole.size, first_block + rng.below(whole.size - first_block)] {
-    noise = List.filled_by(rng.below(4 * stride), _ => u8(rng.below(256)))
+  for size in [whole.size, tiny.header_size + rng.below(whole.size - tiny.header_size)] {
+    noise = List.filled_by(rng.below(4 * tiny.block_size), _ => u8(rng.below(256)))
     for junk in [noise[..], noise.first_items(1), other[size..], other[..], whole[..]] {
       saved = concat([whole[..size], List.filled([0, 0, 200][rng.below(3)], u8(0)), junk])
 
@@ -256,8 +247,8 @@ test "whatever follows a take, or a cut in it, traps none of the frames before i
       if saved == other { continue }
       var same = size
       while same < whole.size and saved.get(same) == whole[same] { same += 1 }
-      frames = if same == whole.size { Int(count) } else { (same - first_block) / stride * 64 }
-      expect recovered(saved) == counting_archive(0, frames)
+      frames = if same == whole.size { Int(count) } else { tiny.frames_within(same) }
+      expect recovered(saved) == tiny.archive_of(tiny.counting(0, frames))
     }
   }
 }

@@ -3,7 +3,6 @@
 
 import marionette {
   Archive, BitReader, BitWriter, Channel, ChannelValue, FrameRate, IntRange, Pose, Range, Recorder,
-  Skeleton,
 }
 import ../../demo/puppet
 
@@ -48,16 +47,6 @@ pub fn archive_of(count: Size) -> List<u8> { finish_with(new_recorder(), routine
 pub fn carried_on(saved: [u8], frames: [Frame]) -> List<u8> {
   (recorder, keep) = Recorder.carry_on(saved)
   concat([saved[..keep], finish_with(recorder, frames)])
-}
-
-// Its frames take 3 bits, and they're all zeros.
-pub fn tiny_archive(count: Size) -> List<u8> {
-  axis = Range.with_bits(0.0, 1.0, 1)
-  recorder = Recorder(Skeleton([axis, axis, axis], []), FrameRate(60, 1), [])
-  finish_with(recorder, List.filled(count, Frame {
-    pose: Pose { position: [0.0; 3], joints: [] },
-    values: [],
-  }))
 }
 
 pub fn frames_of(bytes: [u8]) -> List<Frame> {
