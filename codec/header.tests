@@ -1,6 +1,6 @@
-import crc
 import random
 import sim
+import ../test/support/forgery
 import ./archive { Archive }
 
 fn described(joints: [RotationFormat]) -> Description {
@@ -20,14 +20,6 @@ fn described(joints: [RotationFormat]) -> Description {
 fn header_of(description: Description) -> List<u8> {
   var bytes = List<u8>()
   _ = append_header(edit bytes, description)
-  bytes
-}
-
-// Wraps any fields as a header with a good check.
-fn forged(fields: [u8]) -> List<u8> {
-  var writer = BitWriter(), bytes = copy signature.bytes
-  for byte in fields { writer.write(byte, 8) }
-  _ = append_chunk(edit bytes, 0, edit writer)
   bytes
 }
 
@@ -59,16 +51,16 @@ test "a header that's cut or changed is refused" {
 
 test "fields with a good check are refused, or are just what their description would write" {
   bytes = header_of(described(List.filled(5, RotationFormat.with_bits(9))))
-  good = bytes[28..bytes.size - 1]
-  expect forged(good) == bytes
-  expect read_header(forged(concat([good, [0]]))) fails :bad_description
+  good = forgery.fields_of(bytes)
+  expect forgery.header(good) == bytes
+  expect read_header(forgery.header(concat([good, [0]]))) fails :bad_description
   for at in 0..good.size {
-    expect read_header(forged(good[..at])) fails :bad_description
+    expect read_header(forgery.header(good[..at])) fails :bad_description
     for byte in [u8(0), 1, 2, 3, 21, 49, 0x7f, 0x80, 0xf0, 0xff] {
       var fields = copy good
       fields[at] = byte
-      header = read_header(forged(fields)) catch _ { continue }
-      expect header_of(header.description) == forged(fields)
+      header = read_header(forgery.header(fields)) catch _ { continue }
+      expect header_of(header.description) == forgery.header(fields)
     }
   }
 }
@@ -77,22 +69,15 @@ fn any_count(edit rng: random.Rng) -> Int {
   [rng.below(100), rng.below(1 << rng.below(20)), 65_535 + rng.below(3)][rng.below(3)]
 }
 
-// The count of joints is at byte 95. With none, an integer channel and a number start at 111.
 test "a description of any size takes under 64 MB, and opens only within the limits" (seed: u32) {
   var rng = random.new(seed)
   (joints, channels) = (any_count(edit rng), any_count(edit rng))
-  small = header_of(described([]))
-  (least_bits, kinds) = (4 + rng.below(17), [small[111..128], small[128..146]])
-  var bytes = copy small[..95]
-  bytes.put_le64(u64(joints))
-  for _ in 0..joints { bytes.push(u8(least_bits + rng.below(21 - least_bits))) }
-  bytes.put_le64(u64(channels))
-  for _ in 0..channels { bytes.extend(kinds[rng.below(2)]) }
-  length = u64(8 * (bytes.size - 28))
-  bytes.push(1)
-  bytes.store_le64(12, length)
-  bytes.store_le64(20, ~length)
-  bytes.store_le32(8, crc.crc32(0, bytes[12..]))
+  (least_bits, kinds) = (4 + rng.below(17), [forgery.integer_channel(), forgery.number_channel()])
+  fields = forgery.description(
+    List.filled_by(joints, _ => u8(least_bits + rng.below(21 - least_bits))),
+    List.filled_by(channels, _ => kinds[rng.below(2)]),
+  )
+  bytes = forgery.header(fields)
 
   var opens = true
   allocated = sim.bytes_allocated(() => {
