@@ -3,6 +3,7 @@
 
 import marionette { BitReader, BitWriter, Quaternion, Range, RotationFormat, Skeleton }
 import random
+import ./support/digests { mix, mix_pose, mix_rotation }
 
 const poses_each = 60
 
@@ -65,8 +66,7 @@ fn replay(skeleton: Skeleton, bytes: [u8], edit digest: u64) {
   var reader = BitReader(bytes), pose = skeleton.rest_pose()
   for frame in 0..poses_each {
     skeleton.read(edit reader, edit pose) catch _ { break }
-    for x in pose.position { mix(edit digest, x.bits()) }
-    for joint in pose.joints { mix_rotation(edit digest, joint) }
+    mix_pose(edit digest, pose)
     if not pose.joints.is_empty() {
       joint = skeleton.joints[frame % pose.joints.size].read(edit reader) catch _ { break }
       mix_rotation(edit digest, joint)
@@ -95,12 +95,4 @@ fn turned(parts: [F64; 3], length: F64, edit rng: random.Rng) -> Quaternion {
   all = [(1.0 - a * a - b * b - c * c).sqrt() * length, a * length, b * length, c * length]
   at = rng.below(4)
   Quaternion { x: all[at], y: all[(at + 1) % 4], z: all[(at + 2) % 4], w: all[(at + 3) % 4] }
-}
-
-fn mix_rotation(edit digest: u64, joint: Quaternion) {
-  for part in [joint.x, joint.y, joint.z, joint.w] { mix(edit digest, part.bits()) }
-}
-
-fn mix(edit digest: u64, word: u64) {
-  digest = (digest ^ word).rotate_left(5) *% 0x9e37_79b9_7f4a_7c15
 }

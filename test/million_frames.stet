@@ -4,11 +4,9 @@
 import marionette { Archive, ChannelValue, FrameRate, Recorder, trim }
 import unix
 import ../demo/puppet
+import ./support/digests { million_poses_digest, mix_pose }
 
 const count = 1_000_000
-
-// This is a plain stream's, from million_poses.stet.
-const numbers_digest: u64 = 0x293c_70d7_4a27_9d02
 
 fn main() {
   before = peak_memory()
@@ -24,13 +22,10 @@ fn main() {
   var pose = archive.description.skeleton.rest_pose(), values = List<ChannelValue>()
   for frame in 0..count {
     archive.read(frame, edit pose, edit values)
-    for x in pose.position { mix(edit digest, x.bits()) }
-    for joint in pose.joints {
-      for part in [joint.x, joint.y, joint.z, joint.w] { mix(edit digest, part.bits()) }
-    }
+    mix_pose(edit digest, pose)
   }
 
-  if digest != numbers_digest { panic("the archive replays with other numbers") }
+  if digest != million_poses_digest { panic("the archive replays with other numbers") }
   check_trimming(bytes)
 }
 
@@ -61,8 +56,4 @@ fn record(from: Size, to: Size, save: fn([u8])) {
 fn peak_memory() -> Int {
   :ok(_, _, peak) = Process.resource_usage() else panic("the memory can't be measured")
   peak
-}
-
-fn mix(edit digest: u64, word: u64) {
-  digest = (digest ^ word).rotate_left(5) *% 0x9e37_79b9_7f4a_7c15
 }

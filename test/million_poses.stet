@@ -2,12 +2,12 @@
 
 import marionette { BitReader, BitWriter, Pose, Skeleton }
 import ../demo/puppet
+import ./support/digests { million_poses_digest, mix, mix_pose }
 
 const count = 1_000_000
 
-// These come from the package as it first shipped, before it was tuned.
+// This comes from the package as it first shipped, before it was tuned.
 const bytes_digest: u64 = 0xbe82_4c5e_4e3f_5b14
-const numbers_digest: u64 = 0x293c_70d7_4a27_9d02
 
 fn main() {
   skeleton = puppet.skeleton()
@@ -30,18 +30,11 @@ fn main() {
     puppet.perform(frame, edit original)
     skeleton.read(edit reader, edit back)
     if not is_close(skeleton, original, back) { panic("pose {frame} is beyond the stated error") }
-    for x in back.position { mix(edit digest, x.bits()) }
-    for joint in back.joints {
-      for part in [joint.x, joint.y, joint.z, joint.w] { mix(edit digest, part.bits()) }
-    }
+    mix_pose(edit digest, back)
   }
 
   if reader.bits_left() > 0 { panic("there's more after the last pose") }
-  if digest != numbers_digest { panic("the take replays with other numbers") }
-}
-
-fn mix(edit digest: u64, word: u64) {
-  digest = (digest ^ word).rotate_left(5) *% 0x9e37_79b9_7f4a_7c15
+  if digest != million_poses_digest { panic("the take replays with other numbers") }
 }
 
 fn is_close(skeleton: Skeleton, a: Pose, b: Pose) -> Bool {
