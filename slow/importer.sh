@@ -6,14 +6,7 @@
 # minutes, or give it a word to try just the programs that have it in their names.
 set -eu
 
-package=$(pwd)
-program=$(mktemp -d)
-trap 'rm -rf "$program"' EXIT
-
-cd "$program"
-stet new . tool empty > log 2>&1
-rm -f src/*.tests
-stet add "$package" stage/marionette > log 2>&1
+. test/support/new_importer.sh
 cp package.stet no_limits
 
 wanted=${1:-}

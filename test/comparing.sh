@@ -3,13 +3,7 @@
 # only an importer shows what callers can compare.
 set -eu
 
-package=$(pwd)
-program=$(mktemp -d)
-trap 'rm -rf "$program"' EXIT
-
-cd "$program"
-stet new . tool empty
-stet add "$package" stage/marionette
+. test/support/new_importer.sh
 for file in demo/puppet.stet test/support/takes.stet test/comparing/rigs.tests; do
   sed 's|^import marionette|import stage/marionette|; s|^import \.\./.*/|import ./|' \
     "$package/$file" > "src/${file##*/}"

@@ -2,14 +2,7 @@
 # Releases a new program that writes a single rotation. slow/importer.sh tries more such programs.
 set -eu
 
-package=$(pwd)
-program=$(mktemp -d)
-trap 'rm -rf "$program"' EXIT
-
-cd "$program"
-stet new . tool empty
-rm -f src/*.tests
-stet add "$package" stage/marionette
+. test/support/new_importer.sh
 cat > src/main.stet <<'END'
 import stage/marionette { BitWriter, Quaternion, RotationFormat }
 
