@@ -1,4 +1,5 @@
 import sim
+import ./test/support/takes { archive_of, block_start }
 
 test "every kind of field can share one stream" {
   scene = IntRange(1, 40)
@@ -59,4 +60,26 @@ test "every kind of field is written in reserved room and read with no allocatio
   })
 
   expect allocated == 0
+}
+
+fn words_of<E: Shown>(call: fn() fails E) -> Text? {
+  call() catch failure { return "{failure}" }
+  none
+}
+
+test "failures say what's wrong" {
+  whole = archive_of(200)
+  cut = whole[..block_start(3)]
+  expect words_of(() => { _ = trim([0; 100], 0, 0) }) == "the bytes aren't an archive"
+  expect words_of(() => { _ = trim(whole[..100], 0, 0) })
+    == "the archive's description is damaged or incomplete"
+  expect words_of(() => { _ = Recorder.carry_on(concat([cut, [0xff; 5]])) })
+    == "frame 192 of the archive is damaged"
+  expect words_of(() => { _ = trim(cut, 100, 100) })
+    == "the counts to drop can't be negative, or add up to more frames than there are"
+  expect words_of(() => { _ = trim(cut, 130, 0) })
+    == "the archive is unfinished, and may have lost its end, so finish it first"
+
+  var writer = BitWriter()
+  expect words_of(() => writer.write(8, 3)) == "the integer doesn't fit in a 3-bit field"
 }

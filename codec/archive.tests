@@ -13,6 +13,7 @@ import ./bits { BitWriter }
 import ./channel { Channel }
 import ./description { FrameRate }
 import ./int_range { IntRange }
+import ./mistakes { misfits, panics }
 import ./range { Range, RangeBits }
 import ./recorder { Recorder }
 import ./rotation { RotationFormat }
@@ -107,6 +108,14 @@ test "any rig replays as its plain stream does" (
     archive.read(n, edit frame.pose, edit frame.values)
     expect frame.bits() == expected.bits()
   }
+}
+
+test "reading into the wrong number of joints or values panics" {
+  (bytes, misfit) = (archive_of(200), each(misfits()))
+  expect panics(() => {
+    var archive = Archive.open(bytes), frame = copy misfit
+    archive.read(0, edit frame.pose, edit frame.values)
+  })
 }
 
 test "replaying allocates nothing" {

@@ -1,12 +1,12 @@
 import random
 import sim
-import tasks
 import ../test/support/damage { flipped, refused_at }
 import ../test/support/takes {
   Frame, archive_of, block_size, block_start, carried_on, finish_with, frame_bits, frames_of,
   header_size, new_recorder, routine,
 }
 import ../test/support/tiny
+import ./mistakes { misfits, panics }
 import ./quaternion { Quaternion }
 import ./range { Range, RangeBits }
 import ./rotation { RotationFormat }
@@ -75,6 +75,22 @@ test "a finished archive is carried on as if it had been recorded in one go" {
   expect concat([saved[..keep], finish_with(recorder, routine(200)[count..])]) == archive_of(200)
 }
 
+test "the frames that carrying on holds back come out when their block is full" {
+  saved = archive_of(200)
+  var (recorder, keep) = Recorder.carry_on(saved)
+  expect keep == block_start(3)
+  var bytes = copy saved[..keep]
+  for n, frame in routine(256)[200..] {
+    recorder.write(frame.pose, frame.values)
+    piece = recorder.collect()
+    expect piece.size == if n < 55 { 0 } else { block_size }
+    bytes.extend(piece)
+  }
+
+  last = finish_with(recorder, [])
+  expect last.size == 33 and bytes.size + last.size == 12_900 and bytes + last == archive_of(256)
+}
+
 // test/every_byte.stet tries every length.
 test "an archive that was cut is carried on to the same bytes" (size: u16) {
   whole = archive_of(200)
@@ -131,6 +147,15 @@ test "carrying on is refused if junk follows the whole blocks" {
   expect refused_at(whole + List.filled(8192, u8(0xff))) == 200
   short = archive_of(50)
   expect refused_at(concat([short, whole[short.size..]])) == 50
+}
+
+test "up to four stray bytes after an unfinished take pass for a cut" {
+  whole = archive_of(200)
+  expect (whole.size, block_start(3)) == (10_116, 9690)
+  saved = concat([whole[..block_start(3)], [0xff; 4]])
+  (recorder, keep) = Recorder.carry_on(saved)
+  expect recorder.frame_count == 192 and keep == block_start(3)
+  expect refused_at(concat([saved, [0xff]])) == 192
 }
 
 test "no block is next after a finishing block" {
@@ -213,12 +238,11 @@ test "an archive can have 65,536 joints and 65,536 channels" {
 }
 
 test "making a recorder with more joints or channels panics" {
-  sim.allow_panics(1)
   (joints, channels) = each((65_537, 0), (0, 65_537))
-  _ = tasks.isolated(() => large_recorder(joints, channels).frame_count) catch tasks.StopReport(e) {
-    expect e.reason == :panic
-    return
-  }
+  expect panics(() => { _ = large_recorder(joints, channels) })
+}
 
-  expect false
+test "recording the wrong number of joints or values panics" {
+  frame = each(misfits())
+  expect panics(() => { _ = finish_with(new_recorder(), [frame]) })
 }

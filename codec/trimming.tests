@@ -225,6 +225,47 @@ test "a clip that ends before the finishing block is unfinished, if junk follows
   expect clip == whole[..block_start(3)] and Recorder.carry_on(clip).1 == block_start(3)
 }
 
+test "a take of whole blocks with junk after it trims to an unfinished clip, which can be finished" {
+  whole = archive_of(128)
+  saved = concat([whole, "\n"])
+  archive = Archive.open(saved)
+  expect whole.size == 6546 and not archive.is_finished and archive.frame_count == 128
+  expect refused_at(saved) == 128
+  expect trim(saved, 1, 0) fails TrimError.unfinished
+
+  clip = trim(saved, 0, 0)
+  expect clip == archive_of(200)[..block_start(2)] and carried_on(clip, []) == whole
+}
+
+test "with junk after a take, its last frame makes a finished clip, and no frames an unfinished one" {
+  whole = archive_of(200)
+  saved = concat([whole, "\n"])
+  (empty, last) = (trim(saved, 200, 0), trim(saved, 199, 0))
+  archive = Archive.open(empty)
+  expect empty == whole[..header_size] and not archive.is_finished and archive.frame_count == 0
+  expect last.size == 241 and last == finish_with(new_recorder(), routine(200)[199..])
+}
+
+test "bad counts are reported before damage, and damage before a lost end" {
+  saved = flipped(copy archive_of(200)[..block_start(3)], 4000)
+  expect trim(saved, 100, 100) fails TrimError.bad_counts
+  expect first_damaged(saved, 10, 30) == 64 and first_damaged(saved, 70, 30) == 70
+  expect trim(saved, 130, 0) fails TrimError.unfinished
+
+  clip = trim(saved, 128, 0)
+  expect clip.size == 3336 and not Archive.open(clip).is_finished
+  expect numbers_in(clip) == numbers_in(archive_of(200))[128..192]
+}
+
+test "a clip keeps the sign of a limit that's -0" {
+  usual = archive_of(200)
+  description = Archive.open(usual).description
+  channels: List<Channel> = [description.channels[0], :number(Range(-0.0, 0.6, max_error: 0.002))]
+  saved = finish_with(Recorder(description.skeleton, description.rate, channels), routine(200))
+  expect saved.size == 10_116 and saved != usual
+  expect Archive.open(saved).description == description and trim(saved, 0, 0) == saved
+}
+
 // This is README's way to recover, and it then finishes the take.
 fn recovered(saved: [u8]) -> List<u8> {
   frame = refused_at(saved) else return carried_on(saved, [])
