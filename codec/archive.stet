@@ -65,6 +65,10 @@ spec fn Archive.is_stored(self, frame: Size) -> Bool {
   @start_of(frame) is some(reader) and @description.frame_bits <= reader.bits_left()
 }
 
+internal spec fn Archive.are_stored(self, first: Size, count: Int) -> Bool {
+  every frame in first..first + count { frame < @frame_count and @is_stored(frame) }
+}
+
 // Whether it was opened from these bytes.
 internal spec fn Archive.is_from(self, bytes: [u8]) -> Bool {
   @header_size <= bytes.size <= 1 << 48
@@ -115,33 +119,41 @@ pub fn Archive.read(edit self, frame: Int, edit pose: Pose, edit values: [Channe
   values.copy_from(@values)
 }
 
-// Fails with the first frame that can't be read.
-internal fn Archive.check_frames(edit self) fails FrameError {
-  claim if succeeds { @blocks.are_intact(@frame_count / block_frames) }
+// Fails with the first frame that can't be read, whether it's counted or not.
+internal fn Archive.check_all(edit self) fails FrameError {
+  claim if succeeds { @are_stored(0, @frame_count) and @blocks.ends_cleanly() }
 
-  for frame in 0..@frame_count { @decode(frame) }
+  @check_frames(0, @frame_count)
+
+  // A block whose lengths or number are damaged isn't counted, but it may be the only copy.
+  if not @blocks.ends_cleanly() { fail :damaged(@frame_count) }
 }
 
-// Returns a reader at the start of some frames of one block, if `read` would give each of them.
-internal fn Archive.checked_frames(edit self, first: Size, count: Size) -> BitReader
-    fails FrameError {
-  require 0 < count <= left_in_block(first), first + count <= @frame_count
+// Fails with the first of these frames that `read` wouldn't give.
+internal fn Archive.check_frames(edit self, first: Size, count: Size) fails FrameError {
+  require first + count <= @frame_count
 
   claim never fails :no_such_frame(_)
   claim if fails :damaged(frame) { first <= frame < first + count }
-  claim if succeeds { @blocks.intact(first / block_frames) is not none }
-  claim if succeeds {
-    identical(some(result), (old self).start_of(first))
-      and count * @description.frame_bits <= result.bits_left()
-  }
+  claim if succeeds { @are_stored(first, count) }
 
   for frame in first..first + count {
-    invariant frame == first or @is_stored(frame - 1)
+    invariant @are_stored(first, frame - first)
 
     @decode(frame)
   }
+}
 
-  @reader_at(first) else fail :damaged(first)
+// Returns a reader at the start of some frames of one block, which have been checked.
+internal fn Archive.reader_for(edit self, first: Size, count: Size) -> BitReader {
+  proved require 0 < count <= left_in_block(first), @are_stored(first, count)
+
+  claim never panics
+  claim identical(some(result), (old self).start_of(first))
+  claim count * @description.frame_bits <= result.bits_left()
+
+  prove @is_stored(first) and @is_stored(first + count - 1)
+  @reader_at(first) else panic("the frames have been checked")
 }
 
 fn Archive.decode(edit self, frame: Int) fails FrameError {
@@ -154,7 +166,7 @@ fn Archive.decode(edit self, frame: Int) fails FrameError {
 }
 
 // Returns a reader at the start of the frame, or none if its block is damaged.
-internal fn Archive.reader_at(edit self, frame: Size) -> BitReader? {
+fn Archive.reader_at(edit self, frame: Size) -> BitReader? {
   claim identical(result, (old self).start_of(frame))
 
   block = try @block(frame / block_frames)

@@ -66,6 +66,7 @@ internal fn Blocks.new(bytes: [u8], frame_bits: Size, seed: u32) -> Blocks {
   claim never panics
   claim result.bytes == bytes[..unpadded_size(bytes)]
   claim result.frame_bits == frame_bits and result.seed == seed
+  claim if result.intact(0) is not none { result.first_check is not none }
 
   blocks = Blocks { bytes: bytes[..unpadded_size(bytes)], frame_bits, seed }
   Blocks { ..blocks, first_check: blocks.intact(0)?.check() }
@@ -111,6 +112,15 @@ internal fn Blocks.intact(self, number: Size) -> Chunk? {
 
 internal spec fn Blocks.are_intact(self, count: Size) -> Bool {
   every number in 0..count { @intact(number) is not none }
+}
+
+// Returns the check that goes in the label of the block after these intact ones.
+internal fn Blocks.check_in_label(self, number: Size) -> u32 {
+  proved require number == 0 or @first_check is not none
+
+  claim never panics
+
+  if number == 0 { 0 } else { @first_check else panic("the first block is intact") }
 }
 
 // Whether the block is intact, and has too few frames for another to follow it.

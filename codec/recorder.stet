@@ -3,7 +3,7 @@
 part proofs/recorder
 
 import ./archive { Archive, FrameError }
-import ./bits { BitReader, BitWriter, ReadError, WriteError, bit_at, grow, word_bits }
+import ./bits { BitReader, BitWriter, ReadError, WriteError, grow, word_bits }
 import ./blocks {
   bit_ahead, block_bits, block_frames, frame_bit, has_label, label_bits, left_in_block, start_block,
 }
@@ -24,20 +24,24 @@ pub type Recorder {
   pub readonly frame_count: Size = 0,
   pub readonly is_finished: Bool = false,
 
-  // The checks of the description and of the first block.
-  seed: u32,
-  first_check: u32 = 0,
-
   // This has the frames that are held back.
   block: BitWriter,
   outbox: Outbox,
 }
   claim @block.bit_count == block_bits(@description.frame_bits, @frame_count % block_frames)
   claim @block.has_room(block_bits(@description.frame_bits, block_frames) - @block.bit_count)
-  claim has_label(@block, @frame_count / block_frames, @first_check)
+  claim has_label(@block, @frame_count / block_frames, @outbox.first_check)
 
-// The bytes that have been collected are lent to the caller, and go when the next block comes.
-type Outbox { bytes: List<u8>, collected: Size = 0 } where collected <= bytes.size
+// Seals each block as a chunk, and has it ready to collect.
+type Outbox {
+  // The checks of the description and of the first block. That one is 0 until the block is sealed.
+  seed: u32,
+  first_check: u32 = 0,
+
+  // The bytes that have been collected are lent to the caller, and go when the next block comes.
+  bytes: List<u8> = [],
+  collected: Size = 0,
+} where collected <= bytes.size
 
 // What `collect` would give.
 pub spec fn Recorder.ready(self) -> [u8] { @outbox.bytes[@outbox.collected..] }
@@ -45,7 +49,7 @@ pub spec fn Recorder.ready(self) -> [u8] { @outbox.bytes[@outbox.collected..] }
 // Whether just this block has become ready since the earlier recorder.
 spec fn Recorder.adds(self, earlier: Recorder, block: BitWriter) -> Bool {
   earlier.ready().is_prefix_of(@ready())
-    and is_chunk_of(@ready()[earlier.ready().size..], @seed, block)
+    and is_chunk_of(@ready()[earlier.ready().size..], @outbox.seed, block)
 }
 
 // These two describe a recorder that has had nothing collected, and isn't finished.
@@ -64,11 +68,19 @@ pub fn Recorder.new(take skeleton: Skeleton, rate: FrameRate, channels: [Channel
   require skeleton.joints.size <= max_joints, channels.size <= max_channels
 
   description = Description(skeleton, rate, channels)
-  var block = BitWriter(), ready = List<u8>()
-  seed = append_header(edit ready, description)
-  reserve_block(edit block, edit ready, description.frame_bits)
-  start_block(edit block, 0, 0)
-  Recorder { description, seed, block, outbox: Outbox { bytes: ready } }
+  var header = List<u8>()
+  seed = append_header(edit header, description)
+  Recorder.at_block(description, 0, Outbox { seed, bytes: header })
+}
+
+// Returns a recorder whose next frame starts this block. It has room to fill one and to seal it.
+fn Recorder.at_block(take description: Description, number: Size, take outbox: Outbox) -> Recorder {
+  bits = block_bits(description.frame_bits, block_frames)
+  var block = BitWriter()
+  block.reserve(bits)
+  outbox.bytes.reserve(chunk_size(bits))
+  start_block(edit block, number, outbox.first_check)
+  Recorder { description, frame_count: number * block_frames, block, outbox }
 }
 
 // Rule 10. The bytes to keep are the header and every full block, which are all intact, and the
@@ -76,8 +88,12 @@ pub fn Recorder.new(take skeleton: Skeleton, rate: FrameRate, channels: [Channel
 spec fn Recorder.follows(self, archive: Archive, keep: Size) -> Bool {
   (full, held) = (archive.frame_count / block_frames, archive.frame_count % block_frames)
   identical(@description, archive.description)
-    and @seed == archive.blocks.seed
-    and (if full > 0 { archive.blocks.first_check == @first_check } else { @first_check == 0 })
+    and @outbox.seed == archive.blocks.seed
+    and (if full > 0 {
+      archive.blocks.first_check == @outbox.first_check
+    } else {
+      @outbox.first_check == 0
+    })
     and @frame_count == archive.frame_count
     and not @is_finished
     and @ready().is_empty()
@@ -112,66 +128,19 @@ pub fn Recorder.carry_on(saved: [u8]) -> (Recorder, Size) fails OpenError | Fram
   }
 
   var archive = Archive.open(saved)
-  frame_count = archive.frame_count
-  archive.check_frames()
-
-  // A block whose lengths or number are damaged isn't counted, but it may be the only copy.
-  if not archive.blocks.ends_cleanly() { fail FrameError.damaged(frame_count) }
+  archive.check_all()
+  proof archive.stored_blocks_are_intact()
   proof archive.blocks.clean_end_is_spare(saved[archive.header_size..])
 
-  (full, held) = (frame_count / block_frames, frame_count % block_frames)
-  first_check = if full > 0 {
-    archive.blocks.first_check else fail FrameError.damaged(0)
-  } else {
-    0
-  }
+  (full, held) = (archive.frame_count / block_frames, archive.frame_count % block_frames)
+  keep = archive.header_size + full * archive.blocks.stride()
+  outbox = Outbox { seed: archive.blocks.seed, first_check: archive.blocks.check_in_label(full) }
+  last_frames = if held > 0 { archive.reader_for(full * block_frames, held) } else { none }
 
-  var block = BitWriter(), ready = List<u8>()
-  reserve_block(edit block, edit ready, archive.description.frame_bits)
-  start_block(edit block, full, first_check)
-
-  // The bits are copied, since a rotation that's decoded and encoded again may get another field.
-  if held > 0 {
-    first = frame_count - held
-    reader = archive.reader_at(first) else fail FrameError.damaged(first)
-    copy_bits(reader, held * archive.description.frame_bits, edit block) catch _ {
-      fail FrameError.damaged(first)
-    }
-  }
-
-  recorder = Recorder {
-    description: archive.description,
-    frame_count,
-    seed: archive.blocks.seed,
-    first_check,
-    block,
-    outbox: Outbox { bytes: ready },
-  }
-
-  (recorder, archive.header_size + full * archive.blocks.stride())
-}
-
-fn copy_bits(take reader: BitReader, bits: Size, edit writer: BitWriter) fails ReadError {
-  claim succeeds == (bits <= (old reader).bits_left())
-  claim if succeeds {
-    writer.extends(old writer, bits) and is_copied(old reader, writer, old writer.bit_count, bits)
-  }
-
-  for words in 0..bits / word_bits {
-    invariant writer.extends(old writer, words * word_bits)
-    invariant reader.is_after(old reader, words * word_bits)
-    invariant is_copied(old reader, writer, old writer.bit_count, words * word_bits)
-
-    writer.append(reader.read(word_bits), word_bits)
-  }
-
-  writer.append(reader.read(bits % word_bits), bits % word_bits)
-}
-
-fn reserve_block(edit block: BitWriter, edit ready: List<u8>, frame_bits: Size) {
-  bits = block_bits(frame_bits, block_frames)
-  block.reserve(bits)
-  ready.reserve(chunk_size(bits))
+  // This is the archive's last use, so its description is moved and not copied.
+  var recorder = Recorder.at_block(archive.description, full, outbox)
+  if last_frames is some(reader) { recorder.copy_frames(reader, held) }
+  (recorder, keep)
 }
 
 // Stores the whole frame or none of it. There has to be one value for each channel, in order.
@@ -200,9 +169,7 @@ pub fn Recorder.write(edit self, pose: Pose, values: [ChannelValue])
   if @is_finished { fail AlreadyFinished {} }
   @description.write_frame(edit @block, pose, values)
   @frame_count += 1
-  if @frame_count % block_frames == 0 {
-    @outbox.add_full(@seed, edit @block, @frame_count / block_frames, edit @first_check)
-  }
+  @outbox.add_if_full(edit @block, @frame_count)
 }
 
 // Stores the reader's next frames bit for bit, since a rotation that's decoded and encoded again
@@ -212,6 +179,13 @@ internal fn Recorder.copy_frames(edit self, reader: BitReader, count: Size) {
   require count * @description.frame_bits <= reader.bits_left()
 
   claim @frame_count == old @frame_count + count
+
+  // Frames that don't fill the block are only held back.
+  claim if count < left_in_block(old @frame_count) {
+    identical(@outbox, old @outbox)
+      and is_copied(reader, @block, old @block.bit_count, count * @description.frame_bits)
+  }
+
   claim @header_size() == (old self).header_size()
   claim @header_size() < 0 or every frame in 0..@frame_count {
     every i in 0..@description.frame_bits {
@@ -240,13 +214,28 @@ internal fn Recorder.copy_frames(edit self, reader: BitReader, count: Size) {
     count,
   )
   @frame_count += count
-  if @frame_count % block_frames == 0 {
-    spec filled = @block
-    @outbox.add_full(@seed, edit @block, @frame_count / block_frames, edit @first_check)
-    proof if start >= 0 {
-      block_is_added(before, @outbox.bytes, start, frame_bits, full, 64, filled, @seed)
-    }
+  spec filled = @block
+  @outbox.add_if_full(edit @block, @frame_count)
+  proof if @frame_count % block_frames == 0 and start >= 0 {
+    block_is_added(before, @outbox.bytes, start, frame_bits, full, 64, filled, @outbox.seed)
   }
+}
+
+fn copy_bits(take reader: BitReader, bits: Size, edit writer: BitWriter) fails ReadError {
+  claim succeeds == (bits <= (old reader).bits_left())
+  claim if succeeds {
+    writer.extends(old writer, bits) and is_copied(old reader, writer, old writer.bit_count, bits)
+  }
+
+  for words in 0..bits / word_bits {
+    invariant writer.extends(old writer, words * word_bits)
+    invariant reader.is_after(old reader, words * word_bits)
+    invariant is_copied(old reader, writer, old writer.bit_count, words * word_bits)
+
+    writer.append(reader.read(word_bits), word_bits)
+  }
+
+  writer.append(reader.read(bits % word_bits), bits % word_bits)
 }
 
 // Makes the rest of the archive ready to collect. Finishing again does nothing.
@@ -255,20 +244,22 @@ pub fn Recorder.finish(edit self) {
   claim if old @is_finished { identical(self, old self) } else { @adds(old self, old @block) }
 
   if @is_finished { return }
-  _ = @outbox.add(@seed, edit @block)
+  _ = @outbox.add(edit @block)
   @is_finished = true
 }
 
-fn Outbox.add(edit self, seed: u32, edit block: BitWriter) -> u32 {
+fn Outbox.add(edit self, edit block: BitWriter) -> u32 {
   @bytes.remove_range(0, replace(edit @collected, 0))
-  append_chunk(edit @bytes, seed, edit block)
+  append_chunk(edit @bytes, @seed, edit block)
 }
 
-// Adds a full block, and starts the one with the next number in its place.
-fn Outbox.add_full(edit self, seed: u32, edit block: BitWriter, next: Size, edit first_check: u32) {
-  check = @add(seed, edit block)
-  if next == 1 { first_check = check }
-  start_block(edit block, next, first_check)
+// The block has just been given the last of this many frames. If that has filled it, this adds it,
+// and starts the next in its place.
+inline fn Outbox.add_if_full(edit self, edit block: BitWriter, frame_count: Size) {
+  if frame_count % block_frames != 0 { return }
+  check = @add(edit block)
+  if frame_count == block_frames { @first_check = check }
+  start_block(edit block, frame_count / block_frames, @first_check)
 }
 
 // Lends the next piece of the archive, which is all that has become ready since the last call, and
@@ -283,7 +274,7 @@ pub fn Recorder.collect(edit self) -> edit [u8] {
 internal fn Recorder.into_bytes(take self) -> List<u8> {
   claim result == (old self).ready()
 
-  Outbox { bytes, collected } = take @outbox
+  Outbox { bytes, collected, .. } = take @outbox
   var ready = bytes
   ready.remove_range(0, collected)
   ready

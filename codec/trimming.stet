@@ -139,7 +139,8 @@ fn copy_clip(
     // Each run of frames stops where a block ends, in either archive.
     (from, to) = (first + recorder.frame_count, recorder.frame_count)
     count = min(kept - to, min(left_in_block(from), left_in_block(to)))
-    reader = archive.checked_frames(from, count)
+    archive.check_frames(from, count)
+    reader = archive.reader_for(from, count)
     proof if archive.is_from(saved) { archive.reader_has_frames(saved, from, count, reader) }
     recorder.copy_frames(reader, count)
   }

@@ -1,6 +1,16 @@
-// Finds the bits that a reader of frames has in the archive's own bytes.
+// Says what an archive's own bytes have, given frames that have been checked.
 
 part of archive
+
+internal proof fn Archive.stored_blocks_are_intact(self) {
+  require @are_stored(0, @frame_count)
+
+  claim @blocks.are_intact(@frame_count / block_frames)
+
+  prove every number in 0..@frame_count / block_frames { @blocks.intact(number) is not none } by {
+    prove @is_stored(number * block_frames)
+  }
+}
 
 internal proof fn Archive.reader_has_frames(
   self,

@@ -89,5 +89,14 @@ internal proof fn Recorder.finishing_keeps_bits(self, earlier: Recorder) {
   }
 
   (full, held) = (earlier.frame_count / block_frames, earlier.frame_count % block_frames)
-  block_is_added(earlier.ready(), @ready(), start, frame_bits, full, held, earlier.block, @seed)
+  block_is_added(
+    earlier.ready(),
+    @ready(),
+    start,
+    frame_bits,
+    full,
+    held,
+    earlier.block,
+    @outbox.seed,
+  )
 }
