@@ -3,11 +3,12 @@
 part proofs/archive
 
 import ./bits { BitReader, bit_at }
-import ./blocks { Blocks, bit_ahead, block_bits, block_frames, frame_bit, left_in_block }
+import ./blocks { Blocks, bit_ahead, block_bits, block_frames, left_in_block }
 import ./channel { ChannelValue }
 import ./chunk { Chunk }
 import ./description { Description }
 import ./header { Header, OpenError, read_header }
+import ./layout
 import ./packing
 import ./range { Range }
 import ./row_decoder
@@ -56,8 +57,8 @@ spec fn Archive.has(self, frame: Int, pose: Pose, values: [ChannelValue]) -> Boo
 
 // What `reader_at` gives, without its cache.
 internal spec fn Archive.start_of(self, frame: Size) -> BitReader? {
-  block = try @blocks.intact(frame / block_frames)
-  reader_in(block, block_bits(@description.frame_bits, frame % block_frames))
+  block = try @blocks.intact(frame / layout.block_frames)
+  reader_in(block, layout.block_bits(@description.frame_bits, frame % layout.block_frames))
 }
 
 // Whether the frame's block is intact, and is long enough to have it.
@@ -152,12 +153,12 @@ internal fn Archive.reader_for(edit self, first: Size, count: Size) -> BitReader
   claim identical(some(result), (old self).start_of(first))
   claim count * @description.frame_bits <= result.bits_left()
 
-  prove @is_stored(first) and @is_stored(first + count - 1)
+  proof @stored_frames_are_ahead(first, count)
   @reader_at(first) else panic("the frames have been checked")
 }
 
 fn Archive.decode(edit self, frame: Int) fails FrameError {
-  claim if succeeds { @blocks.intact(frame / block_frames) is not none }
+  claim if succeeds { @blocks.intact(frame / layout.block_frames) is not none }
   claim if succeeds { @is_stored(frame) }
 
   if not (0 <= frame < @frame_count) { fail :no_such_frame(frame) }

@@ -6,42 +6,39 @@
 
 part proofs/blocks
 
-import ./bits { BitReader, BitWriter, bit_at, grow }
+import ./bits { BitReader, BitWriter, grow }
 import ./chunk {
   Chunk, changed_chunk_is_refused, chunk_size, cut_chunk_is_refused, differ_only_at, first_chunk,
   has_length, is_cut_chunk, is_sound,
 }
+import ./layout
 
 internal const block_frames = 64
-internal const label_bits = 64 + 32
+
+const number_bits = 64
+const check_bits = 32
+const label_bits = number_bits + check_bits
 
 internal spec fn has_label(writer: BitWriter, number: Size, first_check: u32) -> Bool {
-  writer.holds(0, u64(number), 64) and writer.holds(64, first_check, 32)
+  writer.holds(0, u64(number), layout.number_bits)
+    and writer.holds(layout.number_bits, first_check, layout.check_bits)
 }
 
 // The first block can't hold its own check, and has 0 there.
 internal fn start_block(edit writer: BitWriter, number: Size, first_check: u32) {
-  claim writer.bit_count == label_bits and has_label(writer, number, first_check)
+  claim writer.bit_count == layout.label_bits and has_label(writer, number, first_check)
   claim writer.buffer_size() >= (old writer).buffer_size()
-  claim if old writer.bit_count >= label_bits { grow never called }
+  claim if old writer.bit_count >= layout.label_bits { grow never called }
 
   writer.clear()
-  writer.append(u64(number), 64)
-  writer.append(first_check, 32)
+  writer.append(u64(number), number_bits)
+  writer.append(first_check, check_bits)
 }
 
 internal fn block_bits(frame_bits: Int, frames: Int) -> Int { label_bits + frames * frame_bits }
 
 // How many frames a block has room for, from this one on.
 internal fn left_in_block(frame: Size) -> Size { block_frames - frame % block_frames }
-
-// Bit i of a frame, where ARCHIVE.md puts it in an archive whose blocks begin at `start`.
-internal spec fn frame_bit(bytes: [u8], start: Int, frame_bits: Int, frame: Int, i: Int) -> Bool {
-  opaque
-
-  stream = start + frame / 64 * (33 + 8 * frame_bits) + 20
-  bit_at(bytes, 8 * stream + 96 + frame % 64 * frame_bits + i)
-}
 
 // Bit i of a frame, counting frames from the reader's position.
 internal spec fn bit_ahead(reader: BitReader, frame_bits: Int, frame: Int, i: Int) -> Bool {
@@ -77,7 +74,11 @@ fn unpadded_size(bytes: [u8]) -> Size {
 }
 
 // How many bytes a block of 64 frames takes.
-internal fn Blocks.stride(self) -> Int { chunk_size(block_bits(@frame_bits, block_frames)) }
+internal fn Blocks.stride(self) -> Int {
+  claim result == layout.stride(@frame_bits)
+
+  chunk_size(block_bits(@frame_bits, block_frames))
+}
 
 // Returns the block if it's in its place and all there, though its frames may be damaged.
 fn Blocks.find(self, number: Size) -> Chunk? {
@@ -95,9 +96,11 @@ internal spec fn Blocks.has(self, number: Size, block: Chunk) -> Bool {
   start + block.bytes.size <= @bytes.size
     and block.bytes == @bytes[start..start + block.bytes.size]
     and is_sound(block.bytes, @seed)
-    and label_bits <= block.bit_count
+    and layout.label_bits <= block.bit_count
     and block.stream().load_le64(0) == number
-    and if number > 0 and @first_check is some(check) { block.stream().load_le32(8) == check }
+    and if number > 0 and @first_check is some(check) {
+      block.stream().load_le32(layout.number_size) == check
+    }
 }
 
 // Returns the block if its frames can be trusted.
@@ -106,7 +109,9 @@ internal fn Blocks.intact(self, number: Size) -> Chunk? {
   claim if result is some(block) { @has(number, block) }
 
   block = try @find(number)
-  is_foreign = number > 0 and @first_check is some(check) and block.stream().load_le32(8) != check
+  is_foreign = number > 0
+    and @first_check is some(check)
+    and block.stream().load_le32(number_bits / 8) != check
   if block.is_intact(@seed) and not is_foreign { block } else { none }
 }
 
@@ -137,7 +142,7 @@ internal fn Blocks.is_finished(self) -> Bool {
 // Whether the bytes, which follow the full blocks, are only zeros after either the intact block
 // that has the other frames, or one that was cut short.
 internal spec fn Blocks.are_spare(self, rest: [u8]) -> Bool {
-  next = @frame_count() / block_frames
+  next = @frame_count() / layout.block_frames
   any size in 0..rest.size + 1 {
     (every i in size..rest.size { rest[i] == 0 })
       and ((@intact(next) is some(last) and last.bytes == rest[..size] and size < @stride())
@@ -149,10 +154,12 @@ internal spec fn Blocks.are_spare(self, rest: [u8]) -> Bool {
 // those agree and say that there's more, and if they reach its number, that's this one.
 spec fn Blocks.is_cut_short(self, number: Size, bytes: [u8]) -> Bool {
   bytes.size < @stride()
-    and (if bytes.size >= 20 {
-      bytes.load_le64(4) == ~bytes.load_le64(12) and bytes.size < 21 + bytes.load_le64(4) / 8
+    and (if bytes.size >= layout.stream_at {
+      layout.lengths_agree(bytes) and bytes.size < layout.chunk_size(layout.length_of(bytes))
     })
-    and if bytes.size >= 28 { bytes.load_le64(20) == number }
+    and if bytes.size >= layout.stream_at + layout.number_size {
+      bytes.load_le64(layout.stream_at) == number
+    }
 }
 
 // Whether all that follows the full blocks that are counted is a finishing block, the start of the

@@ -5,6 +5,7 @@ part proofs/chunk
 
 import crc
 import ./bits { BitWriter }
+import ./layout
 
 // The check comes first, so that a chunk ends with its stream's end mark, and never with a zero.
 const length_at = 4
@@ -17,32 +18,31 @@ const stream_at = 20
 // Its bytes are all there, but they may be damaged.
 internal type Chunk { pub readonly bytes: [u8], pub readonly bit_count: Size }
   where bytes.size == chunk_size(bit_count)
-  claim @bytes.load_le64(length_at) == @bit_count
-    and @bytes.load_le64(length_at) == ~@bytes.load_le64(inverse_at)
+  claim layout.lengths_agree(@bytes) and layout.length_of(@bytes) == @bit_count
 
 internal fn chunk_size(bit_count: Int) -> Int { stream_at + bit_count / 8 + 1 }
 
 // Whether the bytes are just one chunk, whose length and check are right.
 internal spec fn is_sound(bytes: [u8], seed: u32) -> Bool {
-  stream_at < bytes.size
-    and bytes.load_le64(length_at) == ~bytes.load_le64(inverse_at)
-    and bytes.size == stream_at + bytes.load_le64(length_at) / 8 + 1
-    and bytes.load_le32(0) == crc.crc32_of(seed, bytes[length_at..])
+  layout.lengths_agree(bytes)
+    and bytes.size == layout.chunk_size(layout.length_of(bytes))
+    and bytes.load_le32(0) == crc.crc32_of(seed, bytes[layout.length_at..])
 }
 
 internal spec fn has_length(bytes: [u8], bit_count: Int) -> Bool {
-  stream_at < bytes.size and bytes.load_le64(length_at) == bit_count
+  layout.stream_at < bytes.size and layout.length_of(bytes) == bit_count
 }
 
 internal spec fn is_chunk_of(bytes: [u8], seed: u32, writer: BitWriter) -> Bool {
   is_sound(bytes, seed)
     and has_length(bytes, writer.bit_count)
-    and writer.is_saved_as(bytes[stream_at..])
+    and writer.is_saved_as(bytes[layout.stream_at..])
 }
 
 // Appends the writer's stream as a chunk, and returns its check.
 internal fn append_chunk(edit out: List<u8>, seed: u32, edit writer: BitWriter) -> u32 {
-  claim out.size == old out.size + chunk_size(writer.bit_count) and out[..old out.size] == old out
+  claim out.size == old out.size + layout.chunk_size(writer.bit_count)
+    and out[..old out.size] == old out
   claim is_chunk_of(out[old out.size..], seed, old writer) and result == out.load_le32(old out.size)
   claim writer.extends(old writer, 0)
 

@@ -4,13 +4,12 @@ part proofs/recorder
 
 import ./archive { Archive, FrameError }
 import ./bits { BitReader, BitWriter, ReadError, WriteError, grow, word_bits }
-import ./blocks {
-  bit_ahead, block_bits, block_frames, frame_bit, has_label, label_bits, left_in_block, start_block,
-}
+import ./blocks { bit_ahead, block_bits, block_frames, has_label, left_in_block, start_block }
 import ./channel { Channel, ChannelValue }
 import ./chunk { append_chunk, chunk_size, is_chunk_of }
 import ./description { Description, FrameRate, max_channels, max_joints }
 import ./header { OpenError, append_header }
+import ./layout
 import ./skeleton { Pose, Skeleton }
 
 pub data AlreadyFinished {}
@@ -27,10 +26,16 @@ pub type Recorder {
   // This has the frames that are held back.
   block: BitWriter,
   outbox: Outbox,
+
+  // How many bytes were ready before any block. Carrying on has none, since the caller keeps them.
+  internal readonly header_size: ProofOnly<Size>,
 }
-  claim @block.bit_count == block_bits(@description.frame_bits, @frame_count % block_frames)
-  claim @block.has_room(block_bits(@description.frame_bits, block_frames) - @block.bit_count)
-  claim has_label(@block, @frame_count / block_frames, @outbox.first_check)
+  claim @block.bit_count
+    == layout.block_bits(@description.frame_bits, @frame_count % layout.block_frames)
+  claim @block.has_room(
+    layout.block_bits(@description.frame_bits, layout.block_frames) - @block.bit_count
+  )
+  claim has_label(@block, @frame_count / layout.block_frames, @outbox.first_check)
 
 // Seals each block as a chunk, and has it ready to collect.
 type Outbox {
@@ -52,14 +57,17 @@ spec fn Recorder.adds(self, earlier: Recorder, block: BitWriter) -> Bool {
     and is_chunk_of(@ready()[earlier.ready().size..], @outbox.seed, block)
 }
 
-// These two describe a recorder that has had nothing collected, and isn't finished.
-internal spec fn Recorder.header_size(self) -> Int {
-  @ready().size - @frame_count / block_frames * (33 + 8 * @description.frame_bits)
+// Whether just the header and every full block are ready, as they are in a new recorder until it's
+// collected from or finished.
+internal spec fn Recorder.has_whole_take(self) -> Bool {
+  full = @frame_count / layout.block_frames
+  @ready().size == layout.block_start(@header_size, @description.frame_bits, full)
 }
 
+// Bit i of a frame, in a recorder that has its whole take.
 internal spec fn Recorder.bit(self, frame: Int, i: Int) -> Bool {
-  full = @frame_count / block_frames
-  recorded_bit(@ready(), @header_size(), @description.frame_bits, full, @block, frame, i)
+  full = @frame_count / layout.block_frames
+  recorded_bit(@ready(), @header_size, @description.frame_bits, full, @block, frame, i)
 }
 
 // The description is ready to collect at once. An archive may have at most 65,536 joints and 65,536
@@ -80,13 +88,14 @@ fn Recorder.at_block(take description: Description, number: Size, take outbox: O
   block.reserve(bits)
   outbox.bytes.reserve(chunk_size(bits))
   start_block(edit block, number, outbox.first_check)
-  Recorder { description, frame_count: number * block_frames, block, outbox }
+  header_size: ProofOnly<Size> = proof_only(outbox.bytes.size)
+  Recorder { description, frame_count: number * block_frames, block, outbox, header_size }
 }
 
 // Rule 10. The bytes to keep are the header and every full block, which are all intact, and the
 // recorder holds each bit of the other frames.
 spec fn Recorder.follows(self, archive: Archive, keep: Size) -> Bool {
-  (full, held) = (archive.frame_count / block_frames, archive.frame_count % block_frames)
+  (full, held) = (@frame_count / layout.block_frames, @frame_count % layout.block_frames)
   identical(@description, archive.description)
     and @outbox.seed == archive.blocks.seed
     and (if full > 0 {
@@ -97,11 +106,11 @@ spec fn Recorder.follows(self, archive: Archive, keep: Size) -> Bool {
     and @frame_count == archive.frame_count
     and not @is_finished
     and @ready().is_empty()
-    and keep == archive.header_size + full * archive.blocks.stride()
+    and keep == layout.block_start(archive.header_size, @description.frame_bits, full)
     and archive.blocks.are_intact(full)
     and if held > 0 {
-      archive.start_of(full * block_frames) is some(reader)
-        and is_copied(reader, @block, label_bits, held * @description.frame_bits)
+      archive.start_of(full * layout.block_frames) is some(reader)
+        and is_copied(reader, @block, layout.label_bits, held * @description.frame_bits)
     }
 }
 
@@ -158,7 +167,7 @@ pub fn Recorder.write(edit self, pose: Pose, values: [ChannelValue])
     any block: BitWriter {
       block.extends(old @block, @description.frame_bits)
         and @description.is_written(block, old @block.bit_count, pose, values)
-        and if @frame_count % block_frames == 0 {
+        and if @frame_count % layout.block_frames == 0 {
           @adds(old self, block)
         } else {
           identical(@block, block) and @ready() == (old self).ready()
@@ -169,7 +178,9 @@ pub fn Recorder.write(edit self, pose: Pose, values: [ChannelValue])
   if @is_finished { fail AlreadyFinished {} }
   @description.write_frame(edit @block, pose, values)
   @frame_count += 1
+  spec filled = @block
   @outbox.add_if_full(edit @block, @frame_count)
+  prove if @frame_count % layout.block_frames == 0 { @adds(old self, filled) }
 }
 
 // Stores the reader's next frames bit for bit, since a rotation that's decoded and encoded again
@@ -186,20 +197,22 @@ internal fn Recorder.copy_frames(edit self, reader: BitReader, count: Size) {
       and is_copied(reader, @block, old @block.bit_count, count * @description.frame_bits)
   }
 
-  claim @header_size() == (old self).header_size()
-  claim @header_size() < 0 or every frame in 0..@frame_count {
-    every i in 0..@description.frame_bits {
-      @bit(frame, i)
-        == if frame < old @frame_count {
-          (old self).bit(frame, i)
-        } else {
-          bit_ahead(reader, @description.frame_bits, frame - old @frame_count, i)
-        }
+  claim @header_size == old @header_size
+  claim if (old self).has_whole_take() {
+    @has_whole_take() and every frame in 0..@frame_count {
+      every i in 0..@description.frame_bits {
+        @bit(frame, i)
+          == if frame < old @frame_count {
+            (old self).bit(frame, i)
+          } else {
+            bit_ahead(reader, @description.frame_bits, frame - old @frame_count, i)
+          }
+      }
     }
   }
 
-  spec (before, start, frame_bits) = (@ready(), @header_size(), @description.frame_bits)
-  spec (full, held) = (@frame_count / block_frames, @frame_count % block_frames)
+  spec (before, start, frame_bits) = (@ready(), @header_size, @description.frame_bits)
+  spec (full, held) = (@frame_count / layout.block_frames, @frame_count % layout.block_frames)
   bits = count * @description.frame_bits
   copy_bits(reader, bits, edit @block) catch _ { panic("the reader has the frames") }
   proof frames_are_appended(
@@ -216,8 +229,10 @@ internal fn Recorder.copy_frames(edit self, reader: BitReader, count: Size) {
   @frame_count += count
   spec filled = @block
   @outbox.add_if_full(edit @block, @frame_count)
-  proof if @frame_count % block_frames == 0 and start >= 0 {
-    block_is_added(before, @outbox.bytes, start, frame_bits, full, 64, filled, @outbox.seed)
+  proof if @frame_count % layout.block_frames == 0 and (old self).has_whole_take() {
+    block_is_added(
+      before, @outbox.bytes, start, frame_bits, full, layout.block_frames, filled, @outbox.seed,
+    )
   }
 }
 

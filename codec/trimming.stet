@@ -1,9 +1,10 @@
 // Drops frames from the ends of an archive, by recording the others into a new one.
 
 import ./archive { Archive, FrameError }
-import ./blocks { block_frames, frame_bit, left_in_block }
+import ./blocks { block_frames, left_in_block }
 import ./description { Description }
 import ./header { OpenError }
+import ./layout
 import ./recorder { Recorder }
 
 pub type TrimError = bad_counts | unfinished
@@ -30,7 +31,7 @@ pub fn trim(saved: [u8], from_start: Int, from_end: Int) -> List<u8>
   // Rule 8. No frame of a damaged block gets a new check.
   claim if succeeds and Archive.open(saved) returns opened {
     every frame in from_start..opened.frame_count - from_end {
-      opened.blocks.intact(frame / block_frames) is not none
+      opened.blocks.intact(frame / layout.block_frames) is not none
     }
   }
 
@@ -42,7 +43,7 @@ pub fn trim(saved: [u8], from_start: Int, from_end: Int) -> List<u8>
 
   claim if Archive.open(saved) returns opened {
     frames = opened.frame_count - from_start - from_end
-    if has_an_end(opened, from_start, frames) or frames % 64 == 0 {
+    if has_an_end(opened, from_start, frames) or frames % layout.block_frames == 0 {
       never fails TrimError.unfinished
     } else {
       fails
@@ -76,8 +77,8 @@ pub fn trim(saved: [u8], from_start: Int, from_end: Int) -> List<u8>
 spec fn has_an_end(archive: Archive, first: Int, frames: Int) -> Bool {
   archive.is_finished
     or (0 <= first < first + frames <= archive.frame_count
-      and archive.blocks.intact((first + frames - 1) / 64) is some(block)
-      and block.bit_count < 96 + 64 * archive.description.frame_bits)
+      and archive.blocks.intact((first + frames - 1) / layout.block_frames) is some(block)
+      and block.bit_count < layout.block_bits(archive.description.frame_bits, layout.block_frames))
 }
 
 // Whether the blocks from `start` on have just these frames of the archive, with every bit as it
@@ -91,25 +92,19 @@ spec fn is_clip(
   frames: Int,
 ) -> Bool {
   frame_bits = archive.description.frame_bits
-  bytes.size == start + blocks_size(frame_bits, frames, has_an_end(archive, first, frames))
+  bytes.size == layout.archive_size(start, frame_bits, frames, has_an_end(archive, first, frames))
     and every frame in 0..frames {
       every i in 0..frame_bits {
-        frame_bit(bytes, start, frame_bits, frame, i)
-          == frame_bit(saved, archive.header_size, frame_bits, first + frame, i)
+        layout.frame_bit(bytes, start, frame_bits, frame, i)
+          == layout.frame_bit(saved, archive.header_size, frame_bits, first + frame, i)
       }
     }
-}
-
-spec fn blocks_size(frame_bits: Int, frames: Int, is_finished: Bool) -> Int {
-  opaque
-
-  last = if is_finished { 33 + frames % 64 * frame_bits / 8 } else { 0 }
-  frames / 64 * (33 + 8 * frame_bits) + last
 }
 
 fn recorder_for(description: Description) -> Recorder {
   claim result.frame_count == 0 and not result.is_finished
   claim result.description.frame_bits == description.frame_bits
+  claim result.has_whole_take()
 
   Recorder(description.skeleton, description.rate, description.channels)
 }
@@ -124,15 +119,17 @@ fn copy_clip(
   require first + kept <= archive.frame_count
   require recorder.frame_count == 0, not recorder.is_finished
   require recorder.description.frame_bits == archive.description.frame_bits
+  proved require recorder.has_whole_take()
 
-  claim if succeeds { recorder.frame_count == kept }
+  claim if succeeds { recorder.frame_count == kept and recorder.has_whole_take() }
   claim if succeeds and archive.is_from(saved) { has_clip(recorder, saved, old archive, first) }
   claim if fails :damaged(frame) { first <= frame < first + kept }
   claim never fails :no_such_frame(_)
-  claim recorder.header_size() == (old recorder).ready().size
+  claim recorder.header_size == (old recorder).ready().size
 
   while recorder.frame_count < kept {
     // The frames that have been copied so far are right.
+    invariant recorder.has_whole_take()
     invariant if archive.is_from(saved) { has_clip(recorder, saved, old archive, first) }
     decreases kept - recorder.frame_count
 
@@ -150,12 +147,12 @@ fn copy_clip(
 spec fn has_clip(recorder: Recorder, saved: [u8], archive: Archive, first: Size) -> Bool {
   frame_bits = archive.description.frame_bits
   (every frame in first..first + recorder.frame_count {
-    archive.blocks.intact(frame / block_frames) is not none
+    archive.blocks.intact(frame / layout.block_frames) is not none
   })
     and every frame in 0..recorder.frame_count {
       every i in 0..frame_bits {
         recorder.bit(frame, i)
-          == frame_bit(saved, archive.header_size, frame_bits, first + frame, i)
+          == layout.frame_bit(saved, archive.header_size, frame_bits, first + frame, i)
       }
     }
 }
@@ -164,24 +161,25 @@ spec fn has_clip(recorder: Recorder, saved: [u8], archive: Archive, first: Size)
 // the frames that are held back ready, so otherwise there can't be any.
 fn bytes_of(take recorder: Recorder, is_finished: Bool) -> List<u8> fails TrimError {
   require not recorder.is_finished
+  proved require recorder.has_whole_take()
 
   spec earlier = old recorder
-  spec start = earlier.header_size()
+  spec start = earlier.header_size
   spec frame_bits = earlier.description.frame_bits
-  claim succeeds == (is_finished or earlier.frame_count % 64 == 0)
+  claim succeeds == (is_finished or earlier.frame_count % layout.block_frames == 0)
   claim never fails :bad_counts
-  claim if succeeds and start >= 0 {
-    result.size == start + blocks_size(frame_bits, earlier.frame_count, is_finished)
+  claim if succeeds {
+    result.size == layout.archive_size(start, frame_bits, earlier.frame_count, is_finished)
       and every frame in 0..earlier.frame_count {
         every i in 0..frame_bits {
-          frame_bit(result, start, frame_bits, frame, i) == earlier.bit(frame, i)
+          layout.frame_bit(result, start, frame_bits, frame, i) == earlier.bit(frame, i)
         }
       }
   }
 
   if is_finished {
     recorder.finish()
-    proof if start >= 0 { recorder.finishing_keeps_bits(earlier) }
+    proof recorder.finishing_keeps_bits(earlier)
   } else if recorder.frame_count % block_frames != 0 {
     fail :unfinished
   }

@@ -32,10 +32,10 @@ spec fn states_length(bytes: [u8], stride: Int, number: Int, bit_count: Int) -> 
 // Whether the bytes are this many full blocks and then a shorter one, going by their lengths. Those
 // are the chunks that Recorder.write and Recorder.finish claim to make.
 internal spec fn is_whole_take(bytes: [u8], frame_bits: Size, full: Size, last_bits: Size) -> Bool {
-  full_bits = block_bits(frame_bits, block_frames)
-  stride = chunk_size(full_bits)
+  full_bits = layout.block_bits(frame_bits, layout.block_frames)
+  stride = layout.stride(frame_bits)
   last_bits < full_bits
-    and bytes.size == full * stride + chunk_size(last_bits)
+    and bytes.size == full * stride + layout.chunk_size(last_bits)
     and (every number in 0..full { states_length(bytes, stride, number, full_bits) })
     and states_length(bytes, stride, full, last_bits)
 }
@@ -63,11 +63,16 @@ internal proof fn cut_is_unfinished(
   (end, stride) = (blocks.bytes.size, blocks.stride())
   last = end / stride
   prove end <= size and blocks.bytes == whole[..end]
-  bit_count = if last < full { block_bits(frame_bits, block_frames) } else { last_bits }
+  bit_count = if last < full {
+    layout.block_bits(frame_bits, layout.block_frames)
+  } else {
+    last_bits
+  }
+
   prove states_length(whole, stride, last, bit_count)
 
   // The block where the bytes end says that it's longer than what's left of it.
-  prove end - last * stride < chunk_size(bit_count)
+  prove end - last * stride < layout.chunk_size(bit_count)
   cut_chunk_is_refused(whole[last * stride..], bit_count, blocks.bytes[last * stride..])
 }
 
@@ -75,12 +80,12 @@ proof fn Blocks.finishing_block_is_counted(self) {
   require @is_finished()
 
   spec number = @bytes.size / @stride()
-  claim @frame_count() / block_frames == number
+  claim @frame_count() / layout.block_frames == number
 
   if @intact(number) is some(last) {
-    held = (last.bit_count - label_bits) / @frame_bits
+    held = (last.bit_count - layout.label_bits) / @frame_bits
     prove @last_number(@bytes.size) == number
-    prove 0 <= held < block_frames
+    prove 0 <= held < layout.block_frames
   }
 }
 
@@ -89,7 +94,7 @@ internal proof fn Blocks.clean_end_is_spare(self, padded: [u8]) {
   require padded.size <= 1 << 48, identical(self, Blocks(padded, @frame_bits, @seed))
   require @ends_cleanly()
 
-  spec next = @frame_count() / block_frames
+  spec next = @frame_count() / layout.block_frames
   spec start = next * @stride()
   claim start <= padded.size and @are_spare(padded[start..])
 

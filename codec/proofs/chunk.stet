@@ -11,7 +11,7 @@ internal proof fn sound_chunk_is_accepted(bytes: [u8], size: Size, seed: u32) {
 
 internal proof fn cut_chunk_is_refused(whole: [u8], bit_count: Int, cut: [u8]) {
   require has_length(whole, bit_count), cut.is_prefix_of(whole)
-  require cut.size < chunk_size(bit_count), cut.size <= 1 << 48
+  require cut.size < layout.chunk_size(bit_count), cut.size <= 1 << 48
 
   claim first_chunk(cut) is none
 }
@@ -31,8 +31,8 @@ internal proof fn changed_chunk_is_refused(sound: [u8], changed: [u8], at: Size,
   if first_chunk(changed) is some(chunk) {
     // One byte can't change both copies of the length.
     prove chunk.bytes.size == sound.size
-    if at >= length_at {
-      crc.crc32_shows_change(seed, sound[length_at..], at - length_at, changed[at])
+    if at >= layout.length_at {
+      crc.crc32_shows_change(seed, sound[layout.length_at..], at - layout.length_at, changed[at])
     }
   }
 }

@@ -15,10 +15,10 @@ spec fn recorded_bit(
 ) -> Bool {
   opaque
 
-  if frame < full * block_frames {
-    frame_bit(bytes, start, frame_bits, frame, i)
+  if frame < full * layout.block_frames {
+    layout.frame_bit(bytes, start, frame_bits, frame, i)
   } else {
-    block.bit(label_bits + (frame - full * block_frames) * frame_bits + i)
+    block.bit(layout.block_bits(frame_bits, frame - full * layout.block_frames) + i)
   }
 }
 
@@ -33,11 +33,11 @@ proof fn frames_are_appended(
   reader: BitReader,
   count: Size,
 ) {
-  require earlier.bit_count == label_bits + held * frame_bits
+  require earlier.bit_count == layout.block_bits(frame_bits, held)
   require block.extends(earlier, count * frame_bits)
   require is_copied(reader, block, earlier.bit_count, count * frame_bits)
 
-  spec had = full * block_frames + held
+  spec had = full * layout.block_frames + held
   claim every frame in 0..had + count {
     every i in 0..frame_bits {
       recorded_bit(bytes, start, frame_bits, full, block, frame, i)
@@ -53,42 +53,43 @@ proof fn frames_are_appended(
 proof fn block_is_added(
   before: [u8],
   after: [u8],
-  start: Int,
+  start: Size,
   frame_bits: Size,
   full: Size,
   held: Size,
   block: BitWriter,
   seed: u32,
 ) {
-  require 0 <= start, before.size == start + full * (33 + 8 * frame_bits)
+  require before.size == layout.block_start(start, frame_bits, full)
   require before.is_prefix_of(after), is_chunk_of(after[before.size..], seed, block)
-  require held <= block_frames, block.bit_count == label_bits + held * frame_bits
+  require held <= layout.block_frames, block.bit_count == layout.block_bits(frame_bits, held)
 
-  claim every frame in 0..full * block_frames + held {
+  claim every frame in 0..full * layout.block_frames + held {
     every i in 0..frame_bits {
-      frame_bit(after, start, frame_bits, frame, i)
+      layout.frame_bit(after, start, frame_bits, frame, i)
         == recorded_bit(before, start, frame_bits, full, block, frame, i)
     }
   } by {
-    at = label_bits + frame % 64 * frame_bits + i
-    if frame < full * block_frames {
-      prove 0 <= 8 * (start + frame / 64 * (33 + 8 * frame_bits) + 20) + at < 8 * before.size
-    }
+    stream = layout.block_start(start, frame_bits, frame / layout.block_frames) + layout.stream_at
+    at = layout.block_bits(frame_bits, frame % layout.block_frames) + i
+    if frame < full * layout.block_frames { prove 0 <= 8 * stream + at < 8 * before.size }
   }
 }
 
 internal proof fn Recorder.finishing_keeps_bits(self, earlier: Recorder) {
-  require earlier.header_size() >= 0, @adds(earlier, earlier.block)
+  require earlier.has_whole_take(), @adds(earlier, earlier.block)
 
-  spec (start, frame_bits) = (earlier.header_size(), earlier.description.frame_bits)
-  claim @ready().size == earlier.ready().size + 33 + earlier.frame_count % 64 * frame_bits / 8
+  spec (start, frame_bits) = (earlier.header_size, earlier.description.frame_bits)
+  claim @ready().size
+    == layout.archive_size(start, frame_bits, earlier.frame_count, is_finished: true)
   claim every frame in 0..earlier.frame_count {
     every i in 0..frame_bits {
-      frame_bit(@ready(), start, frame_bits, frame, i) == earlier.bit(frame, i)
+      layout.frame_bit(@ready(), start, frame_bits, frame, i) == earlier.bit(frame, i)
     }
   }
 
-  (full, held) = (earlier.frame_count / block_frames, earlier.frame_count % block_frames)
+  (full, held) =
+    (earlier.frame_count / layout.block_frames, earlier.frame_count % layout.block_frames)
   block_is_added(
     earlier.ready(),
     @ready(),
