@@ -9,6 +9,7 @@ import ./chunk { Chunk }
 import ./description { Description }
 import ./header { Header, OpenError, read_header }
 import ./layout
+import ./lists { max_list_size }
 import ./packing
 import ./range { Range }
 import ./row_decoder
@@ -72,7 +73,7 @@ internal spec fn Archive.are_stored(self, first: Size, count: Int) -> Bool {
 
 // Whether it was opened from these bytes.
 internal spec fn Archive.is_from(self, bytes: [u8]) -> Bool {
-  @header_size <= bytes.size <= 1 << 48
+  @header_size <= bytes.size <= max_list_size
     and identical(@blocks, Blocks(bytes[@header_size..], @description.frame_bits, @blocks.seed))
 }
 

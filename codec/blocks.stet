@@ -12,6 +12,7 @@ import ./chunk {
   has_length, is_cut_chunk, is_sound,
 }
 import ./layout
+import ./lists { max_list_size }
 
 internal const block_frames = 64
 

@@ -6,6 +6,7 @@ part proofs/chunk
 import crc
 import ./bits { BitWriter }
 import ./layout
+import ./lists { max_list_size }
 
 // The check comes first, so that a chunk ends with its stream's end mark, and never with a zero.
 const length_at = 4

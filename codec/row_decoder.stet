@@ -5,6 +5,7 @@ part proofs/row_decoder
 
 import ./bits { BitReader, Row, row_words, word_bits }
 import ./groups { group_size, group_start, joint_in }
+import ./lists { max_list_size }
 import ./quaternion { Quaternion }
 import ./rotation { ComponentBits, RotationFormat, bits_of, index_bits }
 
@@ -42,7 +43,7 @@ pub type RowDecoder {
   pub readonly formats: ProofOnly<List<RotationFormat>>,
   pub readonly root_bits: ProofOnly<Size>,
 }
-  claim group_size <= @formats.size <= 1 << 48
+  claim group_size <= @formats.size <= max_list_size
   claim every k in 0..lanes { @suits(k) }
 
 // What the proof of a row's arithmetic assumes. The first three are facts of IEEE 754 that the

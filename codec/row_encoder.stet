@@ -7,6 +7,7 @@ part proofs/lanes, proofs/row_fields, proofs/row_estimate
 
 import ./bits { Row, RowBits, is_clear_from, row_bit, row_holds }
 import ./groups { group_size, group_start, joint_in, lane_of }
+import ./lists { max_list_size }
 import ./packing { Halves, Lane, Origin, Packing, lanes }
 import ./quaternion { Quaternion }
 import ./rotation {

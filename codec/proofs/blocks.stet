@@ -52,7 +52,7 @@ internal proof fn cut_is_unfinished(
   seed: u32,
 ) {
   require frame_bits > 0, is_whole_take(whole, frame_bits, full, last_bits)
-  require size < whole.size, cut.size <= 1 << 48
+  require size < whole.size, cut.size <= max_list_size
   require every i, byte in cut {
     byte == if i < size { whole[i] } else { 0 }
   }
@@ -91,7 +91,7 @@ proof fn Blocks.finishing_block_is_counted(self) {
 
 // Rule 10. The blocks were made from these bytes, which may end with zeros.
 internal proof fn Blocks.clean_end_is_spare(self, padded: [u8]) {
-  require padded.size <= 1 << 48, identical(self, Blocks(padded, @frame_bits, @seed))
+  require padded.size <= max_list_size, identical(self, Blocks(padded, @frame_bits, @seed))
   require @ends_cleanly()
 
   spec next = @frame_count() / layout.block_frames

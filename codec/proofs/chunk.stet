@@ -4,14 +4,14 @@
 part of chunk
 
 internal proof fn sound_chunk_is_accepted(bytes: [u8], size: Size, seed: u32) {
-  require size <= bytes.size <= 1 << 48, is_sound(bytes[..size], seed)
+  require size <= bytes.size <= max_list_size, is_sound(bytes[..size], seed)
 
   claim first_chunk(bytes) is some(chunk) and chunk.bytes == bytes[..size] and chunk.is_intact(seed)
 }
 
 internal proof fn cut_chunk_is_refused(whole: [u8], bit_count: Int, cut: [u8]) {
   require has_length(whole, bit_count), cut.is_prefix_of(whole)
-  require cut.size < layout.chunk_size(bit_count), cut.size <= 1 << 48
+  require cut.size < layout.chunk_size(bit_count), cut.size <= max_list_size
 
   claim first_chunk(cut) is none
 }
@@ -24,7 +24,7 @@ internal spec fn differ_only_at(bytes: [u8], changed: [u8], at: Int) -> Bool {
 // The changed chunk may be cut short too, or be followed by anything.
 internal proof fn changed_chunk_is_refused(sound: [u8], changed: [u8], at: Size, seed: u32) {
   require is_sound(sound, seed), at < sound.size
-  require changed.size <= 1 << 48, differ_only_at(sound, changed, at)
+  require changed.size <= max_list_size, differ_only_at(sound, changed, at)
 
   claim not (first_chunk(changed) is some(chunk) and chunk.is_intact(seed))
 

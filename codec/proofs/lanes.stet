@@ -28,7 +28,7 @@ proof fn is_rotation_if_in_reach(components: Components, k: Lane, joint: Quatern
 }
 
 proof fn RowEncoder.lanes_have_every_joint(self, joints: [Quaternion]) {
-  require group_size <= joints.size <= 1 << 48, @end <= joints.size
+  require group_size <= joints.size <= max_list_size, @end <= joints.size
 
   claim if every k in 0..lanes { @joint(k, joints).is_rotation() } {
     every i in @first..@end { joints[i].is_rotation() }
@@ -56,7 +56,7 @@ spec fn has_field(origins: [Origin], at: Int, lane: Lane, format: RotationFormat
 }
 
 spec fn is_placed(origins: [Origin], formats: [RotationFormat], first: Size, joint: Int) -> Bool {
-  require first <= joint < formats.size <= 1 << 48
+  require first <= joint < formats.size <= max_list_size
 
   at = bits_of(formats[first..joint])
   origins.get(at) is some(origin)
@@ -66,7 +66,7 @@ spec fn is_placed(origins: [Origin], formats: [RotationFormat], first: Size, joi
 
 // Whether each joint's field follows the one before, and comes from a lane that has the joint.
 spec fn are_placed(origins: [Origin], formats: [RotationFormat], first: Size, end: Int) -> Bool {
-  end <= formats.size <= 1 << 48
+  end <= formats.size <= max_list_size
     and every joint in first..end { is_placed(origins, formats, first, joint) }
 }
 

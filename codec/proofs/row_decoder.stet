@@ -6,7 +6,9 @@ spec fn Components.lane(self, k: Word) -> Quaternion {
   Quaternion { x: @x[k], y: @y[k], z: @z[k], w: @w[k] }
 }
 
-spec fn RowDecoder.joint(self, k: Word) -> Int { joint_in(k, @first, min(@formats.size, 1 << 48)) }
+spec fn RowDecoder.joint(self, k: Word) -> Int {
+  joint_in(k, @first, min(@formats.size, max_list_size))
+}
 
 // Whether the lane's tables are for its joint.
 spec fn RowDecoder.suits(self, k: Word) -> Bool {
