@@ -3,8 +3,10 @@
 //
 // A block is a chunk whose stream has a label and then the frames. The label has the block's number
 // and the first block's check, so that a block can't pass for one in another place or another take.
+//
+// ending.stet judges where the blocks end, and how.
 
-part proofs/blocks
+part ending, proofs/blocks
 
 import ./bits { BitReader, BitWriter, grow }
 import ./chunk {
@@ -127,73 +129,4 @@ internal fn Blocks.check_in_label(self, number: Size) -> u32 {
   claim never panics
 
   if number == 0 { 0 } else { @first_check else panic("the first block is intact") }
-}
-
-// Whether the block is intact, and has too few frames for another to follow it.
-internal fn Blocks.is_finishing(self, number: Size) -> Bool {
-  @intact(number) is some(block) and block.bytes.size < @stride()
-}
-
-internal fn Blocks.is_finished(self) -> Bool {
-  claim never panics
-
-  @intact(@bytes.size / @stride()) is some(last) and last.bytes.size == @bytes.size % @stride()
-}
-
-// Whether the bytes, which follow the full blocks, are only zeros after either the intact block
-// that has the other frames, or one that was cut short.
-internal spec fn Blocks.are_spare(self, rest: [u8]) -> Bool {
-  next = @frame_count() / layout.block_frames
-  any size in 0..rest.size + 1 {
-    (every i in size..rest.size { rest[i] == 0 })
-      and ((@intact(next) is some(last) and last.bytes == rest[..size] and size < @stride())
-        or @is_cut_short(next, rest[..size]))
-  }
-}
-
-// Whether the bytes are less than a block, by their own account. If they reach its two lengths,
-// those agree and say that there's more, and if they reach its number, that's this one.
-spec fn Blocks.is_cut_short(self, number: Size, bytes: [u8]) -> Bool {
-  bytes.size < @stride()
-    and (if bytes.size >= layout.stream_at {
-      layout.lengths_agree(bytes) and bytes.size < layout.chunk_size(layout.length_of(bytes))
-    })
-    and if bytes.size >= layout.stream_at + layout.number_size {
-      bytes.load_le64(layout.stream_at) == number
-    }
-}
-
-// Whether all that follows the full blocks that are counted is a finishing block, the start of the
-// next block, or nothing.
-internal fn Blocks.ends_cleanly(self) -> Bool {
-  claim never panics
-
-  if @is_finished() { return true }
-  next = @frame_count() / block_frames
-  rest = @bytes[next * @stride()..]
-  for frames in 0..=block_frames {
-    if is_cut_chunk(rest, block_bits(@frame_bits, frames), u64(next)) { return true }
-  }
-
-  false
-}
-
-// This counts damaged frames too, since it only looks at the end.
-internal fn Blocks.frame_count(self) -> Size {
-  claim never panics
-
-  if @frames_through(@last_number(@bytes.size)) is some(count) { return count }
-
-  // The last bytes aren't a block. They may be damage in the padding, long after the real end.
-  end = unpadded_size(@bytes[..@last_number(@bytes.size) * @stride()])
-  @frames_through(@last_number(end)) else (end / @stride() * block_frames)
-}
-
-// Returns the number of the block where this many bytes end.
-fn Blocks.last_number(self, size: Size) -> Size { max(size - 1, 0) / @stride() }
-
-// Counts the frames up to the end of a block, if that block can be found.
-fn Blocks.frames_through(self, number: Size) -> Size? {
-  block = try @find(number)
-  number * block_frames + (block.bit_count - label_bits) / @frame_bits
 }

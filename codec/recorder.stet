@@ -129,17 +129,17 @@ pub fn Recorder.carry_on(saved: [u8]) -> (Recorder, Size) fails OpenError | Fram
     Archive.open(saved) returns opened and result.0.follows(opened, result.1)
   }
 
-  // Rule 10.
+  // Rule 10. Nothing else is thrown away.
   claim if succeeds {
     Archive.open(saved) returns opened
       and result.1 <= saved.size
-      and opened.blocks.are_spare(saved[result.1..])
+      and opened.blocks.are_safe_to_drop(saved[result.1..])
   }
 
   var archive = Archive.open(saved)
   archive.check_all()
   proof archive.stored_blocks_are_intact()
-  proof archive.blocks.clean_end_is_spare(saved[archive.header_size..])
+  proof archive.blocks.clean_end_is_safe_to_drop(saved[archive.header_size..])
 
   (full, held) = (archive.frame_count / block_frames, archive.frame_count % block_frames)
   keep = archive.header_size + full * archive.blocks.stride()

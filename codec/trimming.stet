@@ -69,7 +69,8 @@ pub fn trim(saved: [u8], from_start: Int, from_end: Int) -> List<u8>
 
   // A take that has its finishing block hasn't lost its end, whatever comes after that.
   is_finished = archive.is_finished
-    or (kept > 0 and archive.blocks.is_finishing((from_start + kept - 1) / block_frames))
+    or (kept > 0
+      and archive.blocks.finishing_block((from_start + kept - 1) / block_frames) is not none)
   bytes_of(recorder, is_finished)
 }
 

@@ -89,20 +89,28 @@ proof fn Blocks.finishing_block_is_counted(self) {
   }
 }
 
+proof fn Blocks.cut_is_of_the_next_block(self) {
+  require @ends_in_a_cut()
+
+  spec next = @frame_count() / layout.block_frames
+  spec start = next * @stride()
+  claim start <= @bytes.size < start + @stride() and is_cut_block(@bytes[start..], next)
+}
+
 // Rule 10. The blocks were made from these bytes, which may end with zeros.
-internal proof fn Blocks.clean_end_is_spare(self, padded: [u8]) {
+internal proof fn Blocks.clean_end_is_safe_to_drop(self, padded: [u8]) {
   require padded.size <= max_list_size, identical(self, Blocks(padded, @frame_bits, @seed))
   require @ends_cleanly()
 
   spec next = @frame_count() / layout.block_frames
   spec start = next * @stride()
-  claim start <= padded.size and @are_spare(padded[start..])
+  claim start <= padded.size and @are_safe_to_drop(padded[start..])
 
   if @is_finished() {
     @finishing_block_is_counted()
     prove @intact(next) is some(last) and last.bytes == @bytes[start..]
   } else {
-    prove start <= @bytes.size and @is_cut_short(next, @bytes[start..])
+    @cut_is_of_the_next_block()
   }
 
   (rest, size) = (padded[start..], @bytes.size - start)
