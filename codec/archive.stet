@@ -45,6 +45,7 @@ pub type Archive {
   values: List<ChannelValue>,
 }
   claim @frame_count == @blocks.frame_count() and @is_finished == @blocks.is_finished()
+  claim @blocks.stride() == layout.stride(@description.frame_bits)
   claim @pose.joints.size == @description.skeleton.joints.size
   claim @values.size == @description.channels.size
   claim if @checked is some(checked) { @blocks.intact(checked.number) == checked.chunk }

@@ -1,4 +1,7 @@
-// Drops frames from the ends of an archive, by recording the others into a new one.
+// Drops frames from the ends of an archive, by recording the others into a new one. The spec
+// functions that its claims use are in proofs/trimming.stet.
+
+part proofs/trimming
 
 import ./archive { Archive, FrameError }
 import ./blocks { block_frames, left_in_block }
@@ -21,6 +24,7 @@ pub TrimError is Shown {
 // marionette.stet describes this for callers.
 pub fn trim(saved: [u8], from_start: Int, from_end: Int) -> List<u8>
     fails OpenError | TrimError | FrameError {
+  // It refuses just what opening does, and then just the counts that don't fit.
   claim (fails OpenError.not_an_archive) == (Archive.open(saved) fails :not_an_archive)
   claim (fails OpenError.bad_description) == (Archive.open(saved) fails :bad_description)
   claim if Archive.open(saved) returns opened {
@@ -41,6 +45,7 @@ pub fn trim(saved: [u8], from_start: Int, from_end: Int) -> List<u8>
     from_start <= frame < opened.frame_count - from_end
   }
 
+  // Rule 9. A clip with no end of its own can only be whole blocks.
   claim if Archive.open(saved) returns opened {
     frames = opened.frame_count - from_start - from_end
     if has_an_end(opened, from_start, frames) or frames % layout.block_frames == 0 {
@@ -50,7 +55,7 @@ pub fn trim(saved: [u8], from_start: Int, from_end: Int) -> List<u8>
     }
   }
 
-  // Rule 11.
+  // Rule 11. Every kept bit is in its new place.
   claim if succeeds
       and Archive.open(saved) returns opened
       and recorder_for(opened.description) returns empty {
@@ -66,40 +71,17 @@ pub fn trim(saved: [u8], from_start: Int, from_end: Int) -> List<u8>
   kept = archive.frame_count - from_start - from_end
   var recorder = recorder_for(archive.description)
   copy_clip(proof_only(saved), edit archive, from_start, kept, edit recorder)
-
-  // A take that has its finishing block hasn't lost its end, whatever comes after that.
-  is_finished = archive.is_finished
-    or (kept > 0
-      and archive.blocks.finishing_block((from_start + kept - 1) / block_frames) is not none)
-  bytes_of(recorder, is_finished)
+  finish_or_refuse(recorder, is_finished_clip(archive, from_start, kept))
 }
 
-// Whether the archive is finished, or the last of these frames is in an intact block of under 64.
-spec fn has_an_end(archive: Archive, first: Int, frames: Int) -> Bool {
+// A take that has its finishing block hasn't lost its end, whatever comes after that.
+fn is_finished_clip(archive: Archive, first: Size, kept: Size) -> Bool {
+  require first + kept <= archive.frame_count
+
+  claim result == has_an_end(archive, first, kept)
+
   archive.is_finished
-    or (0 <= first < first + frames <= archive.frame_count
-      and archive.blocks.intact((first + frames - 1) / layout.block_frames) is some(block)
-      and block.bit_count < layout.block_bits(archive.description.frame_bits, layout.block_frames))
-}
-
-// Whether the blocks from `start` on have just these frames of the archive, with every bit as it
-// was. By rule 9, they end with a finishing block only if the take has its own end.
-spec fn is_clip(
-  bytes: [u8],
-  start: Int,
-  saved: [u8],
-  archive: Archive,
-  first: Int,
-  frames: Int,
-) -> Bool {
-  frame_bits = archive.description.frame_bits
-  bytes.size == layout.archive_size(start, frame_bits, frames, has_an_end(archive, first, frames))
-    and every frame in 0..frames {
-      every i in 0..frame_bits {
-        layout.frame_bit(bytes, start, frame_bits, frame, i)
-          == layout.frame_bit(saved, archive.header_size, frame_bits, first + frame, i)
-      }
-    }
+    or (kept > 0 and archive.blocks.finishing_block((first + kept - 1) / block_frames) is not none)
 }
 
 fn recorder_for(description: Description) -> Recorder {
@@ -110,6 +92,7 @@ fn recorder_for(description: Description) -> Recorder {
   Recorder(description.skeleton, description.rate, description.channels)
 }
 
+// Copies the kept frames into a new recorder, and fails with the first that can't be read.
 fn copy_clip(
   saved: ProofOnly<[u8]>,
   edit archive: Archive,
@@ -129,7 +112,7 @@ fn copy_clip(
   claim recorder.header_size == (old recorder).ready().size
 
   while recorder.frame_count < kept {
-    // The frames that have been copied so far are right.
+    // The frames that have been copied so far are all there, and right.
     invariant recorder.has_whole_take()
     invariant if archive.is_from(saved) { has_clip(recorder, saved, old archive, first) }
     decreases kept - recorder.frame_count
@@ -144,43 +127,19 @@ fn copy_clip(
   }
 }
 
-// Whether the recorder's frames are the archive's from this one on, and came from intact blocks.
-spec fn has_clip(recorder: Recorder, saved: [u8], archive: Archive, first: Size) -> Bool {
-  frame_bits = archive.description.frame_bits
-  (every frame in first..first + recorder.frame_count {
-    archive.blocks.intact(frame / layout.block_frames) is not none
-  })
-    and every frame in 0..recorder.frame_count {
-      every i in 0..frame_bits {
-        recorder.bit(frame, i)
-          == layout.frame_bit(saved, archive.header_size, frame_bits, first + frame, i)
-      }
-    }
-}
-
-// Finishing an archive that has lost its end would let it pass for whole. But only finishing makes
-// the frames that are held back ready, so otherwise there can't be any.
-fn bytes_of(take recorder: Recorder, is_finished: Bool) -> List<u8> fails TrimError {
+// Returns the clip's bytes. Finishing one that has lost its end would let it pass for whole. But
+// only finishing makes the frames that are held back ready, so it's refused if it has any.
+fn finish_or_refuse(take recorder: Recorder, is_finished: Bool) -> List<u8> fails TrimError {
   require not recorder.is_finished
   proved require recorder.has_whole_take()
 
-  spec earlier = old recorder
-  spec start = earlier.header_size
-  spec frame_bits = earlier.description.frame_bits
-  claim succeeds == (is_finished or earlier.frame_count % layout.block_frames == 0)
+  claim succeeds == (is_finished or old recorder.frame_count % layout.block_frames == 0)
   claim never fails :bad_counts
-  claim if succeeds {
-    result.size == layout.archive_size(start, frame_bits, earlier.frame_count, is_finished)
-      and every frame in 0..earlier.frame_count {
-        every i in 0..frame_bits {
-          layout.frame_bit(result, start, frame_bits, frame, i) == earlier.bit(frame, i)
-        }
-      }
-  }
+  claim if succeeds { is_archive_of(result, old recorder, is_finished) }
 
   if is_finished {
     recorder.finish()
-    proof recorder.finishing_keeps_bits(earlier)
+    proof recorder.finishing_keeps_bits(old recorder)
   } else if recorder.frame_count % block_frames != 0 {
     fail :unfinished
   }
