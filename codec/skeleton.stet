@@ -4,8 +4,7 @@
 part proofs/skeleton
 
 import ./bits {
-  BitReader, BitWriter, ReadError, Row, Width, WriteError, grow, is_clear_from, row_bit, row_holds,
-  row_words,
+  BitReader, BitWriter, ReadError, Row, WriteError, grow, is_clear_from, row_bit, row_words,
 }
 import ./groups { group_size }
 import ./quaternion { Quaternion }
@@ -23,16 +22,19 @@ pub type Skeleton {
   encoders: List<RowEncoder>,
   decoders: List<RowDecoder>,
 }
-  claim @pose_bits == @stage.sum(range => range.bits) + bits_of(@joints)
+  claim @pose_bits == root_bits(@stage) + bits_of(@joints)
   claim @encoders.is_empty() or bits_in(@encoders) == bits_of(@joints)
   claim @encoders.is_empty() or (group_size <= @joints.size and covers(@encoders, @joints.size))
   claim every encoder in @encoders { encoder.formats == @joints }
   claim @joints.size < group_size or @decoders.size * row_words >= @joints.size
   claim every i, decoder in @decoders {
     decoder.formats == @joints
-      and decoder.root_bits == @stage.sum(range => range.bits)
+      and decoder.root_bits == root_bits(@stage)
       and decoder.first == i * row_words
   }
+
+// How many bits the root takes on these axes. With all three, that's where the joints start.
+spec fn root_bits(axes: [Range]) -> Int { axes.sum(range => range.bits) }
 
 // The other fields follow from these two.
 Skeleton is Equal {
@@ -43,9 +45,9 @@ Skeleton is Equal {
 pub fn Skeleton.new(stage: [Range; 3], joints: [RotationFormat]) -> Skeleton {
   claim identical(result.stage, stage) and result.joints == joints
 
-  root_bits = stage.sum(range => range.bits)
-  pose_bits = root_bits + joints.sum(format => format.bits())
-  (encoders, decoders) = (encoders_for(joints), decoders_for(joints, root_bits))
+  joints_start = stage.sum(range => range.bits)
+  pose_bits = joints_start + joints.sum(format => format.bits())
+  (encoders, decoders) = (encoders_for(joints), decoders_for(joints, joints_start))
   Skeleton { stage, joints, pose_bits, encoders, decoders }
 }
 
@@ -63,13 +65,7 @@ pub spec fn Skeleton.is_written(self, writer: BitWriter, at: Int, pose: Pose) ->
   require @is_on_stage(pose), pose.joints.size == @joints.size
 
   holds_root(writer, at, @stage, root_of(@stage, pose), 3)
-    and holds_joints(
-      writer,
-      at + @stage.sum(range => range.bits),
-      @joints,
-      pose.joints,
-      @joints.size,
-    )
+    and holds_joints(writer, at + root_bits(@stage), @joints, pose.joints, @joints.size)
 }
 
 spec fn root_of(stage: [Range; 3], pose: Pose) -> [u64; 3] {
@@ -151,7 +147,7 @@ inline fn Skeleton.put(
   claim if every joint in joints { joint.is_moderate() } { no_code never called }
   claim writer.extends(old writer, @pose_bits) and holds_root(writer, start, @stage, root, 3)
   claim if floats_are_standard() {
-    holds_joints(writer, start + @stage.sum(range => range.bits), @joints, joints, joints.size)
+    holds_joints(writer, start + root_bits(@stage), @joints, joints, joints.size)
   }
 
   put_root(edit writer, @stage, root)
@@ -163,15 +159,15 @@ inline fn Skeleton.put(
 }
 
 inline fn put_root(edit writer: BitWriter, stage: [Range; 3], root: [u64; 3]) {
-  proved require writer.has_room(stage.sum(range => range.bits))
+  proved require writer.has_room(root_bits(stage))
   proved require every axis, range in stage { root[axis] < 1 << range.bits }
 
   claim never panics
-  claim writer.extends(old writer, stage.sum(range => range.bits))
+  claim writer.extends(old writer, root_bits(stage))
   claim holds_root(writer, old writer.bit_count, stage, root, 3)
 
   for axis, range in stage {
-    invariant writer.extends(old writer, stage[..axis].sum(each => each.bits))
+    invariant writer.extends(old writer, root_bits(stage[..axis]))
     invariant holds_root(writer, old writer.bit_count, stage, root, axis)
 
     writer.put(root[axis], range.bits)
@@ -280,23 +276,22 @@ pub spec fn Skeleton.has_root(self, reader: BitReader, position: [F64; 3], count
     axis >= count
       or identical(
         position[axis],
-        range.decode(reader.field_ahead(@stage[..axis].sum(each => each.bits), range.bits)),
+        range.decode(reader.field_ahead(root_bits(@stage[..axis]), range.bits)),
       )
   }
 }
 
 pub spec fn Skeleton.has_joints(self, reader: BitReader, joints: [Quaternion], count: Int) -> Bool {
-  count <= joints.size and count <= @joints.size and every i in 0..count {
-    is_decoded(reader, @stage.sum(range => range.bits), @joints, i, joints[i])
-  }
+  count <= joints.size
+    and count <= @joints.size
+    and every i in 0..count { is_decoded(reader, root_bits(@stage), @joints, i, joints[i]) }
 }
 
 // Whether a whole pose is next, with no field that's impossible.
 pub spec fn Skeleton.is_next(self, reader: BitReader) -> Bool {
   @pose_bits <= reader.bits_left() and every i, format in @joints {
-    format.decode(
-      reader.field_ahead(@stage.sum(range => range.bits) + bits_of(@joints[..i]), format.bits())
-    ) is not none
+    format.decode(reader.field_ahead(root_bits(@stage) + bits_of(@joints[..i]), format.bits()))
+      is not none
   }
 }
 
@@ -359,7 +354,7 @@ fn Skeleton.read_singly(self, edit reader: BitReader, edit pose: Pose) fails Rea
   var ahead = copy reader
   @read_root(edit ahead, edit pose.position)
   for i, format in @joints {
-    invariant ahead.is_after(reader, @stage.sum(range => range.bits) + bits_of(@joints[..i]))
+    invariant ahead.is_after(reader, root_bits(@stage) + bits_of(@joints[..i]))
     invariant @has_joints(reader, pose.joints, i)
 
     pose.joints[i] = format.decode(ahead.read(format.bits()))
@@ -374,11 +369,11 @@ inline fn Skeleton.read_root(self, edit reader: BitReader, edit position: [F64; 
   proved require @pose_bits <= reader.bits_left()
 
   claim never panics
-  claim succeeds and reader.is_after(old reader, @stage.sum(range => range.bits))
+  claim succeeds and reader.is_after(old reader, root_bits(@stage))
   claim @has_root(old reader, position, 3)
 
   for axis, range in @stage {
-    invariant reader.is_after(old reader, @stage[..axis].sum(each => each.bits))
+    invariant reader.is_after(old reader, root_bits(@stage[..axis]))
 
     position[axis] = range.decode(reader.read(range.bits))
   }

@@ -69,11 +69,10 @@ spec fn Skeleton.has_fields(self, reader: BitReader, pose: Pose) -> Bool {
   pose.joints.size == @joints.size
     and @is_on_stage(pose)
     and (every axis, range in @stage {
-      reader.field_ahead(@stage[..axis].sum(each => each.bits), range.bits)
-        == range.encode(pose.position[axis])
+      reader.field_ahead(root_bits(@stage[..axis]), range.bits) == range.encode(pose.position[axis])
     })
     and every i, format in @joints {
-      reader.field_ahead(@stage.sum(range => range.bits) + bits_of(@joints[..i]), format.bits())
+      reader.field_ahead(root_bits(@stage) + bits_of(@joints[..i]), format.bits())
         == format.field(pose.joints[i])
     }
 }
@@ -92,14 +91,13 @@ pub proof fn Skeleton.finds(self, reader: BitReader, writer: BitWriter, pose: Po
   reader.finds(writer, 0, root[0], @stage[0].bits)
   reader.finds(writer, @stage[0].bits, root[1], @stage[1].bits)
   reader.finds(writer, @stage[0].bits + @stage[1].bits, root[2], @stage[2].bits)
-  root_bits = @stage.sum(range => range.bits)
   prove every i in 0..@joints.size {
-    field = reader.field_ahead(root_bits + bits_of(@joints[..i]), @joints[i].bits())
+    field = reader.field_ahead(root_bits(@stage) + bits_of(@joints[..i]), @joints[i].bits())
     field == @joints[i].field(pose.joints[i]) and @joints[i].decode(field) is not none
   } by {
     reader.finds(
       writer,
-      root_bits + bits_of(@joints[..i]),
+      root_bits(@stage) + bits_of(@joints[..i]),
       @joints[i].field(pose.joints[i]),
       @joints[i].bits(),
     )
