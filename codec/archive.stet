@@ -15,7 +15,8 @@ import ./range { Range }
 import ./row_decoder
 import ./skeleton { Pose }
 
-// A case's number is the frame that was asked for.
+// For a read, a case's number is the frame that was asked for. For carrying on, it's the first
+// frame that can't be read, and for trimming, the first such frame that would be kept.
 pub type FrameError = no_such_frame(Int) | damaged(Int)
 
 pub FrameError is Shown {

@@ -114,7 +114,7 @@ test "whatever the bytes, a pose that's read is on the stage and has true rotati
 }
 
 // Enough for several rows of joints, with every number left over.
-const max_joints = 36
+const most_joints_tried = 36
 
 // Its joints are all of the least precision, all of the most, or mixed. So are its axes.
 fn any_skeleton(joint_count: Int, edit rng: random.Rng) -> Skeleton {
@@ -171,7 +171,7 @@ fn expect_same(a: Pose, b: Pose) {
 // Each pose follows a field of ones, which moves it about in a word. The last ends the stream.
 test "poses of any size are written and read exactly as they first were" (seed: u32) {
   var rng = random.new(seed)
-  for joint_count in 0..=max_joints {
+  for joint_count in 0..=most_joints_tried {
     skeleton = any_skeleton(joint_count, edit rng)
     gaps = List.filled_by(3, _ => rng.below(65))
     var writer = BitWriter(), plainly = BitWriter(), expected = List<Pose>()
@@ -198,7 +198,7 @@ test "poses of any size are written and read exactly as they first were" (seed: 
 
 test "any joint that isn't a rotation is refused, and the take goes on unharmed" (seed: u32) {
   var rng = random.new(seed)
-  skeleton = any_skeleton(1 + rng.below(max_joints), edit rng)
+  skeleton = any_skeleton(1 + rng.below(most_joints_tried), edit rng)
   pose = awkward_pose(skeleton, edit rng)
   var writer = BitWriter(), plainly = BitWriter()
   for i in 0..skeleton.joints.size {
@@ -219,7 +219,7 @@ test "any joint that isn't a rotation is refused, and the take goes on unharmed"
 
 test "the first joint that no writer could have made is the one that's reported" (seed: u32) {
   var rng = random.new(seed)
-  for joint_count in 1..=max_joints {
+  for joint_count in 1..=most_joints_tried {
     skeleton = any_skeleton(joint_count, edit rng)
     start = rng.below(65)
     var writer = BitWriter(), first_bad: Size? = none, back = skeleton.rest_pose()
@@ -263,7 +263,7 @@ test "a pose on the stage is refused exactly when a joint isn't a rotation" (
   seed: u32,
 ) {
   var rng = random.new(seed), writer = BitWriter()
-  skeleton = any_skeleton(1 + rng.below(max_joints), edit rng)
+  skeleton = any_skeleton(1 + rng.below(most_joints_tried), edit rng)
   var pose = if rng.below(2) == 0 { skeleton.rest_pose() } else { awkward_pose(skeleton, edit rng) }
   pose.joints[rng.below(pose.joints.size)] = odd_one
   if plain.rotation_field(4, odd_one) is none {
@@ -279,7 +279,7 @@ test "a pose on the stage is refused exactly when a joint isn't a rotation" (
 
 test "reserved poses are recorded and replayed with no allocation" (seed: u32) {
   var rng = random.new(seed), writer = BitWriter()
-  skeleton = any_skeleton(rng.below(max_joints), edit rng)
+  skeleton = any_skeleton(rng.below(most_joints_tried), edit rng)
   var pose = awkward_pose(skeleton, edit rng)
   writer.reserve(100 * skeleton.pose_bits)
   allocated = sim.bytes_allocated(() => {
