@@ -141,11 +141,7 @@ internal fn Archive.check_frames(edit self, first: Size, count: Size) fails Fram
   claim if fails :damaged(frame) { first <= frame < first + count }
   claim if succeeds { @are_stored(first, count) }
 
-  for frame in first..first + count {
-    invariant @are_stored(first, frame - first)
-
-    @decode(frame)
-  }
+  for frame in first..first + count { @decode(frame) }
 }
 
 // Returns a reader at the start of some frames of one block, which have been checked.
